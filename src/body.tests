@@ -35,3 +35,50 @@ test "any URL-encoded entries read back" (pairs: List<(Text, List<u8>)>) {
   body = pairs.map(((name, value)) => "{name.percent_encode()}={value.percent_encode()}").join("&")
   expect read_entries(url_encoded, body) == pairs.map(((name, value)) => text(name, value))
 }
+
+const multipart_type = "multipart/form-data; boundary=XyZ"
+
+fn text_part(name: Str, value: Str) -> Text {
+  "--XyZ\r\nContent-Disposition: form-data; name=\"{name}\"\r\n\r\n{value}\r\n"
+}
+
+fn file_part(name: Str, file_name: Str, bytes: Str) -> Text {
+  "--XyZ\r\nContent-Disposition: form-data; name=\"{name}\"; filename=\"{file_name}\"\r\n"
+    + "Content-Type: image/png\r\n\r\n{bytes}\r\n"
+}
+
+fn read_parts(parts: [Text]) -> List<Entry> {
+  read_entries(multipart_type, parts.join("") + "--XyZ--\r\n")
+}
+
+fn file(name: Str, file_name: Str, bytes: [u8]) -> Entry {
+  Entry { name, content: :file(File { name: file_name, content_type: "image/png", bytes }) }
+}
+
+test "texts and files keep their order" (are_files: List<Bool>) {
+  var parts = List<Text>(), expected = List<Entry>()
+  for i, is_file in are_files {
+    (name, value) = ("a[{i}]", "1+1\r\n%20{i}")
+    parts.push(if is_file { file_part(name, "p.png", value) } else { text_part(name, value) })
+    expected.push(if is_file { file(name, "p.png", value) } else { text(name, value) })
+  }
+
+  expect read_parts(parts) == expected
+}
+
+test "a file input that was left empty isn't an entry, but an empty file is" {
+  expect read_parts([file_part("a", "", ""), file_part("b", "p.png", "")])
+    == [file("b", "p.png", "")]
+}
+
+test "a multipart body has no limits of its own" {
+  expect read_parts(List.filled(1001, text_part("a", "1"))).size == 1001
+  expect read_parts([text_part("a[{"9".repeat(9000)}]", "x".repeat(1_100_000))]).size == 1
+}
+
+test "a multipart body that's cut short or has no boundary is refused" {
+  expect read_entries(multipart_type, text_part("a", "1")) fails BadBody.malformed(_)
+  expect read_entries(multipart_type, file_part("a", "p.png", "1")) fails BadBody.malformed(_)
+  expect read_entries(multipart_type, "") fails BadBody.malformed(_)
+  expect read_entries("multipart/form-data", "--XyZ--\r\n") fails BadBody.malformed(_)
+}
