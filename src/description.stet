@@ -1,0 +1,65 @@
+// Describes the fields that a form is expected to have.
+
+import json { Json }
+
+pub data Field is Json { name: FieldName, shape: Shape }
+
+pub type FieldName = Text
+  where not it.is_empty() and not it.has('[') and not it.has(']'),
+    "must be one or more characters, with no brackets"
+
+pub type Shape =
+  | single(kind: Kind, is_required: Bool)
+  | record(List<Field>)
+  | list(row: Shape, is_required: Bool)
+
+// What a single value is read as.
+pub type Kind = text | integer | decimal(Places) | date | choice(List<Text>) | checkbox | file
+
+// An Int holds 18 decimal digits.
+pub type Places = Int where 0 <= it <= 18
+
+pub data BadDescription { why: Text }
+
+BadDescription is Shown {
+  fn text(self) -> Text { "the description is invalid: {@why}" }
+}
+
+// Reads the top-level fields from JSON. The JSON reader limits how deeply they nest, and so how
+// deep any recursion over them goes.
+pub fn parse(text: Str) -> List<Field> {
+  fields = json.decode_strict<List<Field>>(text) catch e { fail BadDescription { why: "{e}" } }
+  check_fields(fields)
+  fields
+}
+
+fn check_fields(fields: [Field]) {
+  var seen = Set<Text>()
+  for field in fields {
+    if seen.has(field.name) {
+      fail BadDescription { why: "two fields are named {field.name}" }
+    }
+
+    seen.add(field.name)
+    check_shape(field.shape)
+  }
+}
+
+fn check_shape(shape: Shape) {
+  match shape {
+    :single(_, _) => {}
+    :record(fields) => check_fields(fields)
+    :list(row, _) => check_shape(row)
+  }
+}
+
+// Whether each record along `steps` has the field that's named. It may still be the wrong shape,
+// as `name[first]` is for a single `name`. That's a described field that was sent wrongly.
+pub fn Shape.describes(self, steps: [Str]) -> Bool {
+  [step, ..] = steps else return true
+  match self {
+    :single(_, _) => true
+    :record(fields) => fields.any(field => field.name == step and field.shape.describes(steps[1..]))
+    :list(row, _) => row.describes(steps[1..])
+  }
+}
