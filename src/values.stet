@@ -1,0 +1,92 @@
+// Turns the content of one input into a typed value.
+
+import time
+import unicode
+import ./body { Content }
+import ./description { Kind, Places }
+
+pub type Value =
+  | empty  // The input was left blank, wasn't sent, or has an error.
+  | text(Text)
+  | integer(Int)
+  | decimal(Amount)
+  | date(time.Date)
+  | checkbox(Bool)
+  | file(Size)  // The position of the entry that holds it.
+  | record(List<Member>)
+  | list(List<Value>)
+
+// An exact number. With two places, 12.50 is 1250 units.
+pub data Amount { units: Int, places: Places }
+
+pub data Member { name: Text, value: Value }
+
+// What can be wrong with an input. A case's name is its code in Go, and its message is worded to be
+// shown beside the input.
+pub table Problem | message: Str {
+  required        | "is required"
+  not_utf8        | "isn't valid text"
+  not_a_number    | "must be a number"
+  not_whole       | "must be a whole number"
+  too_many_places | "has too many decimal places"
+  out_of_range    | "is out of range"
+  not_a_date      | "must be a date, as in 2027-01-31"
+  not_a_choice    | "isn't one of the choices"
+  not_a_checkbox  | "must be checked or unchecked"
+  not_a_file      | "must be a file"
+  unexpected_file | "can't be a file"
+}
+
+// Returns the value of an input that's blank or wasn't sent. A browser sends nothing for a checkbox
+// that's unchecked.
+pub fn blank(kind: Kind) -> Value {
+  if kind is :checkbox { :checkbox(false) } else { :empty }
+}
+
+// Reads the content of the entry at position `at`.
+pub fn read_value(kind: Kind, content: Content, at: Size) -> Value fails Problem {
+  :text(bytes) = content else {
+    if kind is not :file { fail :unexpected_file }
+    return :file(at)
+  }
+
+  text = bytes.utf8() else fail :not_utf8
+  trimmed = unicode.trim(text)
+  if trimmed.is_empty() { return blank(kind) }
+
+  match kind {
+    :text => :text(text)
+    :integer => :integer(read_units(trimmed, 0))
+    :decimal(places) => :decimal(Amount { units: read_units(trimmed, places), places })
+    :date => :date(time.Date.parse(trimmed) else fail :not_a_date)
+    :choice(options) => :text(options.first_where(option => option == text) else fail :not_a_choice)
+    :checkbox => :checkbox(is_checked(trimmed.lower_ascii()) else fail :not_a_checkbox)
+    :file => fail :not_a_file  // A form that isn't multipart sends only the file's name.
+  }
+}
+
+table is_checked(word: Str) -> Bool? {
+  "on" or "1" or "true" or "yes"  => true
+  "off" or "0" or "false" or "no" => false
+  else                            => none
+}
+
+// Reads a number such as -12.5 as a count of its smallest units. It's never rounded.
+fn read_units(text: Str, places: Places) -> Int fails Problem {
+  sign_size = if text.starts_with("-") or text.starts_with("+") { 1 } else { 0 }
+  (whole, after_point) = text.bytes[sign_size..].cut('.')
+  fraction = after_point else []
+  if not is_digits(concat([whole, fraction])) { fail :not_a_number }
+
+  kept = fraction.first_items(places)
+  if fraction[kept.size..].any(digit => digit != '0') {
+    fail if places == 0 { :not_whole } else { :too_many_places }
+  }
+
+  padding = "0".repeat(places - kept.size)
+  concat([text.bytes[..sign_size], "0", whole, kept, padding]).to_int() else fail :out_of_range
+}
+
+pub fn is_digits(bytes: [u8]) -> Bool {
+  not bytes.is_empty() and bytes.all(byte => byte.is_digit())
+}
