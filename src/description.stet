@@ -55,11 +55,15 @@ fn check_shape(shape: Shape) {
 
 // Whether each record along `steps` has the field that's named. It may still be the wrong shape,
 // as `name[first]` is for a single `name`. That's a described field that was sent wrongly.
-pub fn Shape.describes(self, steps: [Str]) -> Bool {
+pub fn has_field(fields: [Field], steps: [Str]) -> Bool {
   [step, ..] = steps else return true
+  fields.any(field => field.name == step and field.shape.describes(steps[1..]))
+}
+
+fn Shape.describes(self, steps: [Str]) -> Bool {
   match self {
     :single(_, _) => true
-    :record(fields) => fields.any(field => field.name == step and field.shape.describes(steps[1..]))
-    :list(row, _) => row.describes(steps[1..])
+    :record(fields) => has_field(fields, steps)
+    :list(row, _) => steps.is_empty() or row.describes(steps[1..])
   }
 }

@@ -25,6 +25,11 @@ pub data Member { name: Text, value: Value }
 // shown beside the input.
 pub table Problem | message: Str {
   required        | "is required"
+  clash           | "is used as both a single value and a group"
+  not_single      | "must be a single value"
+  not_a_group     | "must be a group of values"
+  not_a_row       | "must have a row number"
+  repeated        | "was sent more than once"
   not_utf8        | "isn't valid text"
   not_a_number    | "must be a number"
   not_whole       | "must be a whole number"
@@ -42,6 +47,8 @@ pub table Problem | message: Str {
 pub fn blank(kind: Kind) -> Value {
   if kind is :checkbox { :checkbox(false) } else { :empty }
 }
+
+pub fn Value.is_blank(self) -> Bool { self is :empty | :checkbox(false) }
 
 // Reads the content of the entry at position `at`.
 pub fn read_value(kind: Kind, content: Content, at: Size) -> Value fails Problem {

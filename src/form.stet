@@ -1,0 +1,129 @@
+// Builds the record from a submission's entries. It follows the description and not the names, so
+// whoever sends the form can't choose the record's fields or its depth.
+
+import ./body { Content, Entry }
+import ./description { Field, Kind, Shape }
+import ./names
+import ./values { Member, Problem, Value }
+
+pub data Form {
+  record: List<Member>,
+  entries: List<Entry>,
+  // For each entry, its name once rows are numbered from 0, or none if it isn't described.
+  paths: List<Text?>,
+  // In the order of their entries, and then those for inputs that weren't sent.
+  errors: List<InputError>,
+}
+
+pub data InputError { input: Source, problem: Problem }
+
+// The position of an entry, or the place of an input that wasn't sent.
+pub type Source = entry(Size) | absent(Place)
+
+// Where a value is. `name` has the row numbers that were sent, and `path` has them counted from 0.
+pub data Place { name: Text, path: Text }
+
+// An entry on its way down the description, with the steps of its name that are still to be taken.
+data Input { at: Size, content: read Content, steps: [Str], is_clashing: Bool }
+
+// What the walk notes about the entries, beside the value that it returns.
+data Walk { paths: List<Text?>, errors: List<InputError> }
+
+pub fn decode(fields: [Field], take entries: List<Entry>) -> Form {
+  is_clashing = names.find_clashes(entries.map(entry => entry.name[..]))
+  steps = entries.map(entry => names.split_steps(entry.name))
+
+  var walk = Walk { paths: List.filled(entries.size, none), errors: [] }, inputs = List<Input>()
+  for at, entry in entries {
+    if is_clashing[at] {
+      walk.errors.push(InputError { input: :entry(at), problem: :clash })
+    }
+
+    if description.has_field(fields, steps[at]) {
+      inputs.push(Input {
+        at,
+        content: entry.content,
+        steps: steps[at],
+        is_clashing: is_clashing[at],
+      })
+    }
+  }
+
+  record = walk.members(fields, inputs, Place { name: "", path: "" })
+  Walk { paths, errors } = take walk
+  in_order = errors.sorted_by(error => if error.input is :entry(at) { at } else { entries.size })
+  Form { record, entries, paths, errors: in_order }
+}
+
+fn Walk.value(edit self, shape: Shape, inputs: [Input], place: Place) -> Value {
+  match shape {
+    :single(kind, is_required) => @single(kind, is_required, inputs, place)
+    :record(fields) => :record(@members(fields, inputs, place))
+    :list(_, _) => panic("lists aren't decoded yet")
+  }
+}
+
+// A record is built even if none of its inputs were sent, since it may hold only checkboxes.
+fn Walk.members(edit self, fields: [Field], inputs: [Input], place: Place) -> List<Member> {
+  for input in inputs {
+    if input.steps.is_empty() { @reject(input, place, :not_a_group) }
+  }
+
+  var members = List<Member>()
+  for field in fields {
+    inside = inputs.filter(input => input.steps.first() == field.name[..]).map(step_down)
+    value = @value(field.shape, inside, place.child(field.name, field.name))
+    members.push(Member { name: field.name, value })
+  }
+
+  members
+}
+
+fn Walk.single(edit self, kind: Kind, is_required: Bool, inputs: [Input], place: Place) -> Value {
+  var value = values.blank(kind), is_rejected = false
+  for input in inputs {
+    @paths[input.at] = place.path
+    read = read_input(kind, input, inputs.size) catch problem {
+      @reject(input, place, problem)
+      is_rejected = true
+      continue
+    }
+
+    // A page may pair a checkbox with a hidden "off", before or after it.
+    if not read.is_blank() { value = read }
+  }
+
+  if is_rejected { return :empty }
+  if is_required and value.is_blank() {
+    input: Source = if inputs.last() is some(last) { :entry(last.at) } else { :absent(place) }
+    @errors.push(InputError { input, problem: :required })
+  }
+
+  value
+}
+
+// Reads one of the `count` inputs that were sent for a single value.
+fn read_input(kind: Kind, input: Input, count: Size) -> Value fails Problem {
+  if input.is_clashing { fail :clash }
+  if not input.steps.is_empty() { fail :not_single }
+
+  // Picking one would let a second copy override the one that a proxy or a person has checked.
+  if count > 1 and kind is not :checkbox { fail :repeated }
+  values.read_value(kind, input.content, input.at)
+}
+
+fn Walk.reject(edit self, input: Input, place: Place, problem: Problem) {
+  @paths[input.at] = place.path
+
+  // An input in a clash already has that error, and any other would only follow from it.
+  if not input.is_clashing {
+    @errors.push(InputError { input: :entry(input.at), problem })
+  }
+}
+
+fn step_down(input: Input) -> Input { Input { ..input, steps: input.steps[1..] } }
+
+fn Place.child(self, sent_step: Str, path_step: Str) -> Place {
+  if @path.is_empty() { return Place { name: sent_step, path: path_step } }
+  Place { name: "{@name}[{sent_step}]", path: "{@path}[{path_step}]" }
+}
