@@ -4,6 +4,7 @@
 import ./body { Content, Entry }
 import ./description { Field, Kind, Shape }
 import ./names
+import ./rows
 import ./values { Member, Problem, Value }
 
 pub data Form {
@@ -59,7 +60,7 @@ fn Walk.value(edit self, shape: Shape, inputs: [Input], place: Place) -> Value {
   match shape {
     :single(kind, is_required) => @single(kind, is_required, inputs, place)
     :record(fields) => :record(@members(fields, inputs, place))
-    :list(_, _) => panic("lists aren't decoded yet")
+    :list(row, is_required) => :list(@items(row, is_required, inputs, place))
   }
 }
 
@@ -77,6 +78,43 @@ fn Walk.members(edit self, fields: [Field], inputs: [Input], place: Place) -> Li
   }
 
   members
+}
+
+fn Walk.items(
+  edit self,
+  row: Shape,
+  is_required: Bool,
+  inputs: [Input],
+  place: Place,
+) -> List<Value> {
+  if is_required and inputs.is_empty() {
+    @errors.push(InputError { input: :absent(place), problem: :required })
+  }
+
+  var numbered = List<Input>(), unnumbered = List<Input>()
+  for input in inputs {
+    match (input.steps, row) {
+      ([step, ..], _) if rows.is_row_number(step) => numbered.push(input)
+      // Only a single value may go without a number, as `tags` and `tags[]` do. With a group, an
+      // unchecked checkbox would leave no way to tell where one row ends and the next begins.
+      ([] | [""], :single(_, _)) => unnumbered.push(Input { ..input, steps: [] })
+      ([], _) => @reject(input, place, :not_a_group)
+      else => @reject(input, place, :not_a_row)
+    }
+  }
+
+  var items = List<Value>()
+  numbers = numbered.map(input => input.steps[0])
+  for positions in rows.group(numbers) {
+    inside = positions.map(at => step_down(numbered[at]))
+    items.push(@value(row, inside, place.child(numbers[positions[0]], "{items.size}")))
+  }
+
+  for input in unnumbered {
+    items.push(@value(row, [input], place.child("", "{items.size}")))
+  }
+
+  items
 }
 
 fn Walk.single(edit self, kind: Kind, is_required: Bool, inputs: [Input], place: Place) -> Value {

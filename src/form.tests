@@ -97,3 +97,69 @@ test "a value and a group can't stand in for each other" {
   expect submit(profile(), "name[first]=Ann&home=Oslo").faults()
     == ["name[first] name not_single", "home home not_a_group"]
 }
+
+fn order() -> List<Field> {
+  line = Shape.record([field("n", required(:integer)), field("gift", optional(:checkbox))])
+  [field("lines", :list(line, true))]
+}
+
+fn tags() -> List<Field> { [field("tags", :list(optional(:text), false))] }
+
+test "rows keep their numeric order, and gaps are closed" {
+  form = submit(order(), "lines[10][n]=3&lines[2][gift]=on&lines[9][n]=2&lines[2][n]=1")
+  expect form.shown() == "(lines=[(n=1 gift=true) (n=2 gift=false) (n=3 gift=false)])"
+  expect form.paths == ["lines[2][n]", "lines[0][gift]", "lines[1][n]", "lines[0][n]"]
+}
+
+test "a huge row number makes one row" {
+  huge = each("4000000000", "9223372036854775807", "9".repeat(500))
+  expect submit(order(), "lines[{huge}][n]=2&lines[5][n]=1").shown()
+    == "(lines=[(n=1 gift=false) (n=2 gift=false)])"
+}
+
+test "an error has the row number that was sent, and the one after the gaps were closed" {
+  expect submit(order(), "lines[3][n]=1&lines[07][gift]=on&lines[20][n]=x").faults()
+    == ["lines[20][n] lines[2][n] not_a_number", "lines[07][n] lines[1][n] required"]
+}
+
+test "two spellings of a number are one row" {
+  expect submit(order(), "lines[1][n]=1&lines[01][n]=2").faults()
+    == ["lines[1][n] lines[0][n] repeated", "lines[01][n] lines[0][n] repeated"]
+}
+
+test "a field that isn't described doesn't make a row" {
+  form = submit(order(), "lines[0][price]=0&lines[1][n]=1")
+  expect form.shown() == "(lines=[(n=1 gift=false)])" and form.paths == [none, "lines[0][n]"]
+}
+
+test "a required list needs a row" {
+  expect submit(order(), each("", "lines[0][price]=0")).faults() == ["lines lines required"]
+  expect submit(tags(), "").shown() == "(tags=[])" and submit(tags(), "").errors.is_empty()
+}
+
+test "a row of a group needs a number" {
+  name = each("lines[][n]", "lines[-1][n]", "lines[new][n]", "lines[]")
+  expect submit(order(), "{name}=1").faults() == ["{name} lines not_a_row"]
+  expect submit(order(), "lines=1").faults() == ["lines lines not_a_group"]
+  expect submit(order(), "lines[4]=1").faults()
+    == ["lines[4] lines[0] not_a_group", "lines[4][n] lines[0][n] required"]
+}
+
+test "single values may go without numbers, and then follow the numbered ones" {
+  expect submit(tags(), each("tags=b&tags=a", "tags[]=b&tags[]=a")).shown() == "(tags=[b a])"
+  form = submit(tags(), "tags[]=c&tags[9]=b&tags[]=&tags[1]=a")
+  expect form.shown() == "(tags=[a b c _])"
+  expect form.paths == ["tags[2]", "tags[1]", "tags[3]", "tags[0]"]
+}
+
+test "a list can't be sent both with and without brackets" {
+  form = submit(tags(), each("tags=a&tags[]=b", "tags[0]=b&tags=a"))
+  expect form.shown() == "(tags=[_ _])" and form.errors.map(e => e.problem) == [:clash, :clash]
+}
+
+test "lists nest" {
+  grid = [field("g", :list(:list(optional(:integer), false), false))]
+  form = submit(grid, "g[8][5]=3&g[2][]=2&g[2][7]=1&g[8][6]=x")
+  expect form.shown() == "(g=[[1 2] [3 _]])"
+  expect form.faults() == ["g[8][6] g[1][1] not_a_number"]
+}
