@@ -14,3 +14,12 @@ test "a bad description and a bad body are told apart" {
   expect decode("[1]", url_encoded, "") fails BadDescription { .. }
   expect decode(fields, "text/plain", "") fails BadBody.unsupported_type
 }
+
+test "a content type that isn't UTF-8 is refused" {
+  expect decode(fields, [0xff], "") fails BadBody.unsupported_type
+}
+
+test "a problem has a code and a message" {
+  expect problem_code(:not_whole) == "not_whole"
+  expect problem_message(:not_whole) == "must be a whole number"
+}

@@ -1,0 +1,3 @@
+module nestform
+
+go 1.24

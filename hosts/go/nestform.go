@@ -1,0 +1,88 @@
+// Package nestform turns flat form submissions with bracketed names, such as lines[2][quantity],
+// into nested records, and attaches each error to the input that caused it.
+package nestform
+
+import (
+	"encoding/json"
+	"errors"
+)
+
+var (
+	// ErrInvalid means that some inputs have errors. It comes with the Form, to be shown again.
+	ErrInvalid = errors.New("nestform: the form has errors")
+	// ErrUnsupportedType means that the body is neither URL-encoded nor multipart/form-data.
+	ErrUnsupportedType = errors.New("nestform: the content type isn't that of a form")
+	// ErrMalformed means that the body can't be split into entries.
+	ErrMalformed = errors.New("nestform: the body is malformed")
+	// ErrDescription means that New was given fields that it can't use.
+	ErrDescription = errors.New("nestform: the description is invalid")
+)
+
+// A Decoder decodes one kind of form. Any number of goroutines may use it at once.
+type Decoder struct{ description string }
+
+// New checks a description of the expected fields, and returns a Decoder for them.
+func New(fields Group) (*Decoder, error) {
+	description, err := json.Marshal(fields.fields())
+	if err != nil {
+		return nil, err
+	}
+	decoder := &Decoder{string(description)}
+	if err := check(decoder.description); err != nil {
+		return nil, err
+	}
+	return decoder, nil
+}
+
+// Decode decodes a request's body, given its Content-Type header. It sets no limit on the body's
+// size, so read that through http.MaxBytesReader.
+//
+// If any input has an error, it returns the Form along with ErrInvalid. With any other error the
+// Form is nil.
+func (d *Decoder) Decode(contentType string, body []byte) (*Form, error) {
+	form, err := decode(d.description, contentType, body)
+	if err == nil && len(form.Errors) > 0 {
+		err = ErrInvalid
+	}
+	return form, err
+}
+
+// A Form is a decoded submission.
+type Form struct {
+	Record  Record
+	Entries []Entry // All that was sent, in order.
+	Errors  []Error // In the order of their entries, and then those for inputs that weren't sent.
+}
+
+// A Record has a value for each field of a Group, and no others.
+type Record map[string]any
+
+// An Entry is one name and value, as they were sent.
+type Entry struct {
+	Name string  // As it was sent, such as lines[7][quantity].
+	Path string  // With rows counted from 0, such as lines[1][quantity], or "" if it isn't described.
+	Text string  // It may not be UTF-8.
+	File *Upload // It's nil unless the entry is a file.
+}
+
+// An Error is what's wrong with one input.
+type Error struct {
+	Name    string // The input's name on the page that was sent.
+	Path    string // Its name on a page that's drawn from the Record, or "" if it isn't described.
+	Entry   int    // Its position in Entries, or -1 if it wasn't sent.
+	Code    string // Such as "not_a_number".
+	Message string // Such as "must be a number".
+}
+
+// An Upload is a file. The client chooses its Name and ContentType, so neither can be trusted.
+type Upload struct {
+	Name        string
+	ContentType string
+	Bytes       []byte
+}
+
+// An Amount is an exact number. With two places, 12.50 is 1250 units.
+type Amount struct {
+	Units  int64
+	Places int
+}

@@ -1,0 +1,143 @@
+package nestform
+
+import (
+	"bytes"
+	"errors"
+	"fmt"
+	"mime/multipart"
+	"reflect"
+	"sync"
+	"testing"
+	"time"
+)
+
+const urlEncoded = "application/x-www-form-urlencoded"
+
+var order = Group{
+	"customer": Text{Required: true},
+	"due":      Date{},
+	"shipping": Choice{Options: []string{"post", "courier"}},
+	"lines": List{Of: Group{
+		"quantity": Integer{Required: true},
+		"price":    Decimal{Places: 2},
+		"gift":     Checkbox{},
+		"photo":    File{},
+	}},
+}
+
+func mustNew(t testing.TB, fields Group) *Decoder {
+	t.Helper()
+	decoder, err := New(fields)
+	if err != nil {
+		t.Fatal(err)
+	}
+	return decoder
+}
+
+func expectEqual(t *testing.T, got, want any) {
+	t.Helper()
+	if !reflect.DeepEqual(got, want) {
+		t.Errorf("got  %#v\nwant %#v", got, want)
+	}
+}
+
+func TestEachShapeHasItsGoType(t *testing.T) {
+	body := "customer=Zo%C3%AB&due=2027-02-01&shipping=post&is_paid=1&lines[10][quantity]=-3" +
+		"&lines[9][quantity]=2&lines[9][price]=12.5&lines[9][gift]=on"
+	form, err := mustNew(t, order).Decode(urlEncoded, []byte(body))
+	if err != nil {
+		t.Fatal(err)
+	}
+	expectEqual(t, form.Record, Record{
+		"customer": "Zoë",
+		"due":      time.Date(2027, 2, 1, 0, 0, 0, 0, time.UTC),
+		"shipping": "post",
+		"lines": []any{
+			Record{"quantity": int64(2), "price": Amount{1250, 2}, "gift": true, "photo": nil},
+			Record{"quantity": int64(-3), "price": nil, "gift": false, "photo": nil},
+		},
+	})
+}
+
+func TestErrorsAndEntriesKeepBothNames(t *testing.T) {
+	form, err := mustNew(t, order).Decode(urlEncoded, []byte("token=&lines[7][price]=%FF"))
+	expectEqual(t, err, ErrInvalid)
+	expectEqual(t, form.Entries, []Entry{
+		{Name: "token"},
+		{Name: "lines[7][price]", Path: "lines[0][price]", Text: "\xff"},
+	})
+	expectEqual(t, form.Errors, []Error{
+		{"lines[7][price]", "lines[0][price]", 1, "not_utf8", "isn't valid text"},
+		{"customer", "customer", -1, "required", "is required"},
+		{"lines[7][quantity]", "lines[0][quantity]", -1, "required", "is required"},
+	})
+}
+
+func TestMultipartFromGosWriter(t *testing.T) {
+	photo := bytes.Repeat([]byte("\x00\xff\r\n--"), 50_000)
+	var body bytes.Buffer
+	writer := multipart.NewWriter(&body)
+	writer.WriteField("customer", "Ann")
+	part, _ := writer.CreateFormFile("lines[4][photo]", "mug.png")
+	part.Write(photo)
+	writer.WriteField("lines[4][quantity]", "1")
+	writer.Close()
+
+	form, err := mustNew(t, order).Decode(writer.FormDataContentType(), body.Bytes())
+	if err != nil {
+		t.Fatal(err)
+	}
+	want := &Upload{"mug.png", "application/octet-stream", photo}
+	expectEqual(t, form.Record["lines"].([]any)[0].(Record)["photo"], want)
+	expectEqual(t, form.Entries[1], Entry{Name: "lines[4][photo]", Path: "lines[0][photo]", File: want})
+}
+
+func TestEmptyBody(t *testing.T) {
+	form, err := mustNew(t, Group{"agree": Checkbox{}, "none": Group{}}).Decode(urlEncoded, nil)
+	expectEqual(t, err, nil)
+	expectEqual(t, form.Record, Record{"agree": false, "none": Record{}})
+}
+
+func TestBodiesThatCantBeRead(t *testing.T) {
+	for contentType, want := range map[string]error{
+		"":                                ErrUnsupportedType,
+		"\xff":                            ErrUnsupportedType,
+		"application/json":                ErrUnsupportedType,
+		urlEncoded:                        ErrMalformed,
+		"multipart/form-data; boundary=B": ErrMalformed,
+	} {
+		form, err := mustNew(t, order).Decode(contentType, []byte("a=100%"))
+		if form != nil || !errors.Is(err, want) {
+			t.Errorf("%q gave %v and %v", contentType, form, err)
+		}
+	}
+}
+
+func TestBadDescriptions(t *testing.T) {
+	for _, fields := range []Group{
+		{"": Text{}}, {"a[b]": Text{}}, {"a": nil}, {"a": List{}}, {"a": Decimal{Places: 19}},
+	} {
+		if _, err := New(fields); !errors.Is(err, ErrDescription) {
+			t.Errorf("%v gave %v", fields, err)
+		}
+	}
+}
+
+func TestGoroutinesShareADecoder(t *testing.T) {
+	decoder := mustNew(t, order)
+	var callers sync.WaitGroup
+	for caller := range 16 {
+		callers.Add(1)
+		go func() {
+			defer callers.Done()
+			for round := range 200 {
+				name := fmt.Sprint(caller, "-", round)
+				form, err := decoder.Decode(urlEncoded, []byte("due=&customer="+name))
+				if err != nil || form.Record["customer"] != name {
+					t.Errorf("%s gave %v and %v", name, form, err)
+				}
+			}
+		}()
+	}
+	callers.Wait()
+}
