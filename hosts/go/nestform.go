@@ -54,6 +54,29 @@ type Form struct {
 	Errors  []Error // In the order of their entries, and then those for inputs that weren't sent.
 }
 
+// An Input has what's needed to show one input again.
+type Input struct {
+	Text   string // What was typed. If there were several entries, it's the last one's.
+	Errors []Error
+}
+
+// Inputs returns the inputs by their paths, for a page whose rows are numbered from 0. Errors about
+// names that aren't described are under "".
+func (f *Form) Inputs() map[string]Input {
+	inputs := map[string]Input{}
+	for _, entry := range f.Entries {
+		if entry.Path != "" {
+			inputs[entry.Path] = Input{Text: entry.Text}
+		}
+	}
+	for _, fault := range f.Errors {
+		input := inputs[fault.Path]
+		input.Errors = append(input.Errors, fault)
+		inputs[fault.Path] = input
+	}
+	return inputs
+}
+
 // A Record has a value for each field of a Group, and no others.
 type Record map[string]any
 

@@ -73,6 +73,16 @@ func TestErrorsAndEntriesKeepBothNames(t *testing.T) {
 	})
 }
 
+func TestInputsAreFoundByPath(t *testing.T) {
+	form, _ := mustNew(t, order).Decode(urlEncoded, []byte("x=1&x[y]=2&due=+&lines[7][quantity]=two"))
+	expectEqual(t, form.Inputs(), map[string]Input{
+		"":                   {Errors: form.Errors[:2]},
+		"due":                {Text: " "},
+		"lines[0][quantity]": {Text: "two", Errors: form.Errors[2:3]},
+		"customer":           {Errors: form.Errors[3:]},
+	})
+}
+
 func TestMultipartFromGosWriter(t *testing.T) {
 	photo := bytes.Repeat([]byte("\x00\xff\r\n--"), 50_000)
 	var body bytes.Buffer
