@@ -71,7 +71,7 @@ test "a file input that was left empty isn't an entry, but an empty file is" {
     == [file("b", "p.png", "")]
 }
 
-test "a multipart body has no limits of its own" {
+test "a multipart body may have many parts, long names and large values" {
   expect read_parts(List.filled(1001, text_part("a", "1"))).size == 1001
   expect read_parts([text_part("a[{"9".repeat(9000)}]", "x".repeat(1_100_000))]).size == 1
 }

@@ -1,0 +1,103 @@
+package nestform
+
+import (
+	"errors"
+	"fmt"
+	"strings"
+	"testing"
+)
+
+// The most that Go's own ParseForm reads. Work that grows with the square of this takes hours.
+const largeBytes = 10 << 20
+
+const multipartType = "multipart/form-data; boundary=B"
+
+// fill joins pieces until they come to largeBytes, and returns how many that took.
+func fill(piece func(i int) string) (string, int) {
+	var body strings.Builder
+	count := 0
+	for ; body.Len() < largeBytes; count++ {
+		body.WriteString(piece(count))
+	}
+	return body.String(), count
+}
+
+func part(parameters, content string) string {
+	return "--B\r\nContent-Disposition: form-data; " + parameters + "\r\n\r\n" + content + "\r\n"
+}
+
+func expectCounts(t *testing.T, contentType, body string, rows, faults int) *Form {
+	t.Helper()
+	form, err := mustNew(t, Group{"lines": order["lines"]}).Decode(contentType, []byte(body))
+	if err != nil && !errors.Is(err, ErrInvalid) {
+		t.Fatal(err)
+	}
+	expectEqual(t, []int{len(form.Record["lines"].([]any)), len(form.Errors)}, []int{rows, faults})
+	return form
+}
+
+func TestLargeNumberOfRowsInReverse(t *testing.T) {
+	body, count := fill(func(i int) string {
+		return fmt.Sprintf("lines[%d][quantity]=%d&", (1_000_000-i)*7, i)
+	})
+	for i, row := range expectCounts(t, urlEncoded, body, count, 0).Record["lines"].([]any) {
+		if row.(Record)["quantity"] != int64(count-1-i) {
+			t.Fatalf("row %d is %v", i, row)
+		}
+	}
+}
+
+func TestLargeRowNumber(t *testing.T) {
+	expectCounts(t, urlEncoded, "lines["+strings.Repeat("9", largeBytes)+"][quantity]=1", 1, 0)
+}
+
+func TestLargePaddingAmongManyRows(t *testing.T) {
+	body, count := fill(func(i int) string { return fmt.Sprintf("lines[%d][quantity]=1&", i) })
+	padded := "lines[" + strings.Repeat("0", largeBytes) + "5][gift]=on&"
+	expectCounts(t, urlEncoded, padded+body, count, 0)
+}
+
+func TestLargeDepth(t *testing.T) {
+	expectCounts(t, urlEncoded, "lines[0][quantity]"+strings.Repeat("[]", largeBytes/2)+"=1", 1, 1)
+}
+
+func TestLargeChainOfClashes(t *testing.T) {
+	body, count := fill(func(i int) string { return "x" + strings.Repeat("[a]", i) + "=1&" })
+	expectCounts(t, urlEncoded, body, 0, count)
+}
+
+func TestLargeNumberOfRepeats(t *testing.T) {
+	body, count := fill(func(int) string { return "lines[0][quantity]&" })
+	expectCounts(t, urlEncoded, body, 1, count)
+}
+
+func TestLargeNumberOfTinyEntries(t *testing.T) {
+	form := expectCounts(t, urlEncoded, strings.Repeat("a&", largeBytes/2), 0, 0)
+	expectEqual(t, len(form.Entries), largeBytes/2)
+}
+
+func TestLargeNumberOfParts(t *testing.T) {
+	body, count := fill(func(i int) string {
+		return part(fmt.Sprintf(`name="lines[%d][quantity]"`, i), "1") +
+			part(fmt.Sprintf(`name="lines[%d][photo]"; filename="a"`, i), "x")
+	})
+	expectCounts(t, multipartType, body+"--B--", count, 0)
+}
+
+func TestLargePartHeader(t *testing.T) {
+	name := `name="lines[` + strings.Repeat("9", largeBytes) + `][quantity]"`
+	expectCounts(t, multipartType, part(name, "1")+"--B--", 1, 0)
+}
+
+func TestLargeNumberOfPartHeaders(t *testing.T) {
+	headers, _ := fill(func(i int) string { return fmt.Sprintf("\r\nX-%d: 1", i) })
+	expectCounts(t, multipartType, part(`name="lines[0][quantity]"`+headers, "1")+"--B--", 1, 0)
+}
+
+// The multipart reader takes 16 parameters in a header, and a browser sends two at most.
+func TestLargeNumberOfPartParameters(t *testing.T) {
+	parameters, _ := fill(func(i int) string { return fmt.Sprintf("; p%d=1", i) })
+	body := part(`name="customer"`+parameters, "1") + "--B--"
+	_, err := mustNew(t, order).Decode(multipartType, []byte(body))
+	expectEqual(t, errors.Is(err, ErrMalformed), true)
+}
