@@ -1,5 +1,7 @@
 // Reads bracketed names, such as lines[2][quantity].
 
+part proofs/names
+
 // Splits lines[2][quantity] into "lines", "2" and "quantity". A name that isn't of that form is
 // left whole. No described field has a bracket in its name, so such a name never matches one.
 pub fn split_steps(name: Str) -> List<Str> {
@@ -10,25 +12,68 @@ pub fn split_steps(name: Str) -> List<Str> {
   if steps.any(step => step.has(']')) { [name] } else { steps }
 }
 
+// Whether `inner` is in the group `outer`, as a[b] and a[b][c] are in a.
+pub spec fn is_inside(inner: [u8], outer: [u8]) -> Bool { (outer + ['[']).is_prefix_of(inner) }
+
+// Whether the name at `at` is a group that holds another of the names, or is in one.
+pub spec fn clashes(names: [Str], at: Int) -> Bool {
+  any other in 0..names.size {
+    is_inside(names[other], names[at]) or is_inside(names[at], names[other])
+  }
+}
+
 // Returns for each name whether it's part of a clash, in which one name is used as both a single
 // value and a group. So `a` and `a[b]` both are, if both were sent.
 pub fn find_clashes(names: [Str]) -> List<Bool> {
-  // With a [ at the end of each, a name is inside another if it starts with it and is longer.
-  keys = names.map(name => "{name}[")
+  claim result.size == names.size
+  claim every at in 0..names.size { result[at] == clashes(names, at) }
+
+  // With a [ at the end of each, a name is inside another if its key extends that one's.
+  keys = names.map(name => concat([name, "["]))
   order = List.filled_by(keys.size, i => i).sorted_by(i => keys[i][..])
+  sorted_keys = order.map(i => keys[i][..])
+  is_nested = find_nested(sorted_keys)
 
-  // In that order, each outermost name is followed by its repeats, and then by all that's in it.
-  var is_clashing = List.filled(keys.size, false), start = 0
-  while start < order.size {
-    outermost = keys[order[start]]
-    var end = start + 1
-    while end < order.size and keys[order[end]].starts_with(outermost) { end += 1 }
-    if keys[order[end - 1]] != outermost {
-      for at in start..end { is_clashing[order[at]] = true }
-    }
+  prove every at in 0..keys.size { order.has(at) }
+  prove every k in 0..order.size { is_nested[k] == clashes(names, order[k]) } by {
+    nesting_is_clashing(names, order, sorted_keys, k)
+  }
 
-    start = end
+  var is_clashing = List.filled(keys.size, false)
+  for k, at in order {
+    invariant every done in 0..k { is_clashing[order[done]] == clashes(names, order[done]) }
+
+    is_clashing[at] = is_nested[k]
   }
 
   is_clashing
+}
+
+// Returns for each of the sorted keys whether it extends another, or another extends it.
+fn find_nested(keys: [[u8]]) -> List<Bool> {
+  proved require in_order(keys)
+  claim result.size == keys.size
+  claim every at in 0..keys.size { result[at] == nests(keys, at) }
+
+  // Each outermost key is followed by its repeats, and then by all those that extend it.
+  var is_nested = List<Bool>()
+  while is_nested.size < keys.size {
+    invariant is_nested.size <= keys.size and is_boundary(keys, is_nested.size)
+    invariant every at in 0..is_nested.size { is_nested[at] == nests(keys, at) }
+
+    start = is_nested.size
+    var end = start + 1
+    while end < keys.size and keys[end].starts_with(keys[start]) {
+      invariant start < end <= keys.size
+      invariant every at in start..end { keys[start].is_prefix_of(keys[at]) }
+
+      end += 1
+    }
+
+    proof run_is_closed(keys, start, end)
+    proof run_nests_together(keys, start, end)
+    is_nested.grow_to(end, keys[end - 1].size > keys[start].size)
+  }
+
+  is_nested
 }
