@@ -5,7 +5,7 @@ import ./body { Content, Entry }
 import ./description { Field, Kind, Shape }
 import ./names
 import ./rows
-import ./values { Member, Problem, Value }
+import ./values { Member, Problem, Value, fits, is_complete, members_complete, members_fit }
 
 pub data Form {
   record: List<Member>,
@@ -31,11 +31,32 @@ data Input { at: Size, content: read Content, steps: [Str], is_clashing: Bool }
 data Walk { paths: List<Text?>, errors: List<InputError> }
 
 pub fn decode(fields: [Field], take entries: List<Entry>) -> Form {
+  // The record has the described fields and no others, and each value has its described type.
+  claim members_fit(result.record, fields)
+
+  // A form with no errors lacks nothing that's required.
+  claim if result.errors.is_empty() { members_complete(result.record, fields) }
+
+  // Every input in a clash has that error.
+  claim every at in 0..(old entries).size {
+    if names.clashes((old entries).map(entry => entry.name[..]), at) {
+      has_clash(result.errors, at)
+    }
+  }
+
+  claim result.entries == old entries
+
   is_clashing = names.find_clashes(entries.map(entry => entry.name[..]))
   steps = entries.map(entry => names.split_steps(entry.name))
 
   var walk = Walk { paths: List.filled(entries.size, none), errors: [] }, inputs = List<Input>()
   for at, entry in entries {
+    invariant every done in 0..at {
+      if is_clashing[done] { has_clash(walk.errors, done) }
+    }
+
+    invariant walk.errors.size > 0 or no_clashes(inputs)
+
     if is_clashing[at] {
       walk.errors.push(InputError { input: :entry(at), problem: :clash })
     }
@@ -56,7 +77,25 @@ pub fn decode(fields: [Field], take entries: List<Entry>) -> Form {
   Form { record, entries, paths, errors: in_order }
 }
 
+spec fn has_clash(errors: [InputError], at: Int) -> Bool {
+  any error in errors {
+    error.problem is :clash and error.input is :entry(found) and found == at
+  }
+}
+
+spec fn no_clashes(inputs: [Input]) -> Bool {
+  every input in inputs { not input.is_clashing }
+}
+
+// Whether a part of the walk found nothing wrong with its inputs.
+spec fn is_clean(before: Walk, after: Walk, inputs: [Input]) -> Bool {
+  after.errors.size == before.errors.size and no_clashes(inputs)
+}
+
 fn Walk.value(edit self, shape: Shape, inputs: [Input], place: Place) -> Value {
+  claim (old @errors).is_prefix_of(@errors) and fits(result, shape)
+  claim if is_clean(old self, self, inputs) { is_complete(result, shape) }
+
   match shape {
     :single(kind, is_required) => @single(kind, is_required, inputs, place)
     :record(fields) => :record(@members(fields, inputs, place))
@@ -71,7 +110,10 @@ fn Walk.members(edit self, fields: [Field], inputs: [Input], place: Place) -> Li
   }
 
   var members = List<Member>()
-  for field in fields {
+  for done, field in fields {
+    invariant (old @errors).is_prefix_of(@errors) and members_fit(members, fields[..done])
+    invariant if is_clean(old self, self, inputs) { members_complete(members, fields[..done]) }
+
     inside = inputs.filter(input => input.steps.first() == field.name[..]).map(step_down)
     value = @value(field.shape, inside, place.child(field.name, field.name))
     members.push(Member { name: field.name, value })
@@ -87,12 +129,25 @@ fn Walk.items(
   inputs: [Input],
   place: Place,
 ) -> List<Value> {
+  // However large its row numbers are, a list has no more rows than it has inputs.
+  claim result.size <= inputs.size
+  claim (old @errors).is_prefix_of(@errors) and every item in result { fits(item, row) }
+  claim if is_clean(old self, self, inputs) {
+    (result.size > 0 or not is_required) and every item in result { is_complete(item, row) }
+  }
+
   if is_required and inputs.is_empty() {
     @errors.push(InputError { input: :absent(place), problem: :required })
   }
 
   var numbered = List<Input>(), unnumbered = List<Input>()
-  for input in inputs {
+  for done, input in inputs {
+    invariant (old @errors).is_prefix_of(@errors) and numbered.size + unnumbered.size <= done
+    invariant if no_clashes(inputs) { no_clashes(numbered) and no_clashes(unnumbered) }
+    invariant if is_clean(old self, self, inputs) {
+      numbered.size + unnumbered.size == done and (inputs.size > 0 or not is_required)
+    }
+
     match (input.steps, row) {
       ([step, ..], _) if rows.is_row_number(step) => numbered.push(input)
       // Only a single value may go without a number, as `tags` and `tags[]` do. With a group, an
@@ -105,7 +160,15 @@ fn Walk.items(
 
   var items = List<Value>()
   numbers = numbered.map(input => input.steps[0])
+  spec sorted_out = @errors.size
   for positions in rows.group(numbers) {
+    invariant (old @errors).is_prefix_of(@errors) and every item in items { fits(item, row) }
+    invariant if is_clean(old self, self, inputs) {
+      every item in items { is_complete(item, row) }
+    }
+
+    invariant @errors.size >= sorted_out
+
     inside = positions.map(at => step_down(numbered[at]))
     items.push(@value(row, inside, place.child(numbers[positions[0]], "{items.size}")))
   }
@@ -118,8 +181,16 @@ fn Walk.items(
 }
 
 fn Walk.single(edit self, kind: Kind, is_required: Bool, inputs: [Input], place: Place) -> Value {
+  claim (old @errors).is_prefix_of(@errors) and fits(result, :single(kind, is_required))
+  claim if is_clean(old self, self, inputs) { is_complete(result, :single(kind, is_required)) }
+  claim if kind is :checkbox and inputs.is_empty() { result is :checkbox(false) }
+
   var value = values.blank(kind), is_rejected = false
   for input in inputs {
+    invariant (old @errors).is_prefix_of(@errors)
+    invariant values.has_kind(value, kind) or (value is :empty and kind is not :checkbox)
+    invariant if is_rejected { not is_clean(old self, self, inputs) }
+
     @paths[input.at] = place.path
     read = read_input(kind, input, inputs.size) catch problem {
       @reject(input, place, problem)

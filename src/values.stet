@@ -3,7 +3,7 @@
 import time
 import unicode
 import ./body { Content }
-import ./description { Kind, Places }
+import ./description { Field, Kind, Places, Shape }
 
 pub type Value =
   | empty  // The input was left blank, wasn't sent, or has an error.
@@ -20,6 +20,51 @@ pub type Value =
 pub data Amount { units: Int, places: Places }
 
 pub data Member { name: Text, value: Value }
+
+// Whether a value has the described shape all the way down. A single value may be empty.
+pub spec fn fits(value: Value, shape: Shape) -> Bool {
+  match shape {
+    :single(kind, _) => value is :empty or has_kind(value, kind)
+    :record(fields) => value is :record(members) and members_fit(members, fields)
+    :list(row, _) => value is :list(items) and every item in items { fits(item, row) }
+  }
+}
+
+// Whether a record has the described fields, and no others.
+pub spec fn members_fit(members: [Member], fields: [Field]) -> Bool {
+  members.size == fields.size and every i in 0..fields.size {
+    members[i].name == fields[i].name and fits(members[i].value, fields[i].shape)
+  }
+}
+
+pub spec fn has_kind(value: Value, kind: Kind) -> Bool {
+  match kind {
+    :text => value is :text(_)
+    :integer => value is :integer(_)
+    :decimal(places) => value is :decimal(amount) and amount.places == places
+    :date => value is :date(_)
+    :choice(options) => value is :text(text) and options.has(text)
+    :checkbox => value is :checkbox(_)
+    :file => value is :file(_)
+  }
+}
+
+// Whether all that's required is there, and each checkbox is either checked or unchecked.
+pub spec fn is_complete(value: Value, shape: Shape) -> Bool {
+  match shape {
+    :single(:checkbox, is_required) => value is :checkbox(is_on) and (is_on or not is_required)
+    :single(kind, is_required) => has_kind(value, kind) or not is_required
+    :record(fields) => value is :record(members) and members_complete(members, fields)
+    :list(row, is_required) => value is :list(items)
+      and (items.size > 0 or not is_required)
+      and every item in items { is_complete(item, row) }
+  }
+}
+
+pub spec fn members_complete(members: [Member], fields: [Field]) -> Bool {
+  members.size == fields.size
+    and every i in 0..fields.size { is_complete(members[i].value, fields[i].shape) }
+}
 
 // What can be wrong with an input. A case's name is its code in Go, and its message is worded to be
 // shown beside the input.
@@ -52,6 +97,8 @@ pub fn Value.is_blank(self) -> Bool { self is :empty | :checkbox(false) }
 
 // Reads the content of the entry at position `at`.
 pub fn read_value(kind: Kind, content: Content, at: Size) -> Value fails Problem {
+  claim if succeeds { result is :empty or has_kind(result, kind) }
+
   :text(bytes) = content else {
     if kind is not :file { fail :unexpected_file }
     return :file(at)
