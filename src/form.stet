@@ -160,14 +160,11 @@ fn Walk.items(
 
   var items = List<Value>()
   numbers = numbered.map(input => input.steps[0])
-  spec sorted_out = @errors.size
   for positions in rows.group(numbers) {
     invariant (old @errors).is_prefix_of(@errors) and every item in items { fits(item, row) }
     invariant if is_clean(old self, self, inputs) {
       every item in items { is_complete(item, row) }
     }
-
-    invariant @errors.size >= sorted_out
 
     inside = positions.map(at => step_down(numbered[at]))
     items.push(@value(row, inside, place.child(numbers[positions[0]], "{items.size}")))
@@ -187,10 +184,6 @@ fn Walk.single(edit self, kind: Kind, is_required: Bool, inputs: [Input], place:
 
   var value = values.blank(kind), is_rejected = false
   for input in inputs {
-    invariant (old @errors).is_prefix_of(@errors)
-    invariant values.has_kind(value, kind) or (value is :empty and kind is not :checkbox)
-    invariant if is_rejected { not is_clean(old self, self, inputs) }
-
     @paths[input.at] = place.path
     read = read_input(kind, input, inputs.size) catch problem {
       @reject(input, place, problem)

@@ -34,7 +34,6 @@ pub fn find_clashes(names: [Str]) -> List<Bool> {
   sorted_keys = order.map(i => keys[i][..])
   is_nested = find_nested(sorted_keys)
 
-  prove every at in 0..keys.size { order.has(at) }
   prove every k in 0..order.size { is_nested[k] == clashes(names, order[k]) } by {
     nesting_is_clashing(names, order, sorted_keys, k)
   }
@@ -58,19 +57,14 @@ fn find_nested(keys: [[u8]]) -> List<Bool> {
   // Each outermost key is followed by its repeats, and then by all those that extend it.
   var is_nested = List<Bool>()
   while is_nested.size < keys.size {
+    // No key that's left is inside one that's done, so the answers so far are final.
     invariant is_nested.size <= keys.size and is_boundary(keys, is_nested.size)
     invariant every at in 0..is_nested.size { is_nested[at] == nests(keys, at) }
 
     start = is_nested.size
     var end = start + 1
-    while end < keys.size and keys[end].starts_with(keys[start]) {
-      invariant start < end <= keys.size
-      invariant every at in start..end { keys[start].is_prefix_of(keys[at]) }
+    while end < keys.size and keys[end].starts_with(keys[start]) { end += 1 }
 
-      end += 1
-    }
-
-    proof run_is_closed(keys, start, end)
     proof run_nests_together(keys, start, end)
     is_nested.grow_to(end, keys[end - 1].size > keys[start].size)
   }

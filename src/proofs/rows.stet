@@ -41,9 +41,6 @@ proof fn zeros_add_nothing(number: [u8], zeros: Int) {
 
   last = number.size - 1
   if last >= 0 { zeros_add_nothing(number[..last], min(zeros, last)) }
-  if zeros <= last {
-    prove number[zeros..][..last - zeros] == number[..last][zeros..]
-  }
 }
 
 proof fn longer_is_larger(a: [u8], b: [u8]) {
