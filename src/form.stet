@@ -25,7 +25,7 @@ pub type Source = entry(Size) | absent(Place)
 pub data Place { name: Text, path: Text }
 
 // An entry on its way down the description, with the steps of its name that are still to be taken.
-data Input { at: Size, content: read Content, steps: [Str], is_clashing: Bool }
+data Input { at: Size, name: Str, content: read Content, steps: [Str], is_clashing: Bool }
 
 // What the walk notes about the entries, beside the value that it returns.
 data Walk { paths: List<Text?>, errors: List<InputError> }
@@ -64,6 +64,7 @@ pub fn decode(fields: [Field], take entries: List<Entry>) -> Form {
     if description.has_field(fields, steps[at]) {
       inputs.push(Input {
         at,
+        name: entry.name,
         content: entry.content,
         steps: steps[at],
         is_clashing: is_clashing[at],
@@ -105,6 +106,9 @@ fn Walk.value(edit self, shape: Shape, inputs: [Input], place: Place) -> Value {
 
 // A record is built even if none of its inputs were sent, since it may hold only checkboxes.
 fn Walk.members(edit self, fields: [Field], inputs: [Input], place: Place) -> List<Member> {
+  claim (old @errors).is_prefix_of(@errors) and members_fit(result, fields)
+  claim if is_clean(old self, self, inputs) { members_complete(result, fields) }
+
   for input in inputs {
     if input.steps.is_empty() { @reject(input, place, :not_a_group) }
   }
@@ -115,7 +119,7 @@ fn Walk.members(edit self, fields: [Field], inputs: [Input], place: Place) -> Li
     invariant if is_clean(old self, self, inputs) { members_complete(members, fields[..done]) }
 
     inside = inputs.filter(input => input.steps.first() == field.name[..]).map(step_down)
-    value = @value(field.shape, inside, place.child(field.name, field.name))
+    value = @value(field.shape, inside, place.field(field.name))
     members.push(Member { name: field.name, value })
   }
 
@@ -167,11 +171,11 @@ fn Walk.items(
     }
 
     inside = positions.map(at => step_down(numbered[at]))
-    items.push(@value(row, inside, place.child(numbers[positions[0]], "{items.size}")))
+    items.push(@value(row, inside, place.row(items.size, inside[0])))
   }
 
   for input in unnumbered {
-    items.push(@value(row, [input], place.child("", "{items.size}")))
+    items.push(@value(row, [input], place.row(items.size, input)))
   }
 
   items
@@ -225,7 +229,14 @@ fn Walk.reject(edit self, input: Input, place: Place, problem: Problem) {
 
 fn step_down(input: Input) -> Input { Input { ..input, steps: input.steps[1..] } }
 
-fn Place.child(self, sent_step: Str, path_step: Str) -> Place {
-  if @path.is_empty() { return Place { name: sent_step, path: path_step } }
-  Place { name: "{@name}[{sent_step}]", path: "{@path}[{path_step}]" }
+fn Place.field(self, name: Str) -> Place {
+  if @path.is_empty() { return Place { name, path: name } }
+  Place { name: "{@name}[{name}]", path: "{@path}[{name}]" }
+}
+
+// A row takes its whole name from its first input. If it built on the list's name, one outer number
+// with a megabyte of leading zeros would be copied for every row inside it.
+fn Place.row(self, position: Size, first: Input) -> Place {
+  steps_size = first.steps.sum(step => step.size + "[]".size)
+  Place { name: first.name[..first.name.size - steps_size], path: "{@path}[{position}]" }
 }

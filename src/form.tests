@@ -163,3 +163,11 @@ test "lists nest" {
   expect form.shown() == "(g=[[1 2] [3 _]])"
   expect form.faults() == ["g[8][6] g[1][1] not_a_number"]
 }
+
+test "an inner row is named as its own inputs were" {
+  fields = [field("a", :list(:record(order()), false))]
+  expect submit(fields, "a[001][lines][0][gift]=on&a[1][lines][1][gift]=on").faults() == [
+    "a[001][lines][0][n] a[0][lines][0][n] required",
+    "a[1][lines][1][n] a[0][lines][1][n] required",
+  ]
+}

@@ -57,6 +57,14 @@ func TestLargePaddingAmongManyRows(t *testing.T) {
 	expectCounts(t, urlEncoded, padded+body, count, 0)
 }
 
+func TestLargePaddingAboveManyRows(t *testing.T) {
+	body, count := fill(func(i int) string { return fmt.Sprintf("a[1][%d][gift]=on&", i) })
+	padded := "a[" + strings.Repeat("0", largeBytes) + "1][0][price]=1&"
+	form, err := mustNew(t, Group{"a": List{Of: order["lines"]}}).Decode(urlEncoded, []byte(padded+body))
+	expectEqual(t, err, ErrInvalid)
+	expectEqual(t, len(form.Errors), count) // Each row lacks its quantity.
+}
+
 func TestLargeDepth(t *testing.T) {
 	expectCounts(t, urlEncoded, "lines[0][quantity]"+strings.Repeat("[]", largeBytes/2)+"=1", 1, 1)
 }
