@@ -14,3 +14,28 @@
 5. Each error points at the input that caused it, even after rows were renumbered.
 6. I get back every entry as it was sent, in order, so nobody has to type anything twice.
 7. A checkbox that wasn't sent is unchecked.
+
+## Other rules
+- A name with a stray bracket, such as `a[b` or `a[b]c`, matches no field, so it's ignored.
+- Every entry in a clash gets that error and no other, and gives no value.
+- A group that's sent for a single value, or a single value for a group, is an error.
+- A single value that's sent twice is an error on both entries, even if they agree. A checkbox may
+  repeat, and is checked if any copy is, so a page can pair it with a hidden input.
+- A checkbox is checked by `on`, `1`, `true` or `yes`, and unchecked by `off`, `0`, `false` or `no`,
+  in any case. Other words are errors. A required checkbox has to be checked.
+- An input with only white space is blank. Numbers, dates and checkboxes may have it around them,
+  text keeps it, and a choice has to match exactly.
+- A number has an optional sign and a `.` for its point, with no exponent or separators. Zeros past
+  its places are fine, so `7.0` is an integer. Its units have to fit in 64 bits.
+- A row number has only digits, and `7` and `007` are the same row. Anything else in its place is
+  an error, and so is `[]` in a list of groups or of lists.
+- Rows with no number follow the numbered ones, in the order that they were sent.
+- A row exists if any of its described inputs was sent, even blank. So a row that has only unchecked
+  checkboxes or empty file inputs needs a hidden, described input to be kept.
+- A required list needs one row. A group is always in the record, so its required fields are
+  required even if none of it was sent.
+- A multipart file input that was left empty counts as not sent, and isn't among the entries.
+- A value that isn't UTF-8 is an error of its input. A name that isn't UTF-8, a stray `%` in a
+  URL-encoded body, or broken multipart syntax fails the whole body.
+- A URL-encoded body is read as UTF-8, whatever its `charset` says, and only `&` separates its pairs.
+- A description is refused if it nests deeper than the JSON reader allows, about 125 groups.

@@ -1,0 +1,39 @@
+package nestform_test
+
+import (
+	"errors"
+	"fmt"
+	"log"
+
+	"nestform"
+)
+
+// This is the example in README.md.
+func Example() {
+	decoder, err := nestform.New(nestform.Group{
+		"customer": nestform.Text{Required: true},
+		"lines": nestform.List{Of: nestform.Group{
+			"quantity": nestform.Integer{Required: true},
+			"gift":     nestform.Checkbox{},
+		}},
+	})
+	if err != nil {
+		log.Fatal(err)
+	}
+
+	body := "customer=Ann&is_admin=1&lines[2][quantity]=1&lines[2][gift]=on&lines[70][quantity]=two"
+	form, err := decoder.Decode("application/x-www-form-urlencoded", []byte(body))
+	if errors.Is(err, nestform.ErrInvalid) {
+		fault := form.Errors[0]
+		fmt.Println(fault.Name, fault.Message)
+		fmt.Println(fault.Path, "was", form.Inputs()[fault.Path].Text)
+	} else if err != nil {
+		log.Fatal(err)
+	}
+	fmt.Println(form.Record)
+
+	// Output:
+	// lines[70][quantity] must be a number
+	// lines[1][quantity] was two
+	// map[customer:Ann lines:[map[gift:true quantity:1] map[gift:false quantity:<nil>]]]
+}
