@@ -108,6 +108,11 @@ func TestEmptyBody(t *testing.T) {
 	expectEqual(t, form.Record, Record{"agree": false, "none": Record{}})
 }
 
+func TestAChoiceMayHaveNoOptions(t *testing.T) {
+	form, _ := mustNew(t, Group{"card": Choice{}}).Decode(urlEncoded, []byte("card=visa"))
+	expectEqual(t, form.Errors, []Error{{"card", "card", 0, "not_a_choice", "isn't one of the choices"}})
+}
+
 func TestBodiesThatCantBeRead(t *testing.T) {
 	for contentType, want := range map[string]error{
 		"":                                ErrUnsupportedType,

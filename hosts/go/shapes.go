@@ -56,11 +56,15 @@ func (s Text) describe() any     { return single("text", s.Required) }
 func (s Integer) describe() any  { return single("integer", s.Required) }
 func (s Decimal) describe() any  { return single(object{"decimal": s.Places}, s.Required) }
 func (s Date) describe() any     { return single("date", s.Required) }
-func (s Choice) describe() any   { return single(object{"choice": s.Options}, s.Required) }
 func (s Checkbox) describe() any { return single("checkbox", s.Required) }
 func (s File) describe() any     { return single("file", s.Required) }
 func (s Group) describe() any    { return object{"record": s.fields()} }
 func (s List) describe() any     { return object{"list": []any{describe(s.Of), s.Required}} }
+
+func (s Choice) describe() any {
+	options := append([]string{}, s.Options...) // A nil slice would be written as null.
+	return single(object{"choice": options}, s.Required)
+}
 
 // fields sorts the names, so that errors come in the same order in every run.
 func (s Group) fields() []any {
