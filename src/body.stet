@@ -17,15 +17,6 @@ pub data File { name: Text, content_type: Text, bytes: List<u8> }
 // Why a body can't be read at all. A browser never sends such a body for a UTF-8 page.
 pub type BadBody = unsupported_type | malformed(Text)
 
-BadBody is Shown {
-  fn text(self) -> Text {
-    match self {
-      :unsupported_type => "the content type isn't that of a form"
-      :malformed(why) => "the form is malformed: {why}"
-    }
-  }
-}
-
 // Returns the body's entries in the order that they were sent.
 pub fn read_entries(content_type: Str, body: [u8]) -> List<Entry> {
   media_type = content_type.cut(';').0.trim()

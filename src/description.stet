@@ -21,10 +21,6 @@ pub type Places = Int where 0 <= it <= 18
 
 pub data BadDescription { why: Text }
 
-BadDescription is Shown {
-  fn text(self) -> Text { "the description is invalid: {@why}" }
-}
-
 // Reads the top-level fields from JSON. The JSON reader limits how deeply they nest, and so how
 // deep any recursion over them goes.
 pub fn parse(text: Str) -> List<Field> {
