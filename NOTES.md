@@ -16,7 +16,8 @@
 7. A checkbox that wasn't sent is unchecked.
 
 ## Other rules
-- A name with a stray bracket, such as `a[b` or `a[b]c`, matches no field, so it's ignored.
+- A name with a stray bracket, such as `a[b` or `a[b]c`, matches no field and clashes with nothing,
+  so it's ignored.
 - Every entry in a clash gets that error and no other, and gives no value.
 - A group that's sent for a single value, or a single value for a group, is an error.
 - A single value that's sent twice is an error on both entries, even if they agree. A checkbox may

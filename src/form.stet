@@ -39,15 +39,15 @@ pub fn decode(fields: [Field], take entries: List<Entry>) -> Form {
 
   // Every input in a clash has that error.
   claim every at in 0..(old entries).size {
-    if names.clashes((old entries).map(entry => entry.name[..]), at) {
+    if names.clashes((old entries).map(entry => names.split_steps(entry.name)), at) {
       has_clash(result.errors, at)
     }
   }
 
   claim result.entries == old entries
 
-  is_clashing = names.find_clashes(entries.map(entry => entry.name[..]))
   steps = entries.map(entry => names.split_steps(entry.name))
+  is_clashing = names.find_clashes(steps)
 
   var walk = Walk { paths: List.filled(entries.size, none), errors: [] }, inputs = List<Input>()
   for at, entry in entries {

@@ -93,6 +93,11 @@ test "a name can't be both a value and a group, whichever comes first" {
   expect form.record == submit(profile(), "").record
 }
 
+test "a name with a stray bracket doesn't spoil the field that it starts like" {
+  form = submit(profile(), "name=Ann&{each("name[b", "name[b]c", "name[")}=1")
+  expect form.record == submit(profile(), "name=Ann").record and form.errors.is_empty()
+}
+
 test "a value and a group can't stand in for each other" {
   expect submit(profile(), "name[first]=Ann&home=Oslo").faults()
     == ["name[first] name not_single", "home home not_a_group"]

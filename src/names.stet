@@ -12,11 +12,14 @@ pub fn split_steps(name: Str) -> List<Str> {
   if steps.any(step => step.has(']')) { [name] } else { steps }
 }
 
-// Whether `inner` is in the group `outer`, as a[b] and a[b][c] are in a.
-pub spec fn is_inside(inner: [u8], outer: [u8]) -> Bool { (outer + ['[']).is_prefix_of(inner) }
+// Whether `inner` is in the group `outer`, as a[b] and a[b][c] are in a. Each is a name's steps.
+pub spec fn is_inside(inner: [Str], outer: [Str]) -> Bool {
+  if inner.size == 0 or outer.size == 0 { return inner.size > 0 }
+  inner[0] == outer[0] and is_inside(inner[1..], outer[1..])
+}
 
 // Whether the name at `at` is a group that holds another of the names, or is in one.
-pub spec fn clashes(names: [Str], at: Int) -> Bool {
+pub spec fn clashes(names: [List<Str>], at: Int) -> Bool {
   any other in 0..names.size {
     is_inside(names[other], names[at]) or is_inside(names[at], names[other])
   }
@@ -24,12 +27,11 @@ pub spec fn clashes(names: [Str], at: Int) -> Bool {
 
 // Returns for each name whether it's part of a clash, in which one name is used as both a single
 // value and a group. So `a` and `a[b]` both are, if both were sent.
-pub fn find_clashes(names: [Str]) -> List<Bool> {
+pub fn find_clashes(names: [List<Str>]) -> List<Bool> {
   claim result.size == names.size
   claim every at in 0..names.size { result[at] == clashes(names, at) }
 
-  // With a [ at the end of each, a name is inside another if its key extends that one's.
-  keys = names.map(name => concat([name, "["]))
+  keys = names.map(steps => clash_key(steps))
   order = List.filled_by(keys.size, i => i).sorted_by(i => keys[i][..])
   sorted_keys = order.map(i => keys[i][..])
   is_nested = find_nested(sorted_keys)
@@ -46,6 +48,24 @@ pub fn find_clashes(names: [Str]) -> List<Bool> {
   }
 
   is_clashing
+}
+
+// No UTF-8 text has this byte. A [ wouldn't do, since a step has one if its name was left whole.
+const end_of_step: u8 = 0xff
+
+// Joins a name's steps, so that a name is inside another if its key extends that one's.
+fn clash_key(steps: [Str]) -> List<u8> {
+  claim result == key_of(steps)
+
+  var key = List<u8>()
+  for done, step in steps {
+    invariant key + key_of(steps[done..]) == key_of(steps)
+
+    key.extend(step)
+    key.push(end_of_step)
+  }
+
+  key
 }
 
 // Returns for each of the sorted keys whether it extends another, or another extends it.

@@ -11,7 +11,9 @@ test "a name with a stray bracket is left whole" {
   expect split_steps(name) == [name]
 }
 
-test find_clashes {
+fn clashing(names: [Str]) -> List<Bool> { find_clashes(names.map(name => split_steps(name))) }
+
+test clashing {
   ["a", "a[b]"]               => [true, true]
   ["a[b]", "a"]               => [true, true]
   ["a", "a[]"]                => [true, true]
@@ -20,4 +22,9 @@ test find_clashes {
   ["a", "aB", "a[c]"]         => [true, false, true]
   ["a[1]", "a[10][b]"]        => [false, false]
   ["a[b][c]", "a[d]", "a[b]"] => [true, false, true]
+}
+
+test "a name with a stray bracket clashes with nothing" {
+  stray = each("a[", "a[b", "a[b]c", "a[b][", "a[b][c", "a[b[c]]", "a[b]]")
+  expect clashing([stray, each("a", "a[b]", "{stray}[c]")]) == [false, false]
 }
