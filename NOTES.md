@@ -30,6 +30,8 @@
   its places are fine, so `7.0` is an integer. Its units have to fit in 64 bits.
 - A row number has only digits, and `7` and `007` are the same row. Anything else in its place is
   an error, and so is `[]` in a list of groups or of lists.
+- A row clashes under any spelling, as in `lines[7]=1&lines[007][n]=2`. Only a described list has
+  rows, so anywhere else `7` and `007` are different names.
 - Rows with no number follow the numbered ones, in the order that they were sent.
 - A row exists if any of its described inputs was sent, even blank. So a row that has only unchecked
   checkboxes or empty file inputs needs a hidden, described input to be kept.

@@ -63,3 +63,12 @@ fn Shape.describes(self, steps: [Str]) -> Bool {
     :list(row, _) => steps.is_empty() or row.describes(steps[1..])
   }
 }
+
+// Returns the shape of what a step leads to, which is a record's field or any row of a list.
+pub fn Shape.inside(self, step: Str) -> read Shape? {
+  match self {
+    :single(_, _) => none
+    :record(fields) => fields.first_where(field => field.name == step)?.shape
+    :list(row, _) => row
+  }
+}

@@ -39,7 +39,11 @@ pub fn decode(fields: [Field], take entries: List<Entry>) -> Form {
 
   // Every input in a clash has that error.
   claim every at in 0..(old entries).size {
-    if names.clashes((old entries).map(entry => names.split_steps(entry.name)), at) {
+    if names.clashes(
+      :record(fields),
+      (old entries).map(entry => names.split_steps(entry.name)),
+      at,
+    ) {
       has_clash(result.errors, at)
     }
   }
@@ -47,7 +51,7 @@ pub fn decode(fields: [Field], take entries: List<Entry>) -> Form {
   claim result.entries == old entries
 
   steps = entries.map(entry => names.split_steps(entry.name))
-  is_clashing = names.find_clashes(steps)
+  is_clashing = names.find_clashes(:record(fields), steps)
 
   var walk = Walk { paths: List.filled(entries.size, none), errors: [] }, inputs = List<Input>()
   for at, entry in entries {

@@ -132,6 +132,18 @@ test "two spellings of a number are one row" {
     == ["lines[1][n] lines[0][n] repeated", "lines[01][n] lines[0][n] repeated"]
 }
 
+test "two spellings of a number can clash" {
+  form = submit(order(), each("lines[7]=1&lines[007][n]=2", "lines[7][n]=1&lines[07][n][x]=2"))
+  expect form.errors.map(error => error.problem) == [:clash, :clash]
+  expect form.shown() == "(lines=[(n=_ gift=false)])"
+}
+
+test "fields named 7 and 007 are different fields" {
+  fields = [field("7", optional(:text)), field("007", :record([field("a", optional(:text))]))]
+  form = submit([field("x", :record(fields))], "x[7]=1&x[007][a]=2")
+  expect form.shown() == "(x=(7=1 007=(a=2)))" and form.errors.is_empty()
+}
+
 test "a field that isn't described doesn't make a row" {
   form = submit(order(), "lines[0][price]=0&lines[1][n]=1")
   expect form.shown() == "(lines=[(n=1 gift=false)])" and form.paths == [none, "lines[0][n]"]

@@ -2,6 +2,9 @@
 
 part proofs/names
 
+import ./description { Shape }
+import ./rows
+
 // Splits lines[2][quantity] into "lines", "2" and "quantity". A name that isn't of that form is
 // left whole. No described field has a bracket in its name, so such a name never matches one.
 pub fn split_steps(name: Str) -> List<Str> {
@@ -12,37 +15,43 @@ pub fn split_steps(name: Str) -> List<Str> {
   if steps.any(step => step.has(']')) { [name] } else { steps }
 }
 
-// Whether `inner` is in the group `outer`, as a[b] and a[b][c] are in a. Each is a name's steps.
-pub spec fn is_inside(inner: [Str], outer: [Str]) -> Bool {
+// Whether `inner` is in the group `outer`, as a[b] and a[b][c] are in a. Each is a name's steps,
+// and `shape` is what they start from, or none if that isn't described.
+pub spec fn is_inside(shape: Shape?, inner: [Str], outer: [Str]) -> Bool {
   if inner.size == 0 or outer.size == 0 { return inner.size > 0 }
-  inner[0] == outer[0] and is_inside(inner[1..], outer[1..])
+
+  // Only a list has rows. A record may have one field named 7 and another named 007.
+  (inner[0] == outer[0] or shape is some(:list(_, _)) and rows.is_same_row(inner[0], outer[0]))
+    and is_inside(shape?.inside(outer[0]), inner[1..], outer[1..])
 }
 
 // Whether the name at `at` is a group that holds another of the names, or is in one.
-pub spec fn clashes(names: [List<Str>], at: Int) -> Bool {
+pub spec fn clashes(form: Shape, names: [List<Str>], at: Int) -> Bool {
   any other in 0..names.size {
-    is_inside(names[other], names[at]) or is_inside(names[at], names[other])
+    is_inside(form, names[other], names[at]) or is_inside(form, names[at], names[other])
   }
 }
 
 // Returns for each name whether it's part of a clash, in which one name is used as both a single
 // value and a group. So `a` and `a[b]` both are, if both were sent.
-pub fn find_clashes(names: [List<Str>]) -> List<Bool> {
+pub fn find_clashes(form: Shape, names: [List<Str>]) -> List<Bool> {
   claim result.size == names.size
-  claim every at in 0..names.size { result[at] == clashes(names, at) }
+  claim every at in 0..names.size { result[at] == clashes(form, names, at) }
 
-  keys = names.map(steps => clash_key(steps))
+  keys = names.map(steps => clash_key(form, steps))
   order = List.filled_by(keys.size, i => i).sorted_by(i => keys[i][..])
   sorted_keys = order.map(i => keys[i][..])
   is_nested = find_nested(sorted_keys)
 
-  prove every k in 0..order.size { is_nested[k] == clashes(names, order[k]) } by {
-    nesting_is_clashing(names, order, sorted_keys, k)
+  prove every k in 0..order.size { is_nested[k] == clashes(form, names, order[k]) } by {
+    nesting_is_clashing(form, names, order, sorted_keys, k)
   }
 
   var is_clashing = List.filled(keys.size, false)
   for k, at in order {
-    invariant every done in 0..k { is_clashing[order[done]] == clashes(names, order[done]) }
+    invariant every done in 0..k {
+      is_clashing[order[done]] == clashes(form, names, order[done])
+    }
 
     is_clashing[at] = is_nested[k]
   }
@@ -54,18 +63,35 @@ pub fn find_clashes(names: [List<Str>]) -> List<Bool> {
 const end_of_step: u8 = 0xff
 
 // Joins a name's steps, so that a name is inside another if its key extends that one's.
-fn clash_key(steps: [Str]) -> List<u8> {
-  claim result == key_of(steps)
+fn clash_key(form: Shape, steps: [Str]) -> List<u8> {
+  claim result == key_of(form, steps)
 
-  var key = List<u8>()
+  var key = List<u8>(), shape: read Shape? = form
   for done, step in steps {
-    invariant key + key_of(steps[done..]) == key_of(steps)
+    invariant key + key_of(shape, steps[done..]) == key_of(form, steps)
 
-    key.extend(step)
+    prove steps[done..][1..] == steps[done + 1..]
+    prove key_of(shape, steps[done..])
+      == step_key(shape, step) + [end_of_step] + key_of(shape?.inside(step), steps[done + 1..])
+
+    add_step(edit key, shape, step)
     key.push(end_of_step)
+    shape = shape?.inside(step)
   }
 
   key
+}
+
+// Every spelling of a row's number becomes the one with a single leading zero.
+fn add_step(edit key: List<u8>, shape: read Shape?, step: Str) {
+  claim key == old key + step_key(shape, step)
+
+  if shape is some(:list(_, _)) and rows.is_row_number(step) {
+    key.push('0')
+    key.extend(rows.without_zeros(step))
+  } else {
+    key.extend(step)
+  }
 }
 
 // Returns for each of the sorted keys whether it extends another, or another extends it.

@@ -1,3 +1,5 @@
+import ./description { Field }
+
 test split_steps {
   "name"               => ["name"]
   "lines[2][quantity]" => ["lines", "2", "quantity"]
@@ -11,7 +13,11 @@ test "a name with a stray bracket is left whole" {
   expect split_steps(name) == [name]
 }
 
-fn clashing(names: [Str]) -> List<Bool> { find_clashes(names.map(name => split_steps(name))) }
+// Only `grid` and its rows are lists.
+fn clashing(names: [Str]) -> List<Bool> {
+  grid = Field { name: "grid", shape: :list(:list(:record([]), false), false) }
+  find_clashes(:record([grid]), names.map(name => split_steps(name)))
+}
 
 test clashing {
   ["a", "a[b]"]               => [true, true]
@@ -27,4 +33,27 @@ test clashing {
 test "a name with a stray bracket clashes with nothing" {
   stray = each("a[", "a[b", "a[b]c", "a[b][", "a[b][c", "a[b[c]]", "a[b]]")
   expect clashing([stray, each("a", "a[b]", "{stray}[c]")]) == [false, false]
+}
+
+test "a row clashes under any spelling of its number" {
+  (value, group) = each(
+    ("grid[7]", "grid[007][1]"),
+    ("grid[00]", "grid[0][]"),
+    ("grid[07][1][x]", "grid[7][01][x][y]"),
+  )
+
+  expect clashing(each([value, group], [group, value])) == [true, true]
+}
+
+test "zeros count in a step that isn't a row's number" {
+  (value, group) = each(
+    ("7", "007[a]"),
+    ("x[7]", "x[007][a]"),
+    ("grid[1][1][7]", "grid[1][1][007][a]"),
+    ("grid[]", "grid[0][1]"),
+    ("grid[x]", "grid[0x][1]"),
+    ("grid[7]", "grid[70][1]"),
+  )
+
+  expect clashing([value, group]) == [false, false]
 }

@@ -45,8 +45,16 @@ pub fn group(numbers: [Str]) -> List<List<Int>> {
 
 // Without leading zeros, a longer number is larger, and those of one length compare as text.
 fn sort_key(number: [u8]) -> (Int, [u8]) {
-  digits = number[number.skip(0, "0")..]
+  digits = without_zeros(number)
   (digits.size, digits)
 }
 
-spec fn value(number: [u8]) -> Int { value_of_digits(number, 10) }
+// Drops a number's leading zeros, which leaves nothing of 0 itself.
+pub fn without_zeros(number: [u8]) -> [u8] { number[number.skip(0, "0")..] }
+
+// Whether two steps are spellings of one row number, as 7 and 007 are.
+pub spec fn is_same_row(a: Str, b: Str) -> Bool {
+  is_row_number(a) and is_row_number(b) and value(a) == value(b)
+}
+
+pub spec fn value(number: [u8]) -> Int { value_of_digits(number, 10) }

@@ -60,6 +60,8 @@ fn spell(name: Name) -> Text {
   }
 }
 
+fn unpadded(name: Name) -> Text { spell(name).replace(Row.padded.spelled, Row.nine.spelled) }
+
 // Returns the different row numbers that `ids` or `rows` was sent with, smallest first.
 fn ranks(all: [Sent], is_ids: Bool) -> List<Int> {
   [0, 1, 2, 3].filter(rank => all.any(sent => match sent.name {
@@ -90,8 +92,8 @@ fn positions_at(all: [Sent], wanted: Str) -> List<Int> {
 }
 
 fn problem(all: [Sent], at: Size) -> Str? {
-  (sent, name) = (all[at], spell(all[at].name))
-  others = all.map(other => spell(other.name))
+  (sent, name) = (all[at], unpadded(all[at].name))
+  others = all.map(other => unpadded(other.name))
   if others.any(other => other.starts_with("{name}[") or name.starts_with("{other}[")) {
     return "clash"
   }

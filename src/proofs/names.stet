@@ -34,8 +34,24 @@ proof fn run_nests_together(keys: [[u8]], start: Int, end: Int) {
   prove keys[end - 1].size > keys[start].size or keys[end - 1] == keys[start]
 }
 
-spec fn key_of(steps: [Str]) -> [u8] {
-  if steps.size == 0 { [] } else { steps[0].bytes + [end_of_step] + key_of(steps[1..]) }
+spec fn key_of(shape: Shape?, steps: [Str]) -> [u8] {
+  if steps.size == 0 { return [] }
+  step_key(shape, steps[0]) + [end_of_step] + key_of(shape?.inside(steps[0]), steps[1..])
+}
+
+spec fn step_key(shape: Shape?, step: Str) -> [u8] {
+  is_row = shape is some(:list(_, _)) and rows.is_row_number(step)
+  if is_row { ['0'] + rows.without_zeros(step) } else { step.bytes }
+}
+
+proof fn step_keys_agree(shape: Shape?, a: Str, b: Str) {
+  claim (step_key(shape, a) == step_key(shape, b))
+    == (a == b or shape is some(:list(_, _)) and rows.is_same_row(a, b))
+  claim not step_key(shape, a).has(end_of_step) and not step_key(shape, b).has(end_of_step)
+
+  text_has_no_end(a)
+  text_has_no_end(b)
+  if rows.is_row_number(a) and rows.is_row_number(b) { rows.zeros_are_only_spelling(a, b) }
 }
 
 proof fn text_has_no_end(text: [u8]) {
@@ -55,32 +71,36 @@ proof fn first_steps_decide(a: [u8], a_rest: [u8], b: [u8], b_rest: [u8]) {
   prove if extends(long, short) { a.size == b.size }
 }
 
-proof fn extending_is_being_inside(inner: [Str], outer: [Str]) {
-  claim extends(key_of(inner), key_of(outer)) == is_inside(inner, outer)
+proof fn extending_is_being_inside(shape: Shape?, inner: [Str], outer: [Str]) {
+  claim extends(key_of(shape, inner), key_of(shape, outer)) == is_inside(shape, inner, outer)
   decreases inner.size
 
   if inner.size > 0 and outer.size > 0 {
-    text_has_no_end(inner[0])
-    text_has_no_end(outer[0])
-    first_steps_decide(inner[0], key_of(inner[1..]), outer[0], key_of(outer[1..]))
-    extending_is_being_inside(inner[1..], outer[1..])
+    step_keys_agree(shape, inner[0], outer[0])
+    first_steps_decide(
+      step_key(shape, inner[0]),
+      key_of(shape?.inside(inner[0]), inner[1..]),
+      step_key(shape, outer[0]),
+      key_of(shape?.inside(outer[0]), outer[1..]),
+    )
+    extending_is_being_inside(shape?.inside(outer[0]), inner[1..], outer[1..])
   }
 }
 
-proof fn nesting_is_clashing(names: [List<Str>], order: [Int], keys: [[u8]], k: Int) {
+proof fn nesting_is_clashing(form: Shape, names: [List<Str>], order: [Int], keys: [[u8]], k: Int) {
   require 0 <= k < order.size, keys.size == order.size
   require every j in 0..order.size {
-    0 <= order[j] < names.size and keys[j] == key_of(names[order[j]])
+    0 <= order[j] < names.size and keys[j] == key_of(form, names[order[j]])
   }
 
   require every at in 0..names.size { order.has(at) }
-  claim nests(keys, k) == clashes(names, order[k])
+  claim nests(keys, k) == clashes(form, names, order[k])
 
   prove every j in 0..order.size {
-    extends(keys[j], keys[k]) == is_inside(names[order[j]], names[order[k]])
-      and extends(keys[k], keys[j]) == is_inside(names[order[k]], names[order[j]])
+    extends(keys[j], keys[k]) == is_inside(form, names[order[j]], names[order[k]])
+      and extends(keys[k], keys[j]) == is_inside(form, names[order[k]], names[order[j]])
   } by {
-    extending_is_being_inside(names[order[j]], names[order[k]])
-    extending_is_being_inside(names[order[k]], names[order[j]])
+    extending_is_being_inside(form, names[order[j]], names[order[k]])
+    extending_is_being_inside(form, names[order[k]], names[order[j]])
   }
 }

@@ -34,6 +34,14 @@ proof fn keys_order(a: Str, b: Str) {
   if short_a.size == short_b.size { text_order_is_numeric(short_a, short_b) }
 }
 
+pub proof fn zeros_are_only_spelling(a: Str, b: Str) {
+  require is_row_number(a), is_row_number(b)
+  claim (without_zeros(a) == without_zeros(b)) == is_same_row(a, b)
+
+  keys_order(a, b)
+  keys_order(b, a)
+}
+
 proof fn zeros_add_nothing(number: [u8], zeros: Int) {
   require 0 <= zeros <= number.size, every at in 0..zeros { number[at] == '0' }
   claim value(number[zeros..]) == value(number)
