@@ -39,6 +39,6 @@
   required even if none of it was sent.
 - A multipart file input that was left empty counts as not sent, and isn't among the entries.
 - A value that isn't UTF-8 is an error of its input. A name that isn't UTF-8, a stray `%` in a
-  URL-encoded body, or broken multipart syntax fails the whole body.
+  URL-encoded body, broken multipart syntax or a part with an empty name fails the whole body.
 - A URL-encoded body is read as UTF-8, whatever its `charset` says, and only `&` separates its pairs.
 - A description is refused if it nests deeper than the JSON reader allows, about 125 groups.

@@ -82,3 +82,9 @@ test "a multipart body that's cut short or has no boundary is refused" {
   expect read_entries(multipart_type, "") fails BadBody.malformed(_)
   expect read_entries("multipart/form-data", "--XyZ--\r\n") fails BadBody.malformed(_)
 }
+
+test "a part needs a name, though a URL-encoded pair doesn't" {
+  expect read_parts([
+    each(text_part("", "1"), file_part("", "p.png", "1")),
+  ]) fails BadBody.malformed(_)
+}

@@ -1,0 +1,394 @@
+// Compares the decoder with a slow model on random descriptions and bodies, in both encodings. The
+// model is given each name's steps, and works out each entry's fate from the whole flat list. It
+// shares no code with the library.
+
+import json
+import random { Rng }
+import ../nestform
+import ../src/body { BadBody }
+import ../src/description { Field, Kind, Shape }
+import ../src/form { Form }
+import ../src/values { Problem, Value }
+
+// There are only a few of each, so that entries often meet. Two of the names look like one row.
+const field_names: List<Text> = ["a", "ab", "7", "007"]
+
+const row_ranks: List<(Text, Int)> = [
+  ("0", 0),
+  ("00", 0),
+  ("7", 1),
+  ("007", 1),
+  ("10", 2),
+  ("99999999999999999999", 3),
+]
+
+type Typed = good | blank | off | word | upload
+
+// A stray ending, such as "[b", follows the steps.
+data Sent { steps: List<Text>, stray: Text, typed: Typed }
+data Submission { form: Shape, all: List<Sent> }
+
+// Where a name leads. A row's step is its rank, so that every spelling of it is the same.
+type Step = field(Text) | row(Int)
+data Target { address: List<Step>, shape: Shape, misfit: Problem? }
+
+const first_unnumbered_rank = 100
+
+fn rank(step: Str) -> Int? { row_ranks.first_where(((spelled, _)) => spelled == step)?.1 }
+
+fn spell(steps: [Text]) -> Text { steps[0] + steps[1..].map(step => "[{step}]").join("") }
+
+// Follows the name at `at`, and returns none if it isn't described.
+fn Submission.target(self, at: Size) -> Target? {
+  var shape = @form, address = List<Step>(), misfit: Problem? = none, stopped: Shape? = none
+  steps = @all[at].steps
+  if not @all[at].stray.is_empty() { return none }
+  for i, step in steps {
+    match copy shape {
+      :single(_, _) => {
+        misfit = misfit else :not_single
+        break
+      }
+      :record(fields) => {
+        shape = (try fields.first_where(field => field.name == step)).shape
+        if misfit is none { address.push(:field(step)) }
+      }
+      :list(row, _) => {
+        is_next = step.is_empty() and i == steps.size - 1 and row is :single(_, _)
+        if misfit is none and rank(step) is none and not is_next {
+          (misfit, stopped) = (some(Problem.not_a_row), some(shape))
+        }
+
+        if misfit is none {
+          address.push(:row(rank(step) else first_unnumbered_rank + at))
+        }
+
+        shape = row
+      }
+    }
+  }
+
+  if misfit is none and copy shape is :list(:single(kind, is_required), _) {
+    address.push(:row(first_unnumbered_rank + at))
+    shape = :single(kind, is_required)
+  }
+
+  if misfit is none and shape is not :single(_, _) { misfit = :not_a_group }
+  Target { address, shape: stopped else shape, misfit }
+}
+
+// Returns a name's steps, with one spelling for each row of a described list.
+fn plain_steps(shape: Shape, steps: [Text]) -> List<Text> {
+  [step, ..] = steps else return []
+  match shape {
+    :list(row, _) =>
+      [if rank(step) is some(n) { "row {n}" } else { step }] + plain_steps(row, steps[1..])
+    :record(fields) if fields.first_where(field => field.name == step) is some(field) =>
+      [step] + plain_steps(field.shape, steps[1..])
+    else => steps
+  }
+}
+
+// The model of one submission. Each list has an item for each entry.
+data Model { all: List<Sent>, targets: List<Target?>, names: List<List<Text>> }
+
+fn Submission.model(self) -> Model {
+  Model {
+    all: @all,
+    targets: List.filled_by(@all.size, at => @target(at)),
+    names: @all.map(sent => if sent.stray.is_empty() {
+      plain_steps(@form, sent.steps)
+    } else {
+      []
+    }),
+  }
+}
+
+fn Model.positions(self, is_wanted: fn(Target) -> Bool) -> List<Int> {
+  List.filled_by(@all.size, at => at).filter(at => @targets[at] is some(to) and is_wanted(to))
+}
+
+fn Model.at(self, address: [Step]) -> List<Int> { @positions(to => to.address == address) }
+
+fn Model.under(self, address: [Step]) -> List<Int> {
+  @positions(to => to.address.starts_with(address))
+}
+
+// Returns the ranks of a list's rows, smallest first.
+fn Model.rows(self, list: [Step]) -> List<Int> {
+  var ranks = List<Int>()
+  for at in @under(list) {
+    if @targets[at]?.address.get(list.size) is some(:row(n)) { ranks.push_unique(n) }
+  }
+
+  ranks.sorted()
+}
+
+fn Model.path(self, address: [Step]) -> Text {
+  spell(List.filled_by(address.size, i => match address[i] {
+    :field(name) => name
+    :row(n) => "{@rows(address[..i]).count(other => other < n)}"
+  }))
+}
+
+// Returns an address as the page spelled it, going by the first input of the innermost row.
+fn Model.name(self, address: [Step]) -> Text {
+  row_end = (address.find_last_where(step => step is :row(_)) else return @path(address)) + 1
+  first = @all[@under(address[..row_end])[0]]
+  spell(
+    first.steps[..row_end] + address[row_end..].filter_map(step => match step {
+      :field(name) => some(name)
+      :row(_) => none
+    })
+  )
+}
+
+fn is_inside(inner: [Text], outer: [Text]) -> Bool {
+  0 < outer.size < inner.size and inner.starts_with(outer)
+}
+
+// Returns what an entry's text is. A good one is different for each entry, so a swap would show.
+fn typed_text(typed: Typed, kind: Kind, at: Size) -> Text {
+  match (typed, kind) {
+    (:blank, _) => " "
+    (:off, _) => "off"
+    (:word | :upload, _) => "word {at}"
+    (:good, :checkbox) => "on"
+    (:good, :date) => "{2000 + at}-01-31"
+    (:good, :choice(_)) => "{at % 2}"
+    (:good, _) => "{at}"
+  }
+}
+
+fn kind_of(target: Target?) -> Kind {
+  if target?.shape is some(:single(kind, _)) { kind } else { :text }
+}
+
+table content_problem(typed: Typed, kind: Kind) -> Problem? {
+  :upload       | :file                   => none
+  :upload       | _                       => :unexpected_file
+  :blank        | _                       => none
+  _             | :file                   => :not_a_file
+  :good         | _                       => none
+  _             | :text                   => none
+  :off          | :checkbox               => none
+  :word         | :checkbox               => :not_a_checkbox
+  :off or :word | :integer or :decimal(_) => :not_a_number
+  :off or :word | :date                   => :not_a_date
+  :off or :word | :choice(_)              => :not_a_choice
+}
+
+// Returns what's wrong with an entry, apart from being blank.
+fn Model.refusal(self, at: Size) -> Problem? {
+  if @names.any(other => is_inside(other, @names[at]) or is_inside(@names[at], other)) {
+    return :clash
+  }
+
+  target = try @targets[at]
+  if target.misfit is some(problem) { return problem }
+  if @at(target.address).size > 1 and kind_of(target) is not :checkbox { return :repeated }
+  content_problem(@all[at].typed, kind_of(target))
+}
+
+// What a form holds: its values, and the errors for its blank inputs and its absent ones.
+data Expected { values: List<Text> = [], blanks: List<Int> = [], absent: List<Text> = [] }
+
+fn Model.expand(self, shape: Shape, address: [Step], edit expected: Expected) {
+  match shape {
+    :record(fields) => for field in fields {
+      @expand(field.shape, address + [Step.field(field.name)], edit expected)
+    }
+    :list(row, is_required) => {
+      expected.values.push("{@path(address)} has {@rows(address).size}")
+      if is_required and @under(address).is_empty() { expected.absent.push(@absence(address)) }
+      for n in @rows(address) { @expand(row, address + [Step.row(n)], edit expected) }
+    }
+    :single(kind, is_required) => {
+      sent = @at(address)
+      is_refused = sent.any(at => @refusal(at) is not none)
+      filled = sent.first_where(at => @is_filled(at, kind))
+      shown = if is_refused { "" } else { @shown(filled, kind) }
+      expected.values.push("{@path(address)}={shown}")
+      if is_required and not is_refused and filled is none {
+        if sent.last() is some(at) {
+          expected.blanks.push(at)
+        } else {
+          expected.absent.push(@absence(address))
+        }
+      }
+    }
+  }
+}
+
+fn Model.absence(self, address: [Step]) -> Text { "{@name(address)} {@path(address)} required" }
+
+fn Model.is_filled(self, at: Size, kind: Kind) -> Bool {
+  if kind is :checkbox { @all[at].typed is :good } else { @all[at].typed is not :blank }
+}
+
+fn Model.shown(self, filled: Int?, kind: Kind) -> Text {
+  if kind is :checkbox { return "{filled is not none}" }
+  at = filled else return ""
+  match kind {
+    :file => "file {at}"
+    :decimal(_) => "{at * 100} hundredths"
+    else => typed_text(@all[at].typed, kind, at)
+  }
+}
+
+fn flatten(path: [Text], value: Value) -> List<Text> {
+  match value {
+    :record(members) => members.flat_map(member => flatten(path + [member.name], member.value))
+    :list(items) => ["{spell(path)} has {items.size}"]
+      + List.filled_by(items.size, i => flatten(path + ["{i}"], items[i])).join([])
+    :empty => ["{spell(path)}="]
+    :text(text) => ["{spell(path)}={text}"]
+    :integer(number) => ["{spell(path)}={number}"]
+    :decimal(amount) => ["{spell(path)}={amount.units} hundredths"]
+    :date(date) => ["{spell(path)}={date}"]
+    :checkbox(is_checked) => ["{spell(path)}={is_checked}"]
+    :file(at) => ["{spell(path)}=file {at}"]
+  }
+}
+
+// Returns each entry's name and text, and whether it's a file.
+fn Model.entries(self) -> List<(Text, Text, Bool)> {
+  List.filled_by(@all.size, at => {
+    sent = @all[at]
+    text = typed_text(sent.typed, kind_of(@targets[at]), at)
+    (spell(sent.steps) + sent.stray, text, sent.typed is :upload)
+  })
+}
+
+fn multipart_body(entries: [(Text, Text, Bool)]) -> Text {
+  parts = entries.map(((name, text, is_file)) => {
+    file = if is_file { "; filename=\"f\"" } else { "" }
+    "--B\r\nContent-Disposition: form-data; name=\"{name}\"{file}\r\n\r\n{text}\r\n"
+  })
+
+  parts.join("") + "--B--\r\n"
+}
+
+// Decodes the entries in each encoding that can carry them, and expects the same form from both.
+fn submit(form: Shape, entries: [(Text, Text, Bool)]) -> Form? {
+  :record(fields) = form else panic("a form is a record")
+  described = json.encode_deep(fields)
+  pairs = entries.map(((name, text, _)) => "{name.percent_encode()}={text.percent_encode()}")
+  from_pairs = if entries.any(((_, _, is_file)) => is_file) {
+    none
+  } else {
+    some(nestform.decode(described, "application/x-www-form-urlencoded", pairs.join("&")))
+  }
+
+  (parts_type, parts) = ("multipart/form-data; boundary=B", multipart_body(entries))
+  if entries.any(((name, _, _)) => name.is_empty()) {
+    expect nestform.decode(described, parts_type, parts) fails BadBody.malformed(_)
+    return from_pairs
+  }
+
+  from_parts = nestform.decode(described, parts_type, parts)
+  expect from_pairs is none or from_pairs == from_parts
+  from_parts
+}
+
+fn expect_agreement(submission: Submission) -> Form? {
+  model = submission.model()
+  entries = model.entries()
+  decoded = try submit(submission.form, entries)
+  expect entries == decoded.entries.map(entry => match entry.content {
+    :text(bytes) => (entry.name, bytes.utf8_lossy(), false)
+    :file(file) => (entry.name, file.bytes.utf8_lossy(), true)
+  })
+
+  var expected = Expected {}, errors = List<Text>()
+  model.expand(submission.form, [], edit expected)
+  for at in 0..entries.size {
+    if model.refusal(at) is some(problem) { errors.push("entry {at} {problem.name}") }
+    if expected.blanks.has(at) { errors.push("entry {at} required") }
+  }
+
+  expect decoded.paths == model.targets.map(target => target.map(to => model.path(to.address)))
+  expect flatten([], :record(decoded.record)) == expected.values
+  expect errors + expected.absent == decoded.errors.map(error => match error.input {
+    :entry(at) => "entry {at} {error.problem.name}"
+    :absent(place) => "{place.name} {place.path} {error.problem.name}"
+  })
+
+  decoded
+}
+
+fn pick<T: Copy>(edit rng: Rng, choices: [T]) -> T { choices[rng.below(choices.size)] }
+
+fn random_record(edit rng: Rng, levels: Int) -> Shape {
+  var names = copy field_names
+  rng.shuffle(edit names)
+  :record(names[..rng.below(3) + 1].map(name => Field {
+    name,
+    shape: random_shape(edit rng, levels),
+  }))
+}
+
+fn random_shape(edit rng: Rng, levels: Int) -> Shape {
+  is_required = rng.below(4) == 0
+  kinds = [Kind.text, :integer, :decimal(2), :date, :choice(["0", "1"]), :checkbox, :file]
+  match rng.below(if levels > 0 { 4 } else { 1 }) {
+    0 => :single(pick(edit rng, kinds), is_required)
+    1 => random_record(edit rng, levels - 1)
+    else => :list(random_shape(edit rng, levels - 1), is_required)
+  }
+}
+
+// Follows the description to a single value, and makes a mistake once in every `odds` chances.
+fn random_entry(edit rng: Rng, form: Shape, odds: Int) -> Sent {
+  var steps = List<Text>(), shape = form
+  while shape is not :single(_, _) {
+    if not steps.is_empty() and rng.below(odds) == 0 { break }
+    match copy shape {
+      :record(fields) => {
+        field = pick(edit rng, fields)
+        steps.push(field.name)
+        shape = field.shape
+      }
+      :list(row, _) => {
+        is_next = row is :single(_, _) and rng.below(3) == 0
+        steps.push(if is_next { "" } else { pick(edit rng, row_ranks).0 })
+        shape = row
+      }
+      :single(_, _) => {}
+    }
+  }
+
+  odd_steps: List<Text> = ["", "x", "0x", "a", "7", "007"]
+  if rng.below(odds) == 0 { steps[rng.below(steps.size)] = pick(edit rng, odd_steps) }
+  if rng.below(odds) == 0 { steps.push(pick(edit rng, odd_steps)) }
+  stray = if rng.below(2 * odds) == 0 { pick(edit rng, ["[", "]", "[a", "[a]b"]) } else { "" }
+  usual: Typed = if shape is :single(:file, _) { :upload } else { :good }
+  Sent { steps, stray, typed: if rng.below(odds) < 2 { pick(edit rng, Typed.all) } else { usual } }
+}
+
+fn random_submission(seed: Int) -> Submission {
+  var rng = random.new(seed)
+  (form, odds) = (random_record(edit rng, 3), pick(edit rng, [4, 12, 1000]))
+  Submission { form, all: List.filled_by(rng.below(13), _ => random_entry(edit rng, form, odds)) }
+}
+
+test "the decoder agrees with the model on any form" (seed: Int) {
+  _ = expect_agreement(random_submission(seed))
+}
+
+test "the random forms reach nested rows, files, good forms and each kind of error" {
+  forms = List.filled_by(1000, random_submission).filter_map(sent => expect_agreement(sent))
+  good = forms.filter(form => form.errors.is_empty())
+  good_paths = good.flat_map(form => form.paths.filter_map(path => path))
+  expect good.size > 100
+  expect good_paths.any(path => path.contains("[1][1]"))
+  expect good_paths.any(path => path.contains("[1][a][1]"))
+  expect good.any(form => flatten([], :record(form.record)).any(line => line.contains("]=file")))
+
+  // The others are about how a number or a text is written, which values.tests covers.
+  unseen = Problem.all.filter(problem => {
+    not forms.any(form => form.errors.any(error => error.problem == problem))
+  })
+
+  expect unseen == [:not_utf8, :not_whole, :too_many_places, :out_of_range]
+}
