@@ -8,11 +8,40 @@ import ./rows
 // Splits lines[2][quantity] into "lines", "2" and "quantity". A name that isn't of that form is
 // left whole. No described field has a bracket in its name, so such a name never matches one.
 pub fn split_steps(name: Str) -> List<Str> {
+  claim result.size > 0 and spelled(result) == name
+  claim result.size == 1 or are_plain(result)
+
+  // It only leaves a name whole if no steps spell it.
+  claim every steps: List<Str> {
+    if steps.size > 0 and are_plain(steps) and spelled(steps) == name { result == steps }
+  } by {
+    splits_back(steps)
+  }
+
   (first, after_first) = name.cut('[')
   rest = after_first else return [name]
   var steps: List<Str> = [first]
-  for piece in rest.split('[') { steps.push(piece.strip_suffix("]") else return [name]) }
+  spec pieces = rest.parts('[')
+  for piece in rest.split('[') {
+    invariant 0 < steps.size <= pieces.size + 1 and steps[0] == first
+    invariant _rest.remaining() == pieces[steps.size - 1..]
+    invariant every i in 1..steps.size { steps[i].bytes + [']'] == pieces[i - 1] }
+
+    steps.push(piece.strip_suffix("]") else return [name])
+  }
+
+  proof joins_back(name, steps)
   if steps.any(step => step.has(']')) { [name] } else { steps }
+}
+
+// Writes "lines", "2" and "quantity" as lines[2][quantity].
+pub spec fn spelled(steps: [Str]) -> [u8] {
+  last = steps.last() else return []
+  if steps.size == 1 { last.bytes } else { spelled(steps[..steps.size - 1]) + ['['] + last + [']'] }
+}
+
+pub spec fn are_plain(steps: [Str]) -> Bool {
+  every step in steps { not step.has('[') and not step.has(']') }
 }
 
 // Whether `inner` is in the group `outer`, as a[b] and a[b][c] are in a. Each is a name's steps,

@@ -1,6 +1,43 @@
-// Shows that one pass over the sorted keys finds every clash.
+// Shows that splitting a name undoes spelling it, and that one pass over the sorted keys finds
+// every clash.
 
 part of names
+
+// Whether cutting `name` at each [ leaves the steps, each with its ] apart from the first.
+spec fn is_cut_into(name: [u8], steps: [Str]) -> Bool {
+  pieces = name.parts('[')
+  pieces.size == steps.size
+    and pieces[0] == steps[0].bytes
+    and every i in 1..steps.size { pieces[i] == steps[i].bytes + [']'] }
+}
+
+proof fn splits_back(steps: [Str]) {
+  require steps.size > 0, every step in steps { not step.has('[') }
+  claim is_cut_into(spelled(steps), steps)
+  decreases steps.size
+
+  last = steps.size - 1
+  if last == 0 {
+    parts_one(steps[0], '[')
+  } else {
+    splits_back(steps[..last])
+    parts_join(spelled(steps[..last]), '[', steps[last].bytes + [']'])
+    prove spelled(steps) == spelled(steps[..last]) + ['['] + (steps[last].bytes + [']'])
+  }
+}
+
+proof fn joins_back(name: [u8], steps: [Str]) {
+  require is_cut_into(name, steps)
+  claim spelled(steps) == name and every step in steps { not step.has('[') }
+
+  prove every piece in name.parts('[') { not piece.has('[') }
+  prove every i in 0..steps.size { not steps[i].has('[') }
+
+  splits_back(steps)
+  prove spelled(steps).parts('[') == name.parts('[')
+  parts_rejoin(name, name.parts('['), ['['])
+  parts_rejoin(spelled(steps), name.parts('['), ['['])
+}
 
 spec fn extends(longer: [u8], shorter: [u8]) -> Bool {
   shorter.is_prefix_of(longer) and shorter.size < longer.size
