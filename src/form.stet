@@ -24,8 +24,8 @@ pub type Source = entry(Size) | absent(Place)
 // Where a value is. `name` has the row numbers that were sent, and `path` has them counted from 0.
 pub data Place { name: Text, path: Text }
 
-// An entry on its way down the description, with the steps of its name that are still to be taken.
-data Input { at: Size, name: Str, content: read Content, steps: [Str], is_clashing: Bool }
+// A described entry. The walk passes a `depth` beside it, which is how many steps have been taken.
+data Input { at: Size, content: read Content, steps: [Str], is_clashing: Bool }
 
 // What the walk notes about the entries, beside the value that it returns.
 data Walk { paths: List<Text?>, errors: List<InputError> }
@@ -68,7 +68,6 @@ pub fn decode(fields: [Field], take entries: List<Entry>) -> Form {
     if description.has_field(fields, steps[at]) {
       inputs.push(Input {
         at,
-        name: entry.name,
         content: entry.content,
         steps: steps[at],
         is_clashing: is_clashing[at],
@@ -76,7 +75,7 @@ pub fn decode(fields: [Field], take entries: List<Entry>) -> Form {
     }
   }
 
-  record = walk.members(fields, inputs, Place { name: "", path: "" })
+  record = walk.members(fields, inputs, 0, Place { name: "", path: "" })
   Walk { paths, errors } = take walk
   in_order = errors.sorted_by(error => if error.input is :entry(at) { at } else { entries.size })
   Form { record, entries, paths, errors: in_order }
@@ -97,24 +96,30 @@ spec fn is_clean(before: Walk, after: Walk, inputs: [Input]) -> Bool {
   after.errors.size == before.errors.size and no_clashes(inputs)
 }
 
-fn Walk.value(edit self, shape: Shape, inputs: [Input], place: Place) -> Value {
+fn Walk.value(edit self, shape: Shape, inputs: [Input], depth: Size, place: Place) -> Value {
   claim (old @errors).is_prefix_of(@errors) and fits(result, shape)
   claim if is_clean(old self, self, inputs) { is_complete(result, shape) }
 
   match shape {
-    :single(kind, is_required) => @single(kind, is_required, inputs, place)
-    :record(fields) => :record(@members(fields, inputs, place))
-    :list(row, is_required) => :list(@items(row, is_required, inputs, place))
+    :single(kind, is_required) => @single(kind, is_required, inputs, depth, place)
+    :record(fields) => :record(@members(fields, inputs, depth, place))
+    :list(row, is_required) => :list(@items(row, is_required, inputs, depth, place))
   }
 }
 
 // A record is built even if none of its inputs were sent, since it may hold only checkboxes.
-fn Walk.members(edit self, fields: [Field], inputs: [Input], place: Place) -> List<Member> {
+fn Walk.members(
+  edit self,
+  fields: [Field],
+  inputs: [Input],
+  depth: Size,
+  place: Place,
+) -> List<Member> {
   claim (old @errors).is_prefix_of(@errors) and members_fit(result, fields)
   claim if is_clean(old self, self, inputs) { members_complete(result, fields) }
 
   for input in inputs {
-    if input.steps.is_empty() { @reject(input, place, :not_a_group) }
+    if input.steps.size <= depth { @reject(input, place, :not_a_group) }
   }
 
   var members = List<Member>()
@@ -122,8 +127,8 @@ fn Walk.members(edit self, fields: [Field], inputs: [Input], place: Place) -> Li
     invariant (old @errors).is_prefix_of(@errors) and members_fit(members, fields[..done])
     invariant if is_clean(old self, self, inputs) { members_complete(members, fields[..done]) }
 
-    inside = inputs.filter(input => input.steps.first() == field.name[..]).map(step_down)
-    value = @value(field.shape, inside, place.field(field.name))
+    inside = inputs.filter(input => input.steps.get(depth) == field.name[..])
+    value = @value(field.shape, inside, depth + 1, place.field(field.name))
     members.push(Member { name: field.name, value })
   }
 
@@ -135,6 +140,7 @@ fn Walk.items(
   row: Shape,
   is_required: Bool,
   inputs: [Input],
+  depth: Size,
   place: Place,
 ) -> List<Value> {
   // However large its row numbers are, a list has no more rows than it has inputs.
@@ -148,44 +154,80 @@ fn Walk.items(
     @errors.push(InputError { input: :absent(place), problem: :required })
   }
 
-  var numbered = List<Input>(), unnumbered = List<Input>()
   for done, input in inputs {
-    invariant (old @errors).is_prefix_of(@errors) and numbered.size + unnumbered.size <= done
-    invariant if no_clashes(inputs) { no_clashes(numbered) and no_clashes(unnumbered) }
+    invariant (old @errors).is_prefix_of(@errors)
     invariant if is_clean(old self, self, inputs) {
-      numbered.size + unnumbered.size == done and (inputs.size > 0 or not is_required)
+      (inputs.size > 0 or not is_required)
+        and (done == 0 or inputs[0].is_numbered(depth) or inputs[0].is_unnumbered(depth, row))
     }
 
-    match (input.steps, row) {
-      ([step, ..], _) if rows.is_row_number(step) => numbered.push(input)
-      // Only a single value may go without a number, as `tags` and `tags[]` do. With a group, an
-      // unchecked checkbox would leave no way to tell where one row ends and the next begins.
-      ([] | [""], :single(_, _)) => unnumbered.push(Input { ..input, steps: [] })
-      ([], _) => @reject(input, place, :not_a_group)
-      else => @reject(input, place, :not_a_row)
-    }
+    if input.is_numbered(depth) or input.is_unnumbered(depth, row) { continue }
+    @reject(input, place, if input.steps.size <= depth { :not_a_group } else { :not_a_row })
   }
 
   var items = List<Value>()
-  numbers = numbered.map(input => input.steps[0])
-  for positions in rows.group(numbers) {
+  for position, inside in split_rows(inputs, depth, row) {
     invariant (old @errors).is_prefix_of(@errors) and every item in items { fits(item, row) }
     invariant if is_clean(old self, self, inputs) {
       every item in items { is_complete(item, row) }
     }
 
-    inside = positions.map(at => step_down(numbered[at]))
-    items.push(@value(row, inside, place.row(items.size, inside[0])))
-  }
-
-  for input in unnumbered {
-    items.push(@value(row, [input], place.row(items.size, input)))
+    items.push(@value(row, inside, depth + 1, place.row(position, inside[0], depth)))
   }
 
   items
 }
 
-fn Walk.single(edit self, kind: Kind, is_required: Bool, inputs: [Input], place: Place) -> Value {
+// Returns the inputs of each of a list's rows.
+fn split_rows(inputs: [Input], depth: Size, row: Shape) -> List<List<Input>> {
+  claim result.size <= inputs.size
+  claim if inputs.first() is some(first)
+      and (first.is_numbered(depth) or first.is_unnumbered(depth, row)) {
+    result.size > 0
+  }
+
+  claim every inside in result {
+    every input in inside { inputs.has(input) }
+  }
+
+  var numbered = List<Input>(), unnumbered = List<Input>()
+  for done, input in inputs {
+    invariant numbered.size + unnumbered.size <= done
+    invariant every kept in numbered + unnumbered { inputs.has(kept) }
+    invariant if done > 0
+        and (inputs[0].is_numbered(depth) or inputs[0].is_unnumbered(depth, row)) {
+      numbered.size + unnumbered.size > 0
+    }
+
+    if input.is_numbered(depth) {
+      numbered.push(input)
+    } else if input.is_unnumbered(depth, row) {
+      unnumbered.push(input)
+    }
+  }
+
+  groups = rows.group(numbered.map(input => input.steps[depth]))
+  groups.map(positions => positions.map(at => numbered[at])) + unnumbered.map(input => [input])
+}
+
+fn Input.is_numbered(self, depth: Size) -> Bool {
+  @steps.get(depth) is some(step) and rows.is_row_number(step)
+}
+
+// Only a single value may go without a number, as `tags` and `tags[]` do. With a group, an
+// unchecked checkbox would leave no way to tell where one row ends and the next begins.
+fn Input.is_unnumbered(self, depth: Size, row: Shape) -> Bool {
+  row is :single(_, _) and (@steps.size <= depth or @steps[depth..] is [""])
+}
+
+fn Walk.single(
+  edit self,
+  kind: Kind,
+  is_required: Bool,
+  inputs: [Input],
+  depth: Size,
+  place: Place,
+) -> Value {
   claim (old @errors).is_prefix_of(@errors) and fits(result, :single(kind, is_required))
   claim if is_clean(old self, self, inputs) { is_complete(result, :single(kind, is_required)) }
   claim if kind is :checkbox and inputs.is_empty() { result is :checkbox(false) }
@@ -193,7 +235,7 @@ fn Walk.single(edit self, kind: Kind, is_required: Bool, inputs: [Input], place:
   var value = values.blank(kind), is_rejected = false
   for input in inputs {
     @paths[input.at] = place.path
-    read = read_input(kind, input, inputs.size) catch problem {
+    read = read_input(kind, input, depth, inputs.size) catch problem {
       @reject(input, place, problem)
       is_rejected = true
       continue
@@ -213,9 +255,9 @@ fn Walk.single(edit self, kind: Kind, is_required: Bool, inputs: [Input], place:
 }
 
 // Reads one of the `count` inputs that were sent for a single value.
-fn read_input(kind: Kind, input: Input, count: Size) -> Value fails Problem {
+fn read_input(kind: Kind, input: Input, depth: Size, count: Size) -> Value fails Problem {
   if input.is_clashing { fail :clash }
-  if not input.steps.is_empty() { fail :not_single }
+  if input.steps.size > depth { fail :not_single }
 
   // Picking one would let a second copy override the one that a proxy or a person has checked.
   if count > 1 and kind is not :checkbox { fail :repeated }
@@ -231,8 +273,6 @@ fn Walk.reject(edit self, input: Input, place: Place, problem: Problem) {
   }
 }
 
-fn step_down(input: Input) -> Input { Input { ..input, steps: input.steps[1..] } }
-
 fn Place.field(self, name: Str) -> Place {
   if @path.is_empty() { return Place { name, path: name } }
   Place { name: "{@name}[{name}]", path: "{@path}[{name}]" }
@@ -240,7 +280,6 @@ fn Place.field(self, name: Str) -> Place {
 
 // A row takes its whole name from its first input. If it built on the list's name, one outer number
 // with a megabyte of leading zeros would be copied for every row inside it.
-fn Place.row(self, position: Size, first: Input) -> Place {
-  steps_size = first.steps.sum(step => step.size + "[]".size)
-  Place { name: first.name[..first.name.size - steps_size], path: "{@path}[{position}]" }
+fn Place.row(self, position: Size, first: Input, depth: Size) -> Place {
+  Place { name: names.join_steps(first.steps.first_items(depth + 1)), path: "{@path}[{position}]" }
 }

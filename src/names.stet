@@ -34,6 +34,21 @@ pub fn split_steps(name: Str) -> List<Str> {
   if steps.any(step => step.has(']')) { [name] } else { steps }
 }
 
+pub fn join_steps(steps: [Str]) -> Text {
+  claim result == spelled(steps)
+
+  var name = ""
+  for done, step in steps {
+    invariant name == spelled(steps[..done])
+
+    if done > 0 { name.push('[') }
+    name.add(step)
+    if done > 0 { name.push(']') }
+  }
+
+  name
+}
+
 // Writes "lines", "2" and "quantity" as lines[2][quantity].
 pub spec fn spelled(steps: [Str]) -> [u8] {
   last = steps.last() else return []
