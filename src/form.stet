@@ -1,6 +1,8 @@
 // Builds the record from a submission's entries. It follows the description and not the names, so
 // whoever sends the form can't choose the record's fields or its depth.
 
+part meaning, proofs/form
+
 import ./body { Content, Entry }
 import ./description { Field, Kind, Shape }
 import ./names
@@ -180,24 +182,13 @@ fn Walk.items(
 
 // Returns the inputs of each of a list's rows.
 fn split_rows(inputs: [Input], depth: Size, row: Shape) -> List<List<Input>> {
-  claim result.size <= inputs.size
-  claim if inputs.first() is some(first)
-      and (first.is_numbered(depth) or first.is_unnumbered(depth, row)) {
-    result.size > 0
-  }
-
-  claim every inside in result {
-    every input in inside { inputs.has(input) }
-  }
+  spec part = Part { inputs, depth }
+  claim result == part.row_inputs(row)
 
   var numbered = List<Input>(), unnumbered = List<Input>()
   for done, input in inputs {
-    invariant numbered.size + unnumbered.size <= done
-    invariant every kept in numbered + unnumbered { inputs.has(kept) }
-    invariant if done > 0
-        and (inputs[0].is_numbered(depth) or inputs[0].is_unnumbered(depth, row)) {
-      numbered.size + unnumbered.size > 0
-    }
+    invariant numbered == inputs[..done].filter(other => part.row_number(other) is not none)
+    invariant unnumbered == inputs[..done].filter(other => part.is_next_value(other, row))
 
     if input.is_numbered(depth) {
       numbered.push(input)
@@ -206,7 +197,9 @@ fn split_rows(inputs: [Input], depth: Size, row: Shape) -> List<List<Input>> {
     }
   }
 
-  groups = rows.group(numbered.map(input => input.steps[depth]))
+  steps = numbered.map(input => input.steps[depth])
+  groups = rows.group(steps)
+  proof groups_are_rows(part, numbered, steps, groups)
   groups.map(positions => positions.map(at => numbered[at])) + unnumbered.map(input => [input])
 }
 

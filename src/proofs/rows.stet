@@ -74,6 +74,9 @@ proof fn text_order_is_numeric(a: [u8], b: [u8]) {
 proof fn runs_ascend(order: [Int], keys: [(Int, [u8])]) {
   require every at in order { 0 <= at < keys.size }
   require every i in 1..order.size { not keys[order[i]] < keys[order[i - 1]] }
+  require every j in 0..order.size {
+    every i in 0..j { keys[order[i]] != keys[order[j]] or order[i] < order[j] }
+  }
 
   spec runs = order.chunks_by(at => keys[at])
   claim every i in 0..runs.size { 0 <= runs[i][0] < keys.size }
@@ -85,6 +88,7 @@ proof fn runs_ascend(order: [Int], keys: [(Int, [u8])]) {
     every at in run { 0 <= at < keys.size and keys[at] == keys[run[0]] }
   }
 
+  claim every run in runs { run.strictly_sorted((a, b) => a < b) }
   claim order.size == 0 or runs[0][0] == order[0]
   claim every i in 1..runs.size { keys[runs[i - 1][0]] < keys[runs[i][0]] }
 
