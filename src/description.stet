@@ -52,15 +52,33 @@ fn check_shape(shape: Shape) {
 // Whether each record along `steps` has the field that's named. It may still be the wrong shape,
 // as `name[first]` is for a single `name`. That's a described field that was sent wrongly.
 pub fn has_field(fields: [Field], steps: [Str]) -> Bool {
+  claim result == is_field(fields, steps)
+
   [step, ..] = steps else return true
   fields.any(field => field.name == step and field.shape.describes(steps[1..]))
 }
 
 fn Shape.describes(self, steps: [Str]) -> Bool {
+  claim result == is_described(self, steps)
+
   match self {
     :single(_, _) => true
     :record(fields) => has_field(fields, steps)
     :list(row, _) => steps.is_empty() or row.describes(steps[1..])
+  }
+}
+
+pub spec fn is_field(fields: [Field], steps: [Str]) -> Bool {
+  steps.size == 0 or any field in fields {
+    field.name == steps[0] and is_described(field.shape, steps[1..])
+  }
+}
+
+pub spec fn is_described(shape: Shape, steps: [Str]) -> Bool {
+  match shape {
+    :single(_, _) => true
+    :record(fields) => is_field(fields, steps)
+    :list(row, _) => steps.size == 0 or is_described(row, steps[1..])
   }
 }
 

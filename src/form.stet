@@ -33,6 +33,13 @@ data Input { at: Size, content: read Content, steps: [Str], is_clashing: Bool }
 data Walk { paths: List<Text?>, errors: List<InputError> }
 
 pub fn decode(fields: [Field], take entries: List<Entry>) -> Form {
+  spec sent_steps = (old entries).map(entry => names.split_steps(entry.name))
+  spec sent = sent_inputs(fields, old entries, sent_steps)
+  spec whole = whole_form(fields, sent)
+
+  // Each value is read from the entry that names it, and a list's rows are in numeric order.
+  claim are_members_of(result.record, fields, whole)
+
   // The record has the described fields and no others, and each value has its described type.
   claim members_fit(result.record, fields)
 
@@ -41,13 +48,7 @@ pub fn decode(fields: [Field], take entries: List<Entry>) -> Form {
 
   // Every input in a clash has that error.
   claim every at in 0..(old entries).size {
-    if names.clashes(
-      :record(fields),
-      (old entries).map(entry => names.split_steps(entry.name)),
-      at,
-    ) {
-      has_clash(result.errors, at)
-    }
+    if names.clashes(:record(fields), sent_steps, at) { has_clash(result.errors, at) }
   }
 
   claim result.entries == old entries
@@ -61,6 +62,7 @@ pub fn decode(fields: [Field], take entries: List<Entry>) -> Form {
       if is_clashing[done] { has_clash(walk.errors, done) }
     }
 
+    invariant inputs == whole_form(fields, sent[..at]).inputs
     invariant walk.errors.size > 0 or no_clashes(inputs)
 
     if is_clashing[at] {
@@ -101,6 +103,7 @@ spec fn is_clean(before: Walk, after: Walk, inputs: [Input]) -> Bool {
 fn Walk.value(edit self, shape: Shape, inputs: [Input], depth: Size, place: Place) -> Value {
   claim (old @errors).is_prefix_of(@errors) and fits(result, shape)
   claim if is_clean(old self, self, inputs) { is_complete(result, shape) }
+  claim is_value_of(result, shape, Part { inputs, depth })
 
   match shape {
     :single(kind, is_required) => @single(kind, is_required, inputs, depth, place)
@@ -119,6 +122,8 @@ fn Walk.members(
 ) -> List<Member> {
   claim (old @errors).is_prefix_of(@errors) and members_fit(result, fields)
   claim if is_clean(old self, self, inputs) { members_complete(result, fields) }
+  spec part = Part { inputs, depth }
+  claim are_members_of(result, fields, part)
 
   for input in inputs {
     if input.steps.size <= depth { @reject(input, place, :not_a_group) }
@@ -128,6 +133,7 @@ fn Walk.members(
   for done, field in fields {
     invariant (old @errors).is_prefix_of(@errors) and members_fit(members, fields[..done])
     invariant if is_clean(old self, self, inputs) { members_complete(members, fields[..done]) }
+    invariant are_members_of(members, fields[..done], part)
 
     inside = inputs.filter(input => input.steps.get(depth) == field.name[..])
     value = @value(field.shape, inside, depth + 1, place.field(field.name))
@@ -152,6 +158,9 @@ fn Walk.items(
     (result.size > 0 or not is_required) and every item in result { is_complete(item, row) }
   }
 
+  spec part = Part { inputs, depth }
+  claim are_items_of(result, row, part)
+
   if is_required and inputs.is_empty() {
     @errors.push(InputError { input: :absent(place), problem: :required })
   }
@@ -173,6 +182,9 @@ fn Walk.items(
     invariant if is_clean(old self, self, inputs) {
       every item in items { is_complete(item, row) }
     }
+
+    invariant items.size == position
+    invariant every i in 0..position { is_value_of(items[i], row, part.row(row, i)) }
 
     items.push(@value(row, inside, depth + 1, place.row(position, inside[0], depth)))
   }
@@ -224,9 +236,20 @@ fn Walk.single(
   claim (old @errors).is_prefix_of(@errors) and fits(result, :single(kind, is_required))
   claim if is_clean(old self, self, inputs) { is_complete(result, :single(kind, is_required)) }
   claim if kind is :checkbox and inputs.is_empty() { result is :checkbox(false) }
+  spec part = Part { inputs, depth }
+  claim result == part.single_value(kind)
 
   var value = values.blank(kind), is_rejected = false
-  for input in inputs {
+  for done, input in inputs {
+    invariant is_rejected == any other in inputs[..done] { part.refusal(other, kind) is not none }
+    invariant is_rejected
+      or value
+        == (inputs[..done]
+            .map(other => reading(other, kind))
+            .filter(found => not found.is_blank())
+            .last()
+          else values.blank(kind))
+
     @paths[input.at] = place.path
     read = read_input(kind, input, depth, inputs.size) catch problem {
       @reject(input, place, problem)
