@@ -30,7 +30,10 @@ pub data Place { name: Text, path: Text }
 data Input { at: Size, content: read Content, steps: [Str], is_clashing: Bool }
 
 // What the walk notes about the entries, beside the value that it returns.
-data Walk { paths: List<Text?>, errors: List<InputError> }
+type Walk { paths: List<Text?>, errors: List<InputError>, found: ProofOnly<[Finding]> }
+  claim has_paths(@found, @paths)
+  claim @errors.map(error => as_finding(error))
+    == @found.filter(finding => finding is not :path(_, _))
 
 pub fn decode(fields: [Field], take entries: List<Entry>) -> Form {
   spec sent_steps = (old entries).map(entry => names.split_steps(entry.name))
@@ -39,6 +42,11 @@ pub fn decode(fields: [Field], take entries: List<Entry>) -> Form {
 
   // Each value is read from the entry that names it, and a list's rows are in numeric order.
   claim are_members_of(result.record, fields, whole)
+
+  // Each entry has the path of the value that it was sent for, and the errors are exactly those
+  // due.
+  claim result.paths.size == sent.size
+  claim is_reported(form_findings(fields, sent), result.paths, result.errors)
 
   // The record has the described fields and no others, and each value has its described type.
   claim members_fit(result.record, fields)
@@ -56,18 +64,18 @@ pub fn decode(fields: [Field], take entries: List<Entry>) -> Form {
   steps = entries.map(entry => names.split_steps(entry.name))
   is_clashing = names.find_clashes(:record(fields), steps)
 
-  var walk = Walk { paths: List.filled(entries.size, none), errors: [] }, inputs = List<Input>()
+  var walk = Walk { paths: List.filled(entries.size, none), errors: [], found: proof_only([]) }
+  var inputs = List<Input>()
   for at, entry in entries {
     invariant every done in 0..at {
       if is_clashing[done] { has_clash(walk.errors, done) }
     }
 
+    invariant walk.found == clash_findings(sent[..at]) and walk.paths.size == entries.size
     invariant inputs == whole_form(fields, sent[..at]).inputs
     invariant walk.errors.size > 0 or no_clashes(inputs)
 
-    if is_clashing[at] {
-      walk.errors.push(InputError { input: :entry(at), problem: :clash })
-    }
+    if is_clashing[at] { walk.add_error(:entry(at), :clash) }
 
     if description.has_field(fields, steps[at]) {
       inputs.push(Input {
@@ -80,8 +88,10 @@ pub fn decode(fields: [Field], take entries: List<Entry>) -> Form {
   }
 
   record = walk.members(fields, inputs, 0, Place { name: "", path: "" })
-  Walk { paths, errors } = take walk
+  Walk { paths, errors, .. } = take walk
+  spec as_found = errors
   in_order = errors.sorted_by(error => if error.input is :entry(at) { at } else { entries.size })
+  proof permutation_map(in_order, as_found, error => as_finding(error))
   Form { record, entries, paths, errors: in_order }
 }
 
@@ -89,6 +99,10 @@ spec fn has_clash(errors: [InputError], at: Int) -> Bool {
   any error in errors {
     error.problem is :clash and error.input is :entry(found) and found == at
   }
+}
+
+spec fn part_at(inputs: [Input], depth: Int, place: Place) -> Part {
+  Part { inputs, depth, name: place.name.bytes, path: place.path.bytes }
 }
 
 spec fn no_clashes(inputs: [Input]) -> Bool {
@@ -103,7 +117,9 @@ spec fn is_clean(before: Walk, after: Walk, inputs: [Input]) -> Bool {
 fn Walk.value(edit self, shape: Shape, inputs: [Input], depth: Size, place: Place) -> Value {
   claim (old @errors).is_prefix_of(@errors) and fits(result, shape)
   claim if is_clean(old self, self, inputs) { is_complete(result, shape) }
-  claim is_value_of(result, shape, Part { inputs, depth })
+  spec part = part_at(inputs, depth, place)
+  claim is_value_of(result, shape, part)
+  claim @found == old @found + findings(shape, part)
 
   match shape {
     :single(kind, is_required) => @single(kind, is_required, inputs, depth, place)
@@ -122,18 +138,24 @@ fn Walk.members(
 ) -> List<Member> {
   claim (old @errors).is_prefix_of(@errors) and members_fit(result, fields)
   claim if is_clean(old self, self, inputs) { members_complete(result, fields) }
-  spec part = Part { inputs, depth }
+  spec part = part_at(inputs, depth, place)
   claim are_members_of(result, fields, part)
+  claim @found == old @found + record_findings(fields, part)
 
-  for input in inputs {
+  for done, input in inputs {
+    invariant @found == old @found + inputs[..done].flat_map(other => part.record_misfit(other))
+
     if input.steps.size <= depth { @reject(input, place, :not_a_group) }
   }
 
+  spec misfits = @found
   var members = List<Member>()
   for done, field in fields {
     invariant (old @errors).is_prefix_of(@errors) and members_fit(members, fields[..done])
     invariant if is_clean(old self, self, inputs) { members_complete(members, fields[..done]) }
     invariant are_members_of(members, fields[..done], part)
+    invariant @found
+      == misfits + fields[..done].flat_map(other => findings(other.shape, part.field(other.name)))
 
     inside = inputs.filter(input => input.steps.get(depth) == field.name[..])
     value = @value(field.shape, inside, depth + 1, place.field(field.name))
@@ -158,14 +180,15 @@ fn Walk.items(
     (result.size > 0 or not is_required) and every item in result { is_complete(item, row) }
   }
 
-  spec part = Part { inputs, depth }
+  spec part = part_at(inputs, depth, place)
   claim are_items_of(result, row, part)
+  claim @found == old @found + list_findings(row, is_required, part)
 
-  if is_required and inputs.is_empty() {
-    @errors.push(InputError { input: :absent(place), problem: :required })
-  }
+  if is_required and inputs.is_empty() { @add_error(:absent(place), :required) }
 
+  spec before = @found
   for done, input in inputs {
+    invariant @found == before + inputs[..done].flat_map(other => part.list_misfit(other, row))
     invariant (old @errors).is_prefix_of(@errors)
     invariant if is_clean(old self, self, inputs) {
       (inputs.size > 0 or not is_required)
@@ -176,14 +199,16 @@ fn Walk.items(
     @reject(input, place, if input.steps.size <= depth { :not_a_group } else { :not_a_row })
   }
 
+  spec misfits = @found
   var items = List<Value>()
-  for position, inside in split_rows(inputs, depth, row) {
+  for position, inside in split_rows(inputs, depth, row, proof_only(part)) {
     invariant (old @errors).is_prefix_of(@errors) and every item in items { fits(item, row) }
     invariant if is_clean(old self, self, inputs) {
       every item in items { is_complete(item, row) }
     }
 
     invariant items.size == position
+    invariant @found == misfits + rows_findings(row, part, position)
     invariant every i in 0..position { is_value_of(items[i], row, part.row(row, i)) }
 
     items.push(@value(row, inside, depth + 1, place.row(position, inside[0], depth)))
@@ -193,8 +218,13 @@ fn Walk.items(
 }
 
 // Returns the inputs of each of a list's rows.
-fn split_rows(inputs: [Input], depth: Size, row: Shape) -> List<List<Input>> {
-  spec part = Part { inputs, depth }
+fn split_rows(
+  inputs: [Input],
+  depth: Size,
+  row: Shape,
+  part: ProofOnly<Part>,
+) -> List<List<Input>> {
+  proved require part.inputs == inputs and part.depth == depth
   claim result == part.row_inputs(row)
 
   var numbered = List<Input>(), unnumbered = List<Input>()
@@ -236,11 +266,15 @@ fn Walk.single(
   claim (old @errors).is_prefix_of(@errors) and fits(result, :single(kind, is_required))
   claim if is_clean(old self, self, inputs) { is_complete(result, :single(kind, is_required)) }
   claim if kind is :checkbox and inputs.is_empty() { result is :checkbox(false) }
-  spec part = Part { inputs, depth }
+  spec part = part_at(inputs, depth, place)
   claim result == part.single_value(kind)
+  claim @found == old @found + single_findings(kind, is_required, part)
 
   var value = values.blank(kind), is_rejected = false
   for done, input in inputs {
+    invariant @found
+      == old @found
+        + inputs[..done].flat_map(other => part.placed(other, part.refusal(other, kind)))
     invariant is_rejected == any other in inputs[..done] { part.refusal(other, kind) is not none }
     invariant is_rejected
       or value
@@ -250,12 +284,13 @@ fn Walk.single(
             .last()
           else values.blank(kind))
 
-    @paths[input.at] = place.path
     read = read_input(kind, input, depth, inputs.size) catch problem {
       @reject(input, place, problem)
       is_rejected = true
       continue
     }
+
+    @set_path(input, place)
 
     // A page may pair a checkbox with a hidden "off", before or after it.
     if not read.is_blank() { value = read }
@@ -264,7 +299,7 @@ fn Walk.single(
   if is_rejected { return :empty }
   if is_required and value.is_blank() {
     input: Source = if inputs.last() is some(last) { :entry(last.at) } else { :absent(place) }
-    @errors.push(InputError { input, problem: :required })
+    @add_error(input, :required)
   }
 
   value
@@ -281,12 +316,21 @@ fn read_input(kind: Kind, input: Input, depth: Size, count: Size) -> Value fails
 }
 
 fn Walk.reject(edit self, input: Input, place: Place, problem: Problem) {
-  @paths[input.at] = place.path
+  @set_path(input, place)
 
   // An input in a clash already has that error, and any other would only follow from it.
-  if not input.is_clashing {
-    @errors.push(InputError { input: :entry(input.at), problem })
-  }
+  if not input.is_clashing { @add_error(:entry(input.at), problem) }
+}
+
+fn Walk.set_path(edit self, input: Input, place: Place) {
+  @paths[input.at] = place.path
+  @found = proof_only(@found + [Finding.path(input.at, place.path.bytes)])
+}
+
+fn Walk.add_error(edit self, take input: Source, problem: Problem) {
+  error = InputError { input, problem }
+  @found = proof_only(@found + [as_finding(error)])
+  @errors.push(error)
 }
 
 fn Place.field(self, name: Str) -> Place {

@@ -3,7 +3,8 @@
 part of form
 
 // The inputs that were sent for one part of the description, which is `depth` steps down.
-spec data Part { inputs: [Input], depth: Int }
+// `name` is how the page spelled it, and `path` is where it is in the record.
+spec data Part { inputs: [Input], depth: Int, name: [u8], path: [u8] }
 
 // Returns an input for each entry, whether it's described or not.
 spec fn sent_inputs(fields: [Field], entries: [Entry], steps: [List<Str>]) -> [Input] {
@@ -19,19 +20,34 @@ spec fn sent_inputs(fields: [Field], entries: [Entry], steps: [List<Str>]) -> [I
 
 // An entry that isn't described is in no part, so it can't give a value or make a row.
 spec fn whole_form(fields: [Field], sent: [Input]) -> Part {
-  Part { inputs: sent.filter(input => description.is_field(fields, input.steps)), depth: 0 }
+  inputs = sent.filter(input => description.is_field(fields, input.steps))
+  Part { inputs, depth: 0, name: [], path: [] }
 }
 
 // Returns the input's next step, if it has one.
 spec fn Part.step(self, input: Input) -> Str? { input.steps.get(@depth) }
 
 spec fn Part.field(self, name: Str) -> Part {
-  Part { inputs: @inputs.filter(input => @step(input) == name), depth: @depth + 1 }
+  Part {
+    inputs: @inputs.filter(input => @step(input) == name),
+    depth: @depth + 1,
+    name: if @path.size == 0 { name.bytes } else { bracketed(@name, name) },
+    path: if @path.size == 0 { name.bytes } else { bracketed(@path, name) },
+  }
 }
 
 spec fn Part.row(self, row: Shape, position: Int) -> Part {
-  Part { inputs: @row_inputs(row).get(position) else [], depth: @depth + 1 }
+  inputs = @row_inputs(row).get(position) else []
+  steps = inputs.first()?.steps else []
+  Part {
+    inputs,
+    depth: @depth + 1,
+    name: names.spelled(steps[..(@depth + 1).clamp(0, steps.size)]),
+    path: bracketed(@path, signed_decimal(position)),
+  }
 }
+
+spec fn bracketed(outer: [u8], step: [u8]) -> [u8] { outer + ['['] + step + [']'] }
 
 spec fn Part.row_number(self, input: Input) -> Int? { rows.number_in(try @step(input)) }
 
@@ -76,9 +92,13 @@ spec fn are_items_of(items: [Value], row: Shape, part: Part) -> Bool {
 
 // Only a checkbox can have several inputs that are all accepted, and then a checked one wins.
 spec fn Part.single_value(self, kind: Kind) -> Value {
-  if any input in @inputs { @refusal(input, kind) is not none } { return :empty }
+  if @is_refused(kind) { return :empty }
   filled = @inputs.map(input => reading(input, kind)).filter(value => not value.is_blank())
   filled.last() else if kind is :checkbox { :checkbox(false) } else { :empty }
+}
+
+spec fn Part.is_refused(self, kind: Kind) -> Bool {
+  any input in @inputs { @refusal(input, kind) is not none }
 }
 
 // Returns why an input can't be a single value, if it can't.
@@ -91,4 +111,102 @@ spec fn Part.refusal(self, input: Input, kind: Kind) -> Problem? {
 
 spec fn reading(input: Input, kind: Kind) -> Value {
   if values.read_value(kind, input.content, input.at) returns value { value } else { :empty }
+}
+
+// What a form reports beside its record. `at` is the position of an entry.
+spec type Finding =
+  | path(at: Int, path: [u8])
+  | error(at: Int, problem: Problem)
+  | absent(name: [u8], path: [u8], problem: Problem)
+
+spec fn form_findings(fields: [Field], sent: [Input]) -> [Finding] {
+  clash_findings(sent) + record_findings(fields, whole_form(fields, sent))
+}
+
+spec fn clash_findings(sent: [Input]) -> [Finding] {
+  sent.filter(input => input.is_clashing).map(input => :error(input.at, :clash))
+}
+
+spec fn findings(shape: Shape, part: Part) -> [Finding] {
+  match shape {
+    :single(kind, is_required) => single_findings(kind, is_required, part)
+    :record(fields) => record_findings(fields, part)
+    :list(row, is_required) => list_findings(row, is_required, part)
+  }
+}
+
+spec fn record_findings(fields: [Field], part: Part) -> [Finding] {
+  part.inputs.flat_map(input => part.record_misfit(input))
+    + fields.flat_map(field => findings(field.shape, part.field(field.name)))
+}
+
+spec fn list_findings(row: Shape, is_required: Bool, part: Part) -> [Finding] {
+  (if is_required and part.inputs.size == 0 { [part.absent()] } else { [] })
+    + part.inputs.flat_map(input => part.list_misfit(input, row))
+    + rows_findings(row, part, part.row_inputs(row).size)
+}
+
+// Returns the findings of a list's first `count` rows.
+spec fn rows_findings(row: Shape, part: Part, count: Int) -> [Finding] {
+  if count <= 0 { return [] }
+  rows_findings(row, part, count - 1) + findings(row, part.row(row, count - 1))
+}
+
+spec fn single_findings(kind: Kind, is_required: Bool, part: Part) -> [Finding] {
+  each_input = part.inputs.flat_map(input => part.placed(input, part.refusal(input, kind)))
+  if not is_required or part.is_refused(kind) or not part.single_value(kind).is_blank() {
+    return each_input
+  }
+
+  each_input
+    + [if part.inputs.last() is some(last) { :error(last.at, :required) } else { part.absent() }]
+}
+
+spec fn Part.record_misfit(self, input: Input) -> [Finding] {
+  if @step(input) is none { @placed(input, :not_a_group) } else { [] }
+}
+
+spec fn Part.list_misfit(self, input: Input, row: Shape) -> [Finding] {
+  if @row_number(input) is not none or @is_next_value(input, row) { return [] }
+  @placed(input, if @step(input) is none { :not_a_group } else { :not_a_row })
+}
+
+// An input that stops at this part has its path. If it's in a clash, it has no other error.
+spec fn Part.placed(self, input: Input, problem: Problem?) -> [Finding] {
+  [Finding.path(input.at, @path)]
+    + if problem is some(why) and not input.is_clashing {
+      [Finding.error(input.at, why)]
+    } else {
+      []
+    }
+}
+
+spec fn Part.absent(self) -> Finding { :absent(@name, @path, :required) }
+
+// Whether `paths` and `errors` have what was found and nothing else, in any order.
+spec fn is_reported(found: [Finding], paths: [Text?], errors: [InputError]) -> Bool {
+  is_permutation(
+    errors.map(error => as_finding(error)),
+    found.filter(finding => finding is not :path(_, _)),
+  ) and has_paths(found, paths)
+}
+
+spec fn has_paths(found: [Finding], paths: [Text?]) -> Bool {
+  every at in 0..paths.size { paths[at]?.bytes == path_of(found, at) }
+}
+
+spec fn path_of(found: [Finding], at: Int) -> [u8]? {
+  last = try found.last()
+  if last is :path(entry, path) and entry == at {
+    path
+  } else {
+    path_of(found[..found.size - 1], at)
+  }
+}
+
+spec fn as_finding(error: InputError) -> Finding {
+  match error.input {
+    :entry(at) => :error(at, error.problem)
+    :absent(place) => :absent(place.name.bytes, place.path.bytes, error.problem)
+  }
 }
