@@ -280,7 +280,7 @@ fn Walk.single(
       or value
         == (inputs[..done]
             .map(other => reading(other, kind))
-            .filter(found => not found.is_blank())
+            .filter(found => is_filled(found))
             .last()
           else values.blank(kind))
 

@@ -93,9 +93,11 @@ spec fn are_items_of(items: [Value], row: Shape, part: Part) -> Bool {
 // Only a checkbox can have several inputs that are all accepted, and then a checked one wins.
 spec fn Part.single_value(self, kind: Kind) -> Value {
   if @is_refused(kind) { return :empty }
-  filled = @inputs.map(input => reading(input, kind)).filter(value => not value.is_blank())
+  filled = @inputs.map(input => reading(input, kind)).filter(value => is_filled(value))
   filled.last() else if kind is :checkbox { :checkbox(false) } else { :empty }
 }
+
+spec fn is_filled(value: Value) -> Bool { value is not (:empty | :checkbox(false)) }
 
 spec fn Part.is_refused(self, kind: Kind) -> Bool {
   any input in @inputs { @refusal(input, kind) is not none }
@@ -106,11 +108,11 @@ spec fn Part.refusal(self, input: Input, kind: Kind) -> Problem? {
   if input.is_clashing { return :clash }
   if @step(input) is not none { return :not_single }
   if @inputs.size > 1 and kind is not :checkbox { return :repeated }
-  if values.read_value(kind, input.content, input.at) fails problem { problem } else { none }
+  if values.meant_value(kind, input.content, input.at) fails problem { problem } else { none }
 }
 
 spec fn reading(input: Input, kind: Kind) -> Value {
-  if values.read_value(kind, input.content, input.at) returns value { value } else { :empty }
+  if values.meant_value(kind, input.content, input.at) returns value { value } else { :empty }
 }
 
 // What a form reports beside its record. `at` is the position of an entry.
@@ -154,7 +156,7 @@ spec fn rows_findings(row: Shape, part: Part, count: Int) -> [Finding] {
 
 spec fn single_findings(kind: Kind, is_required: Bool, part: Part) -> [Finding] {
   each_input = part.inputs.flat_map(input => part.placed(input, part.refusal(input, kind)))
-  if not is_required or part.is_refused(kind) or not part.single_value(kind).is_blank() {
+  if not is_required or part.is_refused(kind) or is_filled(part.single_value(kind)) {
     return each_input
   }
 
