@@ -1,7 +1,7 @@
 // Builds the record from a submission's entries. It follows the description and not the names, so
 // whoever sends the form can't choose the record's fields or its depth.
 
-part meaning, proofs/form
+part meaning, harms, proofs/form, proofs/harms
 
 import ./body { Content, Entry }
 import ./description { Field, Kind, Shape }

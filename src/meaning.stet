@@ -108,6 +108,10 @@ spec fn Part.refusal(self, input: Input, kind: Kind) -> Problem? {
   if input.is_clashing { return :clash }
   if @step(input) is not none { return :not_single }
   if @inputs.size > 1 and kind is not :checkbox { return :repeated }
+  content_problem(input, kind)
+}
+
+spec fn content_problem(input: Input, kind: Kind) -> Problem? {
   if values.meant_value(kind, input.content, input.at) fails problem { problem } else { none }
 }
 
@@ -198,6 +202,8 @@ spec fn has_paths(found: [Finding], paths: [Text?]) -> Bool {
 }
 
 spec fn path_of(found: [Finding], at: Int) -> [u8]? {
+  claim if result is some(path) { found.has(:path(at, path)) } else { not has_path(found, at) }
+
   last = try found.last()
   if last is :path(entry, path) and entry == at {
     path

@@ -1,0 +1,57 @@
+// Says what must never happen to someone who fills in a form. It's a second opinion on
+// meaning.stet, which follows the walk and so could share a mistake with it.
+
+part of form
+
+// An entry has a path just if it's described, and in a form with no errors, its value is there.
+pub proof fn no_value_is_lost(fields: [Field], entries: List<Entry>, at: Int) {
+  require 0 <= at < entries.size
+
+  spec sent = sent_inputs(fields, entries, entries.map(entry => names.split_steps(entry.name)))
+  claim if decode(fields, entries) returns form {
+    (form.paths[at] is not none) == description.is_field(fields, sent[at].steps)
+      and if form.errors.is_empty() and form.paths[at] is some(path) {
+        is_kept_in(sent[at], path, form.record, fields, [])
+      }
+  }
+
+  if decode(fields, entries) returns form {
+    whole = whole_form(fields, sent)
+    if description.is_field(fields, sent[at].steps) {
+      described_fields_are_placed(fields, whole, sent[at])
+    }
+
+    if form.paths[at] is some(path) {
+      only_fields_are_placed(fields, whole, at, path)
+      if form.errors.is_empty() { members_are_kept(sent[at], path, form.record, fields, whole) }
+    }
+  }
+}
+
+// Whether the value that `path` leads to is the one that `input` was read as. `here` is the path of
+// `value` itself.
+spec fn is_kept(input: Input, path: [u8], value: Value, shape: Shape, here: [u8]) -> Bool {
+  match shape {
+    :single(kind, _) => here == path
+      and content_problem(input, kind) is none
+      and (value == reading(input, kind) or kind is :checkbox and value is :checkbox(true))
+    :record(fields) => value is :record(members) and is_kept_in(input, path, members, fields, here)
+    :list(row, _) => value is :list(items) and any i in 0..items.size {
+      is_kept(input, path, items[i], row, bracketed(here, signed_decimal(i)))
+    }
+  }
+}
+
+spec fn is_kept_in(
+  input: Input,
+  path: [u8],
+  members: [Member],
+  fields: [Field],
+  here: [u8],
+) -> Bool {
+  members.size == fields.size and any i in 0..fields.size {
+    name = fields[i].name.bytes
+    inner = if here.size == 0 { name } else { bracketed(here, name) }
+    is_kept(input, path, members[i].value, fields[i].shape, inner)
+  }
+}

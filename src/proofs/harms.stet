@@ -1,0 +1,193 @@
+// Shows that what meaning.stet says rules out the harms in harms.stet.
+
+part of form
+
+spec fn has_path(found: [Finding], at: Int) -> Bool {
+  any finding in found { finding is :path(entry, _) and entry == at }
+}
+
+proof fn described_inputs_are_placed(shape: Shape, part: Part, input: Input) {
+  require part.depth >= 0 and part.inputs.has(input)
+  require description.is_described(shape, input.steps[min(part.depth, input.steps.size)..])
+  claim has_path(findings(shape, part), input.at)
+
+  match shape {
+    :single(kind, _) => {
+      prove has_path(part.placed(input, part.refusal(input, kind)), input.at)
+    }
+    :record(fields) => described_fields_are_placed(fields, part, input)
+    :list(row, _) => {
+      split = part.row_inputs(row)
+      if split.find_where(inside => inside.has(input)) is some(i) {
+        described_inputs_are_placed(row, part.row(row, i), input)
+        rows_have_their_findings(row, part, split.size, i)
+      } else {
+        prove part.row_number(input) is none and not part.is_next_value(input, row) by {
+          no_row_is_lost(part, row, input)
+        }
+
+        prove has_path(part.list_misfit(input, row), input.at)
+      }
+    }
+  }
+}
+
+proof fn described_fields_are_placed(fields: [Field], part: Part, input: Input) {
+  require part.depth >= 0 and part.inputs.has(input)
+  require description.is_field(fields, input.steps[min(part.depth, input.steps.size)..])
+  claim has_path(record_findings(fields, part), input.at)
+
+  if part.step(input) is some(step) {
+    rest = input.steps[part.depth + 1..]
+    prove input.steps[part.depth..][1..] == rest
+    prove every i in 0..fields.size {
+      if fields[i].name == step and description.is_described(fields[i].shape, rest) {
+        has_path(findings(fields[i].shape, part.field(fields[i].name)), input.at)
+      }
+    } by {
+      described_inputs_are_placed(fields[i].shape, part.field(fields[i].name), input)
+    }
+  } else {
+    prove has_path(part.record_misfit(input), input.at)
+  }
+}
+
+proof fn no_row_is_lost(part: Part, row: Shape, input: Input) {
+  require part.inputs.has(input)
+  claim if part.row_number(input) is not none or part.is_next_value(input, row) {
+    any inside in part.row_inputs(row) { inside.has(input) }
+  }
+}
+
+proof fn rows_have_their_findings(row: Shape, part: Part, count: Int, i: Int) {
+  require 0 <= i < count
+  claim every finding in findings(row, part.row(row, i)) {
+    rows_findings(row, part, count).has(finding)
+  }
+
+  decreases count
+
+  if i < count - 1 { rows_have_their_findings(row, part, count - 1, i) }
+}
+
+proof fn findings_come_from_rows(row: Shape, part: Part, count: Int, finding: Finding) {
+  claim if rows_findings(row, part, count).has(finding) {
+    any i in 0..count { findings(row, part.row(row, i)).has(finding) }
+  }
+
+  decreases max(count, 0)
+
+  if count > 0 { findings_come_from_rows(row, part, count - 1, finding) }
+}
+
+proof fn only_inputs_are_placed(shape: Shape, part: Part, at: Int, path: [u8]) {
+  require findings(shape, part).has(:path(at, path))
+  claim any input in part.inputs { input.at == at }
+
+  match shape {
+    :single(_, _) => {}
+    :record(fields) => only_fields_are_placed(fields, part, at, path)
+    :list(row, _) => {
+      count = part.row_inputs(row).size
+      findings_come_from_rows(row, part, count, :path(at, path))
+      prove every i in 0..count {
+        if findings(row, part.row(row, i)).has(:path(at, path)) {
+          any input in part.inputs { input.at == at }
+        }
+      } by {
+        only_inputs_are_placed(row, part.row(row, i), at, path)
+      }
+    }
+  }
+}
+
+proof fn only_fields_are_placed(fields: [Field], part: Part, at: Int, path: [u8]) {
+  require record_findings(fields, part).has(:path(at, path))
+  claim any input in part.inputs { input.at == at }
+
+  prove every i in 0..fields.size {
+    if findings(fields[i].shape, part.field(fields[i].name)).has(:path(at, path)) {
+      any input in part.inputs { input.at == at }
+    }
+  } by {
+    only_inputs_are_placed(fields[i].shape, part.field(fields[i].name), at, path)
+  }
+}
+
+// Whether nothing is wrong with a part, and `input` is the only one of its entry.
+spec fn is_faultless(found: [Finding], part: Part, input: Input) -> Bool {
+  (every finding in found { finding is :path(_, _) })
+    and no_clashes(part.inputs)
+    and every other in part.inputs { other.at != input.at or other == input }
+}
+
+proof fn values_are_kept(input: Input, path: [u8], value: Value, shape: Shape, part: Part) {
+  require is_value_of(value, shape, part) and is_faultless(findings(shape, part), part, input)
+  require findings(shape, part).has(:path(input.at, path))
+  claim is_kept(input, path, value, shape, part.path)
+
+  match (shape, value) {
+    (:single(kind, is_required), _) => single_is_kept(input, path, kind, is_required, part)
+    (:record(fields), :record(members)) => members_are_kept(input, path, members, fields, part)
+    (:list(row, _), :list(items)) => {
+      prove every other in part.inputs { part.list_misfit(other, row).size == 0 }
+      findings_come_from_rows(row, part, items.size, :path(input.at, path))
+      prove every i in 0..items.size {
+        if findings(row, part.row(row, i)).has(:path(input.at, path)) {
+          is_kept(input, path, items[i], row, bracketed(part.path, signed_decimal(i)))
+        }
+      } by {
+        rows_have_their_findings(row, part, items.size, i)
+        values_are_kept(input, path, items[i], row, part.row(row, i))
+      }
+    }
+    else => {}
+  }
+}
+
+proof fn members_are_kept(
+  input: Input,
+  path: [u8],
+  members: [Member],
+  fields: [Field],
+  part: Part,
+) {
+  require are_members_of(members, fields, part)
+  require is_faultless(record_findings(fields, part), part, input)
+  require record_findings(fields, part).has(:path(input.at, path))
+  claim is_kept_in(input, path, members, fields, part.path)
+
+  prove every other in part.inputs { part.record_misfit(other).size == 0 }
+  prove every i in 0..fields.size {
+    if findings(fields[i].shape, part.field(fields[i].name)).has(:path(input.at, path)) {
+      is_kept(input, path, members[i].value, fields[i].shape, part.field(fields[i].name).path)
+    }
+  } by {
+    values_are_kept(input, path, members[i].value, fields[i].shape, part.field(fields[i].name))
+  }
+}
+
+proof fn single_is_kept(input: Input, path: [u8], kind: Kind, is_required: Bool, part: Part) {
+  require is_faultless(single_findings(kind, is_required, part), part, input)
+  require single_findings(kind, is_required, part).has(:path(input.at, path))
+  claim is_kept(input, path, part.single_value(kind), :single(kind, is_required), part.path)
+
+  prove every other in part.inputs { part.refusal(other, kind) is none } by {
+    if part.refusal(other, kind) is some(why) {
+      prove part.placed(other, part.refusal(other, kind)).has(:error(other.at, why))
+    }
+  }
+
+  prove part.inputs.has(input) and path == part.path
+
+  prove if kind is not :checkbox { part.inputs == [input] }
+  prove content_problem(input, kind) is none
+
+  prove part.inputs.map(other => reading(other, kind)).has(reading(input, kind))
+  prove if kind is :checkbox {
+    every other in part.inputs { reading(other, kind) is :checkbox(_) }
+  }
+
+  value = part.single_value(kind)
+  prove value == reading(input, kind) or kind is :checkbox and value is :checkbox(true)
+}
