@@ -55,3 +55,41 @@ spec fn is_kept_in(
     is_kept(input, path, members[i].value, fields[i].shape, inner)
   }
 }
+
+// A form that's filled in properly is never refused.
+pub proof fn good_forms_are_accepted(fields: [Field], entries: List<Entry>) {
+  spec sent = sent_inputs(fields, entries, entries.map(entry => names.split_steps(entry.name)))
+  claim if decode(fields, entries) returns form {
+    if no_clashes(sent) and is_good_record(fields, whole_form(fields, sent)) {
+      form.errors.is_empty()
+    }
+  }
+
+  if no_clashes(sent) and is_good_record(fields, whole_form(fields, sent)) {
+    good_records_have_no_errors(fields, whole_form(fields, sent))
+    prove clash_findings(sent).size == 0
+    prove form_findings(fields, sent).filter(finding => finding is not :path(_, _)).size == 0
+  }
+}
+
+// Whether each input names a single value and has that type, and all that's required is there.
+spec fn is_good(shape: Shape, part: Part) -> Bool {
+  match shape {
+    :single(kind, is_required) => (part.inputs.size <= 1 or kind is :checkbox)
+      and (every input in part.inputs {
+        part.step(input) is none and content_problem(input, kind) is none
+      })
+      and (not is_required or any input in part.inputs { is_filled(reading(input, kind)) })
+    :record(fields) => is_good_record(fields, part)
+    :list(row, is_required) => (not is_required or part.inputs.size > 0)
+      and (every input in part.inputs {
+        part.row_number(input) is not none or part.is_next_value(input, row)
+      })
+      and every i in 0..part.row_inputs(row).size { is_good(row, part.row(row, i)) }
+  }
+}
+
+spec fn is_good_record(fields: [Field], part: Part) -> Bool {
+  (every input in part.inputs { part.step(input) is not none })
+    and every field in fields { is_good(field.shape, part.field(field.name)) }
+}

@@ -114,9 +114,13 @@ proof fn only_fields_are_placed(fields: [Field], part: Part, at: Int, path: [u8]
   }
 }
 
+spec fn has_no_errors(found: [Finding]) -> Bool {
+  every finding in found { finding is :path(_, _) }
+}
+
 // Whether nothing is wrong with a part, and `input` is the only one of its entry.
 spec fn is_faultless(found: [Finding], part: Part, input: Input) -> Bool {
-  (every finding in found { finding is :path(_, _) })
+  has_no_errors(found)
     and no_clashes(part.inputs)
     and every other in part.inputs { other.at != input.at or other == input }
 }
@@ -190,4 +194,36 @@ proof fn single_is_kept(input: Input, path: [u8], kind: Kind, is_required: Bool,
 
   value = part.single_value(kind)
   prove value == reading(input, kind) or kind is :checkbox and value is :checkbox(true)
+}
+
+proof fn good_parts_have_no_errors(shape: Shape, part: Part) {
+  require is_good(shape, part) and no_clashes(part.inputs)
+  claim has_no_errors(findings(shape, part))
+
+  match shape {
+    :single(kind, is_required) => {
+      prove not part.is_refused(kind)
+      prove if is_required { is_filled(part.single_value(kind)) }
+    }
+    :record(fields) => good_records_have_no_errors(fields, part)
+    :list(row, _) => {
+      count = part.row_inputs(row).size
+      prove every i in 0..count { has_no_errors(findings(row, part.row(row, i))) } by {
+        good_parts_have_no_errors(row, part.row(row, i))
+      }
+
+      prove every finding in rows_findings(row, part, count) { finding is :path(_, _) } by {
+        findings_come_from_rows(row, part, count, finding)
+      }
+    }
+  }
+}
+
+proof fn good_records_have_no_errors(fields: [Field], part: Part) {
+  require is_good_record(fields, part) and no_clashes(part.inputs)
+  claim has_no_errors(record_findings(fields, part))
+
+  prove every field in fields { has_no_errors(findings(field.shape, part.field(field.name))) } by {
+    good_parts_have_no_errors(field.shape, part.field(field.name))
+  }
 }
