@@ -84,6 +84,16 @@ pub spec fn is_described(shape: Shape, steps: [Str]) -> Bool {
 
 // Returns the shape of what a step leads to, which is a record's field or any row of a list.
 pub fn Shape.inside(self, step: Str) -> read Shape? {
+  claim match self {
+    :single(_, _) => result is none
+    :record(fields) => if result is some(shape) {
+      any field in fields { field.name == step and field.shape == shape }
+    } else {
+      every field in fields { field.name != step }
+    }
+    :list(row, _) => result == row
+  }
+
   match self {
     :single(_, _) => none
     :record(fields) => fields.first_where(field => field.name == step)?.shape

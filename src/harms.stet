@@ -93,3 +93,13 @@ spec fn is_good_record(fields: [Field], part: Part) -> Bool {
   (every input in part.inputs { part.step(input) is not none })
     and every field in fields { is_good(field.shape, part.field(field.name)) }
 }
+
+// A name with a stray bracket matches no field, and can't spoil another entry by clashing with it.
+pub proof fn stray_names_are_ignored(fields: [Field], stray: Str, other: Str) {
+  spec (steps, other_steps) = (names.split_steps(stray), names.split_steps(other))
+  claim if not names.are_plain(steps) {
+    not description.is_field(fields, steps)
+      and not names.is_inside(Shape.record(fields), steps, other_steps)
+      and not names.is_inside(Shape.record(fields), other_steps, steps)
+  }
+}

@@ -114,6 +114,10 @@ proof fn extending_is_being_inside(shape: Shape?, inner: [Str], outer: [Str]) {
 
   if inner.size > 0 and outer.size > 0 {
     step_keys_agree(shape, inner[0], outer[0])
+    prove if step_key(shape, inner[0]) == step_key(shape, outer[0]) {
+      identical(shape?.inside(inner[0]), shape?.inside(outer[0]))
+    }
+
     first_steps_decide(
       step_key(shape, inner[0]),
       key_of(shape?.inside(inner[0]), inner[1..]),
