@@ -38,7 +38,12 @@
 - A required list needs one row. A group is always in the record, so its required fields are
   required even if none of it was sent.
 - A multipart file input that was left empty counts as not sent, and isn't among the entries.
+- A part whose file name is empty is a text if it has any content.
+- A text part that says it's Latin-1 is converted to UTF-8, and `%22`, `%0D` and `%0A` in a part's
+  name are unescaped, since browsers write a quote or a line break that way.
 - A value that isn't UTF-8 is an error of its input. A name that isn't UTF-8, a stray `%` in a
   URL-encoded body, broken multipart syntax or a part with an empty name fails the whole body.
+- So does a part's name with both `\"` and `;`, which parsers read differently. Go's multipart
+  writer can send that, but a browser doesn't.
 - A URL-encoded body is read as UTF-8, whatever its `charset` says, and only `&` separates its pairs.
 - A description is refused if it nests deeper than the JSON reader allows, about 125 groups.

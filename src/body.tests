@@ -88,3 +88,41 @@ test "a part needs a name, though a URL-encoded pair doesn't" {
     each(text_part("", "1"), file_part("", "p.png", "1")),
   ]) fails BadBody.malformed(_)
 }
+
+data Upload { name: Text, is_file: Bool, bytes: List<u8> }
+
+test "any multipart entries read back, whatever their bytes" (uploads: List<Upload>) {
+  var body = List<u8>(), expected = List<Entry>()
+  for upload in uploads {
+    name = "a[{upload.name.percent_encode().replace("%", "é")}]"
+    part = if upload.is_file { file_part(name, "p.png", "") } else { text_part(name, "") }
+    body += concat([file_part("unused", "", ""), part.trim_suffix("\r\n"), upload.bytes, "\r\n"])
+    expected.push(
+      if upload.is_file { file(name, "p.png", upload.bytes) } else { text(name, upload.bytes) }
+    )
+  }
+
+  // A sender has to choose a boundary that its data doesn't hold.
+  if uploads.any(upload => upload.bytes.contains("--XyZ")) { return }
+  expect read_entries(multipart_type, concat([body, "--XyZ--\r\n"])) == expected
+}
+
+test "a part with content but no file name is a text" {
+  expect read_parts([file_part("a", "", "xyz")]) == [text("a", "xyz")]
+}
+
+test "a part's name is unescaped as browsers escape it" {
+  expect read_parts([text_part("a%22%0D%0A%41+", "")]) == [text("a\"\r\n%41+", "")]
+}
+
+test "a part is refused if parsers could disagree on where its name ends" {
+  expect read_parts([text_part(`a\";b`, "")]) fails BadBody.malformed(_)
+  expect read_parts([file_part("a%22;b", `p\";.png`, "1")]) == [file(`a";b`, `p";.png`, "1")]
+}
+
+test "a part that says it's Latin-1 is converted to UTF-8" {
+  header = "--XyZ\r\nContent-Disposition: form-data; name=\"a\"\r\n"
+    + "Content-Type: text/plain; charset=iso-8859-1\r\n\r\n"
+  body = concat([header, List.filled(1000, u8(0xe9)), "\r\n--XyZ--\r\n"])
+  expect read_entries(multipart_type, body) == [text("a", "é".repeat(1000))]
+}

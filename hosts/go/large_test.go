@@ -74,6 +74,15 @@ func TestLargeChainOfClashes(t *testing.T) {
 	expectCounts(t, urlEncoded, body, 0, count)
 }
 
+func TestLargeNumberOfSpellingsInAClash(t *testing.T) {
+	body, count := fill(func(i int) string {
+		return "lines[" + strings.Repeat("0", i) + "7][quantity]=1&"
+	})
+	for _, fault := range expectCounts(t, urlEncoded, body+"lines[7]=1", 1, count+1).Errors {
+		expectEqual(t, fault.Code, "clash")
+	}
+}
+
 func TestLargeNumberOfRepeats(t *testing.T) {
 	body, count := fill(func(int) string { return "lines[0][quantity]&" })
 	expectCounts(t, urlEncoded, body, 1, count)

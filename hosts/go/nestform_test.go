@@ -4,8 +4,11 @@ import (
 	"bytes"
 	"errors"
 	"fmt"
+	"math/rand/v2"
 	"mime/multipart"
+	"net/url"
 	"reflect"
+	"strings"
 	"sync"
 	"testing"
 	"time"
@@ -155,4 +158,96 @@ func TestGoroutinesShareADecoder(t *testing.T) {
 		}()
 	}
 	callers.Wait()
+}
+
+func TestEachShapeCanBeRequired(t *testing.T) {
+	for _, required := range []bool{false, true} {
+		form, _ := mustNew(t, Group{
+			"a": Text{Required: required},
+			"b": Integer{Required: required},
+			"c": Decimal{Required: required},
+			"d": Date{Required: required},
+			"e": Choice{Required: required},
+			"f": Checkbox{Required: required},
+			"g": File{Required: required},
+			"h": List{Of: Text{}, Required: required},
+		}).Decode(urlEncoded, nil)
+		missing := ""
+		for _, fault := range form.Errors {
+			expectEqual(t, fault.Code, "required")
+			missing += fault.Path
+		}
+		expectEqual(t, missing, map[bool]string{true: "abcdefgh"}[required])
+	}
+}
+
+func TestNestedRowsKeepTheirOwnFilesAndErrors(t *testing.T) {
+	decoder := mustNew(t, Group{"trip": Group{"days": List{Of: List{Of: Group{
+		"cost":   Decimal{Places: 3, Required: true},
+		"photos": List{Of: File{}},
+	}}}}})
+	body := part(`name="trip[days][10][5][photos][]"; filename="c"`, "C") +
+		part(`name="trip[days][9][20][cost]"`, "2") +
+		part(`name="trip[days][09][3][photos][]"; filename="b"`, "B") +
+		part(`name="trip[days][9][3][photos][8]"; filename="a"`, "A") +
+		part(`name="trip[days][9][3][cost]"`, "one") + "--B--"
+	form, err := decoder.Decode(multipartType, []byte(body))
+	expectEqual(t, err, ErrInvalid)
+
+	photo := func(name, content string) any { return &Upload{Name: name, Bytes: []byte(content)} }
+	expectEqual(t, form.Record, Record{"trip": Record{"days": []any{
+		[]any{
+			Record{"cost": nil, "photos": []any{photo("a", "A"), photo("b", "B")}},
+			Record{"cost": Amount{2000, 3}, "photos": []any{}},
+		},
+		[]any{Record{"cost": nil, "photos": []any{photo("c", "C")}}},
+	}}})
+	expectEqual(t, form.Errors, []Error{
+		{"trip[days][9][3][cost]", "trip[days][0][0][cost]", 4, "not_a_number", "must be a number"},
+		{"trip[days][10][5][cost]", "trip[days][1][0][cost]", -1, "required", "is required"},
+	})
+}
+
+// Go's own writers are the reference here, so the library's tests can't share a misreading with it.
+func TestEntriesComeBackAsGoWroteThem(t *testing.T) {
+	random := rand.New(rand.NewPCG(1, 2))
+	join := func(pieces ...string) (text string) {
+		for range random.IntN(6) {
+			text += pieces[random.IntN(len(pieces))]
+		}
+		return text
+	}
+	decoder := mustNew(t, Group{})
+	for range 500 {
+		var pairs []string
+		var parts bytes.Buffer
+		writer := multipart.NewWriter(&parts)
+		want := make([]Entry, random.IntN(8))
+		isAmbiguous := false
+		for i := range want {
+			name := "a" + join("[", "]", "7", " ", "+", "&", "=", ";", "é", `"`)
+			text := join("x", " ", "+", "&", "=", "%", "%20", "\r", "\n", "--", "é", "\x00", "\xff")
+			want[i] = Entry{Name: name, Text: text}
+			pairs = append(pairs, url.QueryEscape(name)+"="+url.QueryEscape(text))
+			writer.WriteField(name, text)
+			isAmbiguous = isAmbiguous || strings.Contains(name, `"`) && strings.Contains(name, ";")
+		}
+		writer.Close()
+
+		for contentType, body := range map[string][]byte{
+			urlEncoded:                   []byte(strings.Join(pairs, "&")),
+			writer.FormDataContentType(): parts.Bytes(),
+		} {
+			form, err := decoder.Decode(contentType, body)
+			// Go writes a quote as \", which a parser made for browsers takes as the end of the name.
+			if isAmbiguous && contentType != urlEncoded {
+				expectEqual(t, errors.Is(err, ErrMalformed), true)
+				continue
+			}
+			if form == nil {
+				t.Fatalf("%q gave %v", body, err)
+			}
+			expectEqual(t, form.Entries, want)
+		}
+	}
 }
