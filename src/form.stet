@@ -1,5 +1,7 @@
 // Builds the record from a submission's entries. It follows the description and not the names, so
 // whoever sends the form can't choose the record's fields or its depth.
+//
+// `stet doc src/form.stet --code` prints it without its proofs.
 
 part meaning, harms, proofs/form, proofs/harms
 
@@ -29,7 +31,8 @@ pub data Place { name: Text, path: Text }
 // A described entry. The walk passes a `depth` beside it, which is how many steps have been taken.
 data Input { at: Size, content: read Content, steps: [Str], is_clashing: Bool }
 
-// What the walk notes about the entries, beside the value that it returns.
+// What the walk notes about the entries, beside the value that it returns. `found` lists the same
+// notes in the order that they were made, so that a claim can say what each call adds.
 type Walk { paths: List<Text?>, errors: List<InputError>, found: ProofOnly<[Finding]> }
   claim has_paths(@found, @paths)
   claim @errors.map(error => as_finding(error))
@@ -43,8 +46,7 @@ pub fn decode(fields: [Field], take entries: List<Entry>) -> Form {
   // Each value is read from the entry that names it, and a list's rows are in numeric order.
   claim are_members_of(result.record, fields, whole)
 
-  // Each entry has the path of the value that it was sent for, and the errors are exactly those
-  // due.
+  // Each entry has the path of what it was sent for, and the errors are exactly those that are due.
   claim result.paths.size == sent.size
   claim is_reported(form_findings(fields, sent), result.paths, result.errors)
 
@@ -276,13 +278,7 @@ fn Walk.single(
       == old @found
         + inputs[..done].flat_map(other => part.placed(other, part.refusal(other, kind)))
     invariant is_rejected == any other in inputs[..done] { part.refusal(other, kind) is not none }
-    invariant is_rejected
-      or value
-        == (inputs[..done]
-            .map(other => reading(other, kind))
-            .filter(found => is_filled(found))
-            .last()
-          else values.blank(kind))
+    invariant is_rejected or value == last_filled(inputs[..done], kind)
 
     read = read_input(kind, input, depth, inputs.size) catch problem {
       @reject(input, place, problem)

@@ -36,6 +36,7 @@ spec fn Part.field(self, name: Str) -> Part {
   }
 }
 
+// A row is named as its first input spelled it.
 spec fn Part.row(self, row: Shape, position: Int) -> Part {
   inputs = @row_inputs(row).get(position) else []
   steps = inputs.first()?.steps else []
@@ -90,10 +91,13 @@ spec fn are_items_of(items: [Value], row: Shape, part: Part) -> Bool {
     and every i in 0..items.size { is_value_of(items[i], row, part.row(row, i)) }
 }
 
-// Only a checkbox can have several inputs that are all accepted, and then a checked one wins.
 spec fn Part.single_value(self, kind: Kind) -> Value {
-  if @is_refused(kind) { return :empty }
-  filled = @inputs.map(input => reading(input, kind)).filter(value => is_filled(value))
+  if @is_refused(kind) { :empty } else { last_filled(@inputs, kind) }
+}
+
+// Only a checkbox can have several inputs that are all accepted, and then a checked one wins.
+spec fn last_filled(inputs: [Input], kind: Kind) -> Value {
+  filled = inputs.map(input => reading(input, kind)).filter(value => is_filled(value))
   filled.last() else if kind is :checkbox { :checkbox(false) } else { :empty }
 }
 
@@ -125,6 +129,7 @@ spec type Finding =
   | error(at: Int, problem: Problem)
   | absent(name: [u8], path: [u8], problem: Problem)
 
+// A clash is found for any entry, and the rest only for those that are described.
 spec fn form_findings(fields: [Field], sent: [Input]) -> [Finding] {
   clash_findings(sent) + record_findings(fields, whole_form(fields, sent))
 }
@@ -158,6 +163,7 @@ spec fn rows_findings(row: Shape, part: Part, count: Int) -> [Finding] {
   rows_findings(row, part, count - 1) + findings(row, part.row(row, count - 1))
 }
 
+// A required value that's blank is the fault of its last input, or else it's absent.
 spec fn single_findings(kind: Kind, is_required: Bool, part: Part) -> [Finding] {
   each_input = part.inputs.flat_map(input => part.placed(input, part.refusal(input, kind)))
   if not is_required or part.is_refused(kind) or is_filled(part.single_value(kind)) {
@@ -201,6 +207,7 @@ spec fn has_paths(found: [Finding], paths: [Text?]) -> Bool {
   every at in 0..paths.size { paths[at]?.bytes == path_of(found, at) }
 }
 
+// Returns the path that was found for an entry.
 spec fn path_of(found: [Finding], at: Int) -> [u8]? {
   claim if result is some(path) { found.has(:path(at, path)) } else { not has_path(found, at) }
 
