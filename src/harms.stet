@@ -68,7 +68,6 @@ pub proof fn good_forms_are_accepted(fields: [Field], entries: List<Entry>) {
   if no_clashes(sent) and is_good_record(fields, whole_form(fields, sent)) {
     good_records_have_no_errors(fields, whole_form(fields, sent))
     prove clash_findings(sent).size == 0
-    prove form_findings(fields, sent).filter(finding => finding is not :path(_, _)).size == 0
   }
 }
 

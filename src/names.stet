@@ -25,6 +25,8 @@ pub fn split_steps(name: Str) -> List<Str> {
   for piece in rest.split('[') {
     invariant 0 < steps.size <= pieces.size + 1 and steps[0] == first
     invariant _rest.remaining() == pieces[steps.size - 1..]
+
+    // Each step so far is its piece without the ].
     invariant every i in 1..steps.size { steps[i].bytes + [']'] == pieces[i - 1] }
 
     steps.push(piece.strip_suffix("]") else return [name])
@@ -39,8 +41,6 @@ pub fn join_steps(steps: [Str]) -> Text {
 
   var name = ""
   for done, step in steps {
-    invariant name == spelled(steps[..done])
-
     if done > 0 { name.push('[') }
     name.add(step)
     if done > 0 { name.push(']') }
@@ -147,8 +147,10 @@ fn find_nested(keys: [[u8]]) -> List<Bool> {
   // Each outermost key is followed by its repeats, and then by all those that extend it.
   var is_nested = List<Bool>()
   while is_nested.size < keys.size {
-    // No key that's left is inside one that's done, so the answers so far are final.
+    // No key that's left is inside one that's done.
     invariant is_nested.size <= keys.size and is_boundary(keys, is_nested.size)
+
+    // So the answers so far are final.
     invariant every at in 0..is_nested.size { is_nested[at] == nests(keys, at) }
 
     start = is_nested.size

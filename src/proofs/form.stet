@@ -12,9 +12,7 @@ proof fn picking_is_filtering(inputs: [Input], positions: [Int], is_wanted: fn(I
   if inputs.size > 0 {
     last = inputs.size - 1
     earlier = if is_wanted(inputs[last]) { positions[..positions.size - 1] } else { positions }
-    prove if is_wanted(inputs[last]) { positions[positions.size - 1] == last }
     picking_is_filtering(inputs[..last], earlier, is_wanted)
-    prove earlier.map(at => inputs[..last][at]) == earlier.map(at => inputs[at])
   }
 }
 

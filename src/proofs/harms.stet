@@ -39,7 +39,6 @@ proof fn described_fields_are_placed(fields: [Field], part: Part, input: Input) 
 
   if part.step(input) is some(step) {
     rest = input.steps[part.depth + 1..]
-    prove input.steps[part.depth..][1..] == rest
     prove every i in 0..fields.size {
       if fields[i].name == step and description.is_described(fields[i].shape, rest) {
         has_path(findings(fields[i].shape, part.field(fields[i].name)), input.at)
@@ -47,8 +46,6 @@ proof fn described_fields_are_placed(fields: [Field], part: Part, input: Input) 
     } by {
       described_inputs_are_placed(fields[i].shape, part.field(fields[i].name), input)
     }
-  } else {
-    prove has_path(part.record_misfit(input), input.at)
   }
 }
 
@@ -161,7 +158,6 @@ proof fn members_are_kept(
   require record_findings(fields, part).has(:path(input.at, path))
   claim is_kept_in(input, path, members, fields, part.path)
 
-  prove every other in part.inputs { part.record_misfit(other).size == 0 }
   prove every i in 0..fields.size {
     if findings(fields[i].shape, part.field(fields[i].name)).has(:path(input.at, path)) {
       is_kept(input, path, members[i].value, fields[i].shape, part.field(fields[i].name).path)
@@ -176,18 +172,10 @@ proof fn single_is_kept(input: Input, path: [u8], kind: Kind, is_required: Bool,
   require single_findings(kind, is_required, part).has(:path(input.at, path))
   claim is_kept(input, path, part.single_value(kind), :single(kind, is_required), part.path)
 
-  prove every other in part.inputs { part.refusal(other, kind) is none } by {
-    if part.refusal(other, kind) is some(why) {
-      prove part.placed(other, part.refusal(other, kind)).has(:error(other.at, why))
-    }
-  }
+  prove every other in part.inputs { part.refusal(other, kind) is none }
 
   prove part.inputs.has(input) and path == part.path
 
-  prove if kind is not :checkbox { part.inputs == [input] }
-  prove content_problem(input, kind) is none
-
-  prove part.inputs.map(other => reading(other, kind)).has(reading(input, kind))
   prove if kind is :checkbox {
     every other in part.inputs { reading(other, kind) is :checkbox(_) }
   }
@@ -202,7 +190,6 @@ proof fn good_parts_have_no_errors(shape: Shape, part: Part) {
 
   match shape {
     :single(kind, is_required) => {
-      prove not part.is_refused(kind)
       prove if is_required { is_filled(part.single_value(kind)) }
     }
     :record(fields) => good_records_have_no_errors(fields, part)

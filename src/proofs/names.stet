@@ -17,12 +17,9 @@ proof fn splits_back(steps: [Str]) {
   decreases steps.size
 
   last = steps.size - 1
-  if last == 0 {
-    parts_one(steps[0], '[')
-  } else {
+  if last > 0 {
     splits_back(steps[..last])
     parts_join(spelled(steps[..last]), '[', steps[last].bytes + [']'])
-    prove spelled(steps) == spelled(steps[..last]) + ['['] + (steps[last].bytes + [']'])
   }
 }
 
@@ -30,13 +27,9 @@ proof fn joins_back(name: [u8], steps: [Str]) {
   require is_cut_into(name, steps)
   claim spelled(steps) == name and every step in steps { not step.has('[') }
 
-  prove every piece in name.parts('[') { not piece.has('[') }
-  prove every i in 0..steps.size { not steps[i].has('[') }
-
   splits_back(steps)
   prove spelled(steps).parts('[') == name.parts('[')
   parts_rejoin(name, name.parts('['), ['['])
-  parts_rejoin(spelled(steps), name.parts('['), ['['])
 }
 
 spec fn extends(longer: [u8], shorter: [u8]) -> Bool {
@@ -67,8 +60,6 @@ proof fn run_nests_together(keys: [[u8]], start: Int, end: Int) {
   require is_boundary(keys, start), is_boundary(keys, end)
   require every at in start..end { keys[start].is_prefix_of(keys[at]) }
   claim every at in start..end { nests(keys, at) == (keys[end - 1].size > keys[start].size) }
-
-  prove keys[end - 1].size > keys[start].size or keys[end - 1] == keys[start]
 }
 
 spec fn key_of(shape: Shape?, steps: [Str]) -> [u8] {
@@ -94,18 +85,12 @@ proof fn step_keys_agree(shape: Shape?, a: Str, b: Str) {
 proof fn text_has_no_end(text: [u8]) {
   require is_utf8(text)
   claim not text.has(end_of_step)
-
-  prove every at in 0..text.size { text[at] != end_of_step }
 }
 
 proof fn first_steps_decide(a: [u8], a_rest: [u8], b: [u8], b_rest: [u8]) {
   require not a.has(end_of_step), not b.has(end_of_step)
   claim extends(a + [end_of_step] + a_rest, b + [end_of_step] + b_rest)
     == (a == b and extends(a_rest, b_rest))
-
-  (long, short) = (a + [end_of_step] + a_rest, b + [end_of_step] + b_rest)
-  prove long[a.size] == end_of_step and short[b.size] == end_of_step
-  prove if extends(long, short) { a.size == b.size }
 }
 
 proof fn extending_is_being_inside(shape: Shape?, inner: [Str], outer: [Str]) {
@@ -142,6 +127,5 @@ proof fn nesting_is_clashing(form: Shape, names: [List<Str>], order: [Int], keys
       and extends(keys[k], keys[j]) == is_inside(form, names[order[k]], names[order[j]])
   } by {
     extending_is_being_inside(form, names[order[j]], names[order[k]])
-    extending_is_being_inside(form, names[order[k]], names[order[j]])
   }
 }

@@ -11,7 +11,6 @@ proof fn padding_scales(digits: [u8], padding: [u8]) {
   if padding.size > 0 {
     shorter = padding[..padding.size - 1]
     padding_scales(digits, shorter)
-    prove (digits + padding)[..digits.size + shorter.size] == digits + shorter
   }
 }
 
@@ -19,10 +18,7 @@ proof fn leading_zero_adds_nothing(digits: [u8]) {
   claim value_of_digits(['0'] + digits, 10) == value_of_digits(digits, 10)
   decreases digits.size
 
-  if digits.size > 0 {
-    leading_zero_adds_nothing(digits[..digits.size - 1])
-    prove (['0'] + digits)[..digits.size] == ['0'] + digits[..digits.size - 1]
-  }
+  if digits.size > 0 { leading_zero_adds_nothing(digits[..digits.size - 1]) }
 }
 
 proof fn padded_digits_parse(sign: [u8], digits: [u8], padding: [u8]) {
@@ -33,9 +29,6 @@ proof fn padded_digits_parse(sign: [u8], digits: [u8], padding: [u8]) {
   spec size = value_of_digits(digits, 10) * 10.power(padding.size)
   claim parsed_int(sign + ['0'] + digits + padding) == if sign == ['-'] { -size } else { size }
 
-  all = ['0'] + (digits + padding)
   padding_scales(digits, padding)
   leading_zero_adds_nothing(digits + padding)
-  prove (sign + ['0'] + digits + padding)[sign.size..] == all
-  prove every byte in all { digit_of(byte) < 10 }
 }
