@@ -67,27 +67,45 @@ and look each path up in `form.Inputs()`. An error has an English `Message`, and
 own wording. The codes are the `Problem` table in src/values.stet. NOTES.md has the finer rules.
 
 **Limit the body's size,** with `http.MaxBytesReader`, since the library sets no limit. A 10 MB body
-with 300,000 rows took under a second and 400 MB here. The worst that we found, five million
-one-letter names, took 1.5 GB. Each row also costs memory for every field that it's described with.
+with 300,000 rows took under a second and 400 MB here. The worst that we found, five million values
+in one list, took 2.3 GB. Each row also costs memory for every field that it's described with.
 
 ## What's proved
 These hold for every description and every list of entries, once the body has been split into those.
+They stop where the Stet library returns, before Go copies its answer.
 - The record has exactly the described fields, at every depth, and each value is empty or has its
   described type.
-- A form with no errors has every required value, and each of its checkboxes is true or false.
-- If a name is used as both a single value and a group, each entry involved gets that error, in
-  whatever order they came.
-- Row numbers of any length are grouped into one row for each number, in numeric order, with no row
-  empty and no input lost. A list never has more rows than inputs. Passing each row's inputs to its
-  fields is only tested.
+- Each value is read from the entry that names it. Text is unchanged, a number is exact, and a
+  checkbox that wasn't sent is false.
+- A list has one row for each different row number, however long, in numeric order. Then it has one
+  for each value that has no number. An entry that isn't described gives no value and makes no row.
+- If a name is used as both a single value and a group, each entry involved gets that error and no
+  other, in whatever order they came and however a row's number was spelled. A name with a stray
+  bracket matches no field and clashes with nothing.
+- The errors are exactly those that the rules call for, each with its code and its entry, or with
+  the name and path of the input that's missing.
+- An entry has a path just if it's described. That's the path of what it was sent for, with rows
+  counted as they are in the record. In a form with no errors, it leads to the entry's own value, or
+  to a checkbox that another entry checked.
+- A form with no errors has every required value. A form with no clash, whose described entries are
+  all valid and which lacks nothing required, has no errors.
 - The entries come back unchanged and in order.
 
-## What's only tested
-- Which entry fills which field, that an undescribed one makes no row, that an absent checkbox is
-  false and not true, and each error's input, path and code. These are also compared with a slow
-  model, in tests/model.tests.
-- Splitting bodies and names, and reading numbers, dates and descriptions.
-- The Go package, with concurrent callers and with hostile bodies of 10 to 20 MB.
+The claims are on `decode` in src/form.stet, and in src/harms.stet. The rules that they refer to are
+in src/meaning.stet, and for single values at the end of src/values.stet. They leave it to Stet's
+libraries to say what white space and a date are.
 
-Indexes and sums are checked at run time. If such a check failed, `Decode` would return an error, and
-the server would keep running.
+## What's only tested
+- Splitting a body into entries, which is also compared with what Go's own writers sent.
+- Reading a description, and refusing one in which two fields share a name.
+- The order of the errors.
+- The exports in nestform.stet, which pass the description and the entries to `decode`.
+- The Go package, with concurrent callers and with hostile bodies of 10 to 20 MB, and so all that's
+  said here about time and memory.
+
+The Stet library is also compared with two slow models. tests/model.tests tries every pair of names
+on one form. tests/any_form.tests draws random descriptions, with nested lists, groups and files,
+and sends them in both encodings.
+
+The proofs are about calls that return. Indexes and sums are checked at run time. If such a check
+failed, `Decode` would return an error, and the server would keep running.
