@@ -46,4 +46,5 @@
 - So does a part's name with both `\"` and `;`, which parsers read differently. Go's multipart
   writer can send that, but a browser doesn't.
 - A URL-encoded body is read as UTF-8, whatever its `charset` says, and only `&` separates its pairs.
-- A description is refused if it nests deeper than the JSON reader allows, about 125 groups.
+- A description is refused if it nests deeper than the JSON reader allows, about 125 groups. So is
+  one that holds itself, as a comment with a list of comments would.

@@ -23,7 +23,11 @@ type Decoder struct{ description string }
 
 // New checks a description of the expected fields, and returns a Decoder for them.
 func New(fields Group) (*Decoder, error) {
-	description, err := json.Marshal(fields.fields())
+	described, err := fields.fields(0)
+	if err != nil {
+		return nil, err
+	}
+	description, err := json.Marshal(described)
 	if err != nil {
 		return nil, err
 	}

@@ -1,15 +1,18 @@
 package nestform
 
 import (
+	"fmt"
 	"maps"
+	"reflect"
 	"slices"
 )
 
 // A Shape describes what a field holds. Each type below says which Go type its value has in the
 // record. A single value that's blank, wasn't sent or has an error is nil.
 type Shape interface {
-	// describe returns the shape in the JSON form that src/description.stet reads.
-	describe() any
+	// describe returns the shape in the JSON form that src/description.stet reads. depth counts
+	// the groups and lists that it's in.
+	describe(depth int) (any, error)
 }
 
 // Text is a string, exactly as it was typed.
@@ -50,35 +53,56 @@ type List struct {
 
 type object = map[string]any
 
-func single(kind any, required bool) any { return object{"single": []any{kind, required}} }
+// Stops a shape that holds itself before Go's stack overflows, which no caller could recover from.
+// The library's JSON reader has a lower limit, so this refuses nothing that it would accept.
+const maxDepth = 256
 
-func (s Text) describe() any     { return single("text", s.Required) }
-func (s Integer) describe() any  { return single("integer", s.Required) }
-func (s Decimal) describe() any  { return single(object{"decimal": s.Places}, s.Required) }
-func (s Date) describe() any     { return single("date", s.Required) }
-func (s Checkbox) describe() any { return single("checkbox", s.Required) }
-func (s File) describe() any     { return single("file", s.Required) }
-func (s Group) describe() any    { return object{"record": s.fields()} }
-func (s List) describe() any     { return object{"list": []any{describe(s.Of), s.Required}} }
+func single(kind any, required bool) (any, error) {
+	return object{"single": []any{kind, required}}, nil
+}
 
-func (s Choice) describe() any {
+func (s Text) describe(int) (any, error)     { return single("text", s.Required) }
+func (s Integer) describe(int) (any, error)  { return single("integer", s.Required) }
+func (s Decimal) describe(int) (any, error)  { return single(object{"decimal": s.Places}, s.Required) }
+func (s Date) describe(int) (any, error)     { return single("date", s.Required) }
+func (s Checkbox) describe(int) (any, error) { return single("checkbox", s.Required) }
+func (s File) describe(int) (any, error)     { return single("file", s.Required) }
+
+func (s Choice) describe(int) (any, error) {
 	options := append([]string{}, s.Options...) // A nil slice would be written as null.
 	return single(object{"choice": options}, s.Required)
 }
 
+func (s Group) describe(depth int) (any, error) {
+	fields, err := s.fields(depth)
+	return object{"record": fields}, err
+}
+
+func (s List) describe(depth int) (any, error) {
+	row, err := describe(s.Of, depth+1)
+	return object{"list": []any{row, s.Required}}, err
+}
+
 // fields sorts the names, so that errors come in the same order in every run.
-func (s Group) fields() []any {
+func (s Group) fields(depth int) ([]any, error) {
 	fields := []any{}
 	for _, name := range slices.Sorted(maps.Keys(s)) {
-		fields = append(fields, object{"name": name, "shape": describe(s[name])})
+		shape, err := describe(s[name], depth+1)
+		if err != nil {
+			return nil, err
+		}
+		fields = append(fields, object{"name": name, "shape": shape})
 	}
-	return fields
+	return fields, nil
 }
 
 // describe writes a missing shape as null, which the library refuses with its place.
-func describe(shape Shape) any {
-	if shape == nil {
-		return nil
+func describe(shape Shape, depth int) (any, error) {
+	if value := reflect.ValueOf(shape); shape == nil || value.Kind() == reflect.Pointer && value.IsNil() {
+		return nil, nil
 	}
-	return shape.describe()
+	if depth > maxDepth {
+		return nil, fmt.Errorf("%w: it nests too deeply, or a shape holds itself", ErrDescription)
+	}
+	return shape.describe(depth)
 }
