@@ -89,3 +89,8 @@ func TestNestingStopsAtTheLimitOfTheJSONReader(t *testing.T) {
 		expectRefused(t, Group{"a": wrap(shape)})
 	}
 }
+
+func TestANameOrAnOptionHasToBeUTF8(t *testing.T) {
+	expectRefused(t, Group{"caf\xe9": Text{}})
+	expectRefused(t, Group{"drink": Choice{Options: []string{"tea", "caf\xe9"}}})
+}
