@@ -4,9 +4,11 @@ import (
 	"errors"
 	"fmt"
 	"math/rand/v2"
+	"net/url"
 	"slices"
 	"strings"
 	"testing"
+	"unicode/utf8"
 )
 
 func expectRefused(t *testing.T, fields Group) {
@@ -93,4 +95,34 @@ func TestNestingStopsAtTheLimitOfTheJSONReader(t *testing.T) {
 func TestANameOrAnOptionHasToBeUTF8(t *testing.T) {
 	expectRefused(t, Group{"caf\xe9": Text{}})
 	expectRefused(t, Group{"drink": Choice{Options: []string{"tea", "caf\xe9"}}})
+}
+
+// Whatever bytes a name and an option have, the record has those very bytes or New refuses them.
+func TestADescriptionsTextIsNeverChanged(t *testing.T) {
+	random := rand.New(rand.NewPCG(5, 6))
+	pieces := []string{
+		"a", " ", `"`, `\`, "<", "&", "%", "\x00", "\n", "é", "\u2028", "\ufffd", "😀",
+		"\xc3", "\xa9", "\xed\xa0\x80",
+	}
+	draw := func() string {
+		text := "x"
+		for range random.IntN(4) {
+			text += pieces[random.IntN(len(pieces))]
+		}
+		return text
+	}
+	for range 1000 {
+		outer, inner, option := draw(), draw(), draw()
+		fields := Group{outer: List{Of: Group{inner: Choice{Options: []string{"y", option}}}}}
+		if !utf8.ValidString(outer + inner + option) {
+			expectRefused(t, fields)
+			continue
+		}
+		body := url.Values{outer + "[7][" + inner + "]": {option}}.Encode()
+		form, err := mustNew(t, fields).Decode(urlEncoded, []byte(body))
+		if err != nil {
+			t.Fatalf("%q gave %v", body, err)
+		}
+		expectEqual(t, form.Record, Record{outer: []any{Record{inner: option}}})
+	}
 }
