@@ -48,3 +48,4 @@
 - A URL-encoded body is read as UTF-8, whatever its `charset` says, and only `&` separates its pairs.
 - A description is refused if it nests deeper than the JSON reader allows, about 125 groups. So is
   one that holds itself, as a comment with a list of comments would.
+- A description is refused if a field's name or a choice's option isn't UTF-8.

@@ -5,6 +5,7 @@ import (
 	"maps"
 	"reflect"
 	"slices"
+	"unicode/utf8"
 )
 
 // A Shape describes what a field holds. Each type below says which Go type its value has in the
@@ -30,7 +31,7 @@ type Decimal struct {
 // Date is a time.Time, at midnight UTC.
 type Date struct{ Required bool }
 
-// Choice is a string that's one of Options.
+// Choice is a string that's one of Options. Each has to be UTF-8.
 type Choice struct {
 	Options  []string
 	Required bool
@@ -42,7 +43,8 @@ type Checkbox struct{ Required bool }
 // File is an *Upload.
 type File struct{ Required bool }
 
-// Group is a Record with exactly these fields. A name can't be empty or have brackets.
+// Group is a Record with exactly these fields. A name has to be UTF-8, and can't be empty or
+// have brackets.
 type Group map[string]Shape
 
 // List is a []any with an item for each row. A required one needs at least one row.
@@ -69,6 +71,9 @@ func (s Checkbox) describe(int) (any, error) { return single("checkbox", s.Requi
 func (s File) describe(int) (any, error)     { return single("file", s.Required) }
 
 func (s Choice) describe(int) (any, error) {
+	if err := checkUTF8(s.Options...); err != nil {
+		return nil, err
+	}
 	options := append([]string{}, s.Options...) // A nil slice would be written as null.
 	return single(object{"choice": options}, s.Required)
 }
@@ -87,6 +92,9 @@ func (s List) describe(depth int) (any, error) {
 func (s Group) fields(depth int) ([]any, error) {
 	fields := []any{}
 	for _, name := range slices.Sorted(maps.Keys(s)) {
+		if err := checkUTF8(name); err != nil {
+			return nil, err
+		}
 		shape, err := describe(s[name], depth+1)
 		if err != nil {
 			return nil, err
@@ -105,4 +113,14 @@ func describe(shape Shape, depth int) (any, error) {
 		return nil, fmt.Errorf("%w: it nests too deeply, or a shape holds itself", ErrDescription)
 	}
 	return shape.describe(depth)
+}
+
+// checkUTF8 refuses a text in which json.Marshal would silently put U+FFFD for some bytes.
+func checkUTF8(texts ...string) error {
+	for _, text := range texts {
+		if !utf8.ValidString(text) {
+			return fmt.Errorf("%w: %q isn't UTF-8", ErrDescription, text)
+		}
+	}
+	return nil
 }
