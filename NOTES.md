@@ -39,12 +39,18 @@
   required even if none of it was sent.
 - A multipart file input that was left empty counts as not sent, and isn't among the entries.
 - A part whose file name is empty is a text if it has any content.
-- A text part that says it's Latin-1 is converted to UTF-8, and `%22`, `%0D` and `%0A` in a part's
-  name are unescaped, since browsers write a quote or a line break that way.
+- `%22`, `%0D` and `%0A` in a part's name are unescaped, since browsers write a quote or a line
+  break that way.
+- A file's name keeps any folders, such as `../`, and has U+FFFD for control characters and for
+  bytes that aren't UTF-8.
+- A text part that says it's Latin-1 is converted to UTF-8.
 - A value that isn't UTF-8 is an error of its input. A name that isn't UTF-8, a stray `%` in a
   URL-encoded body, broken multipart syntax or a part with an empty name fails the whole body.
-- So does a part's name with both `\"` and `;`, which parsers read differently. Go's multipart
-  writer can send that, but a browser doesn't.
+- So does a part's name that parsers read differently: one that starts with `=?`, or has `\\`,
+  U+FFFD, or both `\"` and `;`. Go's multipart writer sends a backslash as `\\`, and a quote as `\"`.
+- So does a part whose text is in doubt: it's in base64 or the like, it says it's Latin-1 but reads
+  as UTF-8, or it or a `_charset_` field names another charset. Plain ASCII may still be labeled
+  windows-1252.
 - A URL-encoded body is read as UTF-8, whatever its `charset` says, and only `&` separates its pairs.
 - A description is refused if it nests deeper than the JSON reader allows, about 125 groups. So is
   one that holds itself, as a comment with a list of comments would.

@@ -126,3 +126,43 @@ test "a part that says it's Latin-1 is converted to UTF-8" {
   body = concat([header, List.filled(1000, u8(0xe9)), "\r\n--XyZ--\r\n"])
   expect read_entries(multipart_type, body) == [text("a", "é".repeat(1000))]
 }
+
+fn labeled_part(header: Str, value: [u8]) -> List<u8> {
+  concat([
+    "--XyZ\r\nContent-Disposition: form-data; name=\"a\"\r\n{header}\r\n\r\n",
+    value,
+    "\r\n--XyZ--\r\n",
+  ])
+}
+
+test "a part that says it's UTF-8 keeps its bytes, even if it isn't" {
+  body = labeled_part("Content-Type: text/plain; charset=utf-8", [0xe9])
+  expect read_entries(multipart_type, body) == [text("a", [0xe9])]
+}
+
+test "a part is refused if its label leaves its text in doubt" {
+  header = each(
+    "Content-Type: text/plain; charset=iso-8859-1",
+    "Content-Type: text/plain; charset=windows-1252",
+    "Content-Type: text/plain; charset=utf-16",
+    "Content-Transfer-Encoding: base64",
+  )
+
+  expect read_entries(multipart_type, labeled_part(header, "é")) fails BadBody.malformed(_)
+}
+
+test "a _charset_ field has to agree with how the parts are read" {
+  expect read_parts([text_part("_charset_", "UTF-8"), text_part("a", "é")]).size == 2
+  expect read_parts([
+    text_part("_charset_", "windows-1252"),
+    text_part("a", "é"),
+  ]) fails BadBody.malformed(_)
+}
+
+test "a part is refused if parsers could disagree on what its name is" {
+  expect read_parts([text_part(each(`a\\b`, "=?a", "a\u{fffd}"), "")]) fails BadBody.malformed(_)
+}
+
+test "a file's name keeps its folders, but not its control characters" {
+  expect read_parts([file_part("a", "../p\u{1}.png", "")]) == [file("a", "../p\u{fffd}.png", "")]
+}
