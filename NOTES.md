@@ -5,6 +5,18 @@
   `x=1&x[y]=2` is an error even if `x` isn't described. Such an error has no path.
 - **Is a field that's missing from the description an error?** SPEC.md only keeps it out of the
   record. Forms carry tokens and button names, so it's ignored, and stays among the entries.
+- **Should a list have a limit on its rows?** SPEC.md gives none, so only the body's size limits
+  them. A hostile 1 MB body takes 600 MB if a row has ten required fields. A limit would stop that,
+  but could refuse a large, honest form.
+- **Should an empty file input make a row?** It doesn't in a multipart body, since Stet's reader
+  drops it. So if a row has only a required file and that's left empty, the row vanishes with no
+  error. A URL-encoded body reports it as required. Keeping it would take another multipart reader.
+- **Should a list of checkboxes keep its unchecked ones?** They can't be told from deleted rows, so
+  `days[0]=on&days[2]=on` gives two checked rows. Keeping gaps would go against SPEC.md.
+- **Does a blank row satisfy a required list?** It does, so `tags[]=` gives `[nil]` and no error,
+  unless the row is required too. The alternative is to need a row that's filled in.
+- **Should `Inputs()` say whether a checkbox is checked?** It gives the last entry's text, which is
+  `off` for `gift=on&gift=off`, though the record has `true`. It could gain a `Checked` field.
 
 ## Rules that must always hold
 1. A field that I didn't describe never reaches my record, and never makes a row.

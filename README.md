@@ -63,20 +63,31 @@ Any shape but a group can be `Required`. A single value that's blank, wasn't sen
 `Decode` returns the record, every entry as it was sent, and the errors. If there are any errors, it
 also returns `ErrInvalid`. Each entry and error has a `Name`, as the page sent it, and a `Path`, with
 rows counted from 0 as they are in the record. To draw the form again, loop over the record's rows,
-and look each path up in `form.Inputs()`. An error has an English `Message`, and a `Code` for your
-own wording. The codes are the `Problem` table in src/values.stet. NOTES.md has the finer rules.
+and look each path up in `form.Inputs()`. Take a checkbox from the record, since its text may be
+that of a hidden input beside it. An error has an English `Message`, and a `Code` for your own
+wording. The codes are the `Problem` table in src/values.stet. NOTES.md has the finer rules.
+
+**Give a row a hidden, described input if it has only checkboxes or files.** Otherwise a row that's
+left empty looks like a deleted one, and is dropped with no error, even if its fields are required.
 
 **Limit the body's size,** with `http.MaxBytesReader`, since the library sets no limit. A 10 MB body
-with 300,000 rows took under a second and 400 MB here. The worst that we found, five million values
-in one list, took 2.3 GB. Each row also costs memory for every field that it's described with.
+with 300,000 rows took under a second and 400 MB here. A hostile body costs far more, and the cost
+grows with the description too:
+
+| The description | A hostile body of | Took |
+|-|-|-|
+| A list of required texts | 10 MB | 4 s and 2.9 GB |
+| A list whose rows have ten required fields | 10 MB | 9 s and 5.4 GB |
+| A group of 2,000 fields | 10 MB | 27 s |
+| A list of choices with 40,000 options | 1 MB | 9 s |
 
 ## What's proved
 These hold for every description and every list of entries, once the body has been split into those.
 They stop where the Stet library returns, before Go copies its answer.
 - The record has exactly the described fields, at every depth, and each value is empty or has its
   described type.
-- Each value is read from the entry that names it. Text is unchanged, a number is exact, and a
-  checkbox that wasn't sent is false.
+- Each value is read from the entry that names it. Text that isn't blank is unchanged, a number is
+  exact, and a checkbox that wasn't sent is false.
 - A list has one row for each different row number, however long, in numeric order. Then it has one
   for each value that has no number. An entry that isn't described gives no value and makes no row.
 - If a name is used as both a single value and a group, each entry involved gets that error and no
@@ -87,8 +98,8 @@ They stop where the Stet library returns, before Go copies its answer.
 - An entry has a path just if it's described. That's the path of what it was sent for, with rows
   counted as they are in the record. In a form with no errors, it leads to the entry's own value, or
   to a checkbox that another entry checked.
-- A form with no errors has every required value. A form with no clash, whose described entries are
-  all valid and which lacks nothing required, has no errors.
+- A form with no errors has every required value, in each row that it has. A form with no clash,
+  whose described entries are all valid and which lacks nothing required, has no errors.
 - The entries come back unchanged and in order.
 
 The claims are on `decode` in src/form.stet, and in src/harms.stet. The rules that they refer to are
@@ -97,11 +108,11 @@ libraries to say what white space and a date are.
 
 ## What's only tested
 - Splitting a body into entries, which is also compared with what Go's own writers sent.
-- Reading a description, and refusing one in which two fields share a name.
+- Passing a description from Go to the library unchanged, and refusing a bad one.
 - The order of the errors.
 - The exports in nestform.stet, which pass the description and the entries to `decode`.
-- The Go package, with concurrent callers and with hostile bodies of 10 to 20 MB, and so all that's
-  said here about time and memory.
+- The Go package, with concurrent callers and with hostile bodies of 10 to 20 MB. The times and
+  memory above were measured by hand.
 
 The Stet library is also compared with two slow models. tests/model.tests tries every pair of names
 on one form. tests/any_form.tests draws random descriptions, with nested lists, groups and files,
