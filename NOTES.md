@@ -1,20 +1,9 @@
 # Notes
 
 ## Open questions
-- **Is a clash an error if the description doesn't have the name?** SPEC.md makes no exception, so
-  `x=1&x[y]=2` is an error even if `x` isn't described. Such an error has no path.
-- **Is a field that's missing from the description an error?** SPEC.md only keeps it out of the
-  record. Forms carry tokens and button names, so it's ignored, and stays among the entries.
 - **Should a list have a limit on its rows?** SPEC.md gives none, so only the body's size limits
   them. A hostile 1 MB body takes 600 MB if a row has ten required fields. A limit would stop that,
   but could refuse a large, honest form.
-- **Should an empty file input make a row?** It doesn't in a multipart body, since Stet's reader
-  drops it. So if a row has only a required file and that's left empty, the row vanishes with no
-  error. A URL-encoded body reports it as required. Keeping it would take another multipart reader.
-- **Should a list of checkboxes keep its unchecked ones?** They can't be told from deleted rows, so
-  `days[0]=on&days[2]=on` gives two checked rows. Keeping gaps would go against SPEC.md.
-- **Does a blank row satisfy a required list?** It does, so `tags[]=` gives `[nil]` and no error,
-  unless the row is required too. The alternative is to need a row that's filled in.
 - **Should `Inputs()` say whether a checkbox is checked?** It gives the last entry's text, which is
   `off` for `gift=on&gift=off`, though the record has `true`. It could gain a `Checked` field.
 
@@ -28,6 +17,8 @@
 7. A checkbox that wasn't sent is unchecked.
 
 ## Other rules
+- A clash is an error even if its name isn't described, as in `x=1&x[y]=2`, and then it has no path.
+  Any other field that isn't described is ignored, and stays among the entries.
 - A name with a stray bracket, such as `a[b` or `a[b]c`, matches no field and clashes with nothing,
   so it's ignored.
 - Every entry in a clash gets that error and no other, and gives no value.
@@ -47,9 +38,13 @@
 - Rows with no number follow the numbered ones, in the order that they were sent.
 - A row exists if any of its described inputs was sent, even blank. So a row that has only unchecked
   checkboxes or empty file inputs needs a hidden, described input to be kept.
-- A required list needs one row. A group is always in the record, so its required fields are
-  required even if none of it was sent.
-- A multipart file input that was left empty counts as not sent, and isn't among the entries.
+- A list of checkboxes closes its gaps like any list, so `days[0]=on&days[2]=on` gives two checked
+  rows.
+- A required list needs one row, and a blank one will do. So `tags[]=` gives `[nil]` and no error,
+  unless the row is required too.
+- A group is always in the record, so its required fields are required even if none of it was sent.
+- A multipart file input that was left empty counts as not sent. It isn't among the entries, and
+  makes no row.
 - A part whose file name is empty is a text if it has any content.
 - `%22`, `%0D` and `%0A` in a part's name are unescaped, since browsers write a quote or a line
   break that way.

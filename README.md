@@ -70,6 +70,10 @@ wording. The codes are the `Problem` table in src/values.stet. NOTES.md has the 
 **Give a row a hidden, described input if it has only checkboxes or files.** Otherwise a row that's
 left empty looks like a deleted one, and is dropped with no error, even if its fields are required.
 
+**To ask "which days?", use a list of choices,** such as `List{Of: Choice{Options: days}}`, and give
+each box the name `days[]` and its day as its value. A list of checkboxes closes its gaps like any
+list, so `days[0]=on&days[2]=on` gives two checked rows, and doesn't say which they were.
+
 **Limit the body's size,** with `http.MaxBytesReader`, since the library sets no limit. A 10 MB body
 with 300,000 rows took under a second and 400 MB here. A hostile body costs far more, and the cost
 grows with the description too:

@@ -154,6 +154,27 @@ test "a required list needs a row" {
   expect submit(tags(), "").shown() == "(tags=[])" and submit(tags(), "").errors.is_empty()
 }
 
+test "a blank row satisfies a required list" {
+  form = submit([field("tags", :list(optional(:text), true))], "tags[]=")
+  expect form.shown() == "(tags=[_])" and form.errors.is_empty()
+}
+
+test "a list of checkboxes closes its gaps, and a list of choices says which were checked" {
+  boxes = [field("days", :list(optional(:checkbox), false))]
+  expect submit(boxes, "days[0]=on&days[2]=on").shown() == "(days=[true true])"
+
+  choices = [field("days", :list(optional(:choice(["mon", "tue", "wed"])), false))]
+  expect submit(choices, "days[]=mon&days[]=wed").shown() == "(days=[mon wed])"
+}
+
+test "an empty multipart file input makes no row" {
+  header = `Content-Disposition: form-data; name="photos[0]"; filename=""`
+  parts = "--B\r\n{header}\r\n\r\n\r\n--B--\r\n"
+  entries = body.read_entries("multipart/form-data; boundary=B", parts)
+  form = decode([field("photos", :list(required(:file), false))], entries)
+  expect form.shown() == "(photos=[])" and form.errors.is_empty()
+}
+
 test "a row of a group needs a number" {
   name = each("lines[][n]", "lines[-1][n]", "lines[new][n]", "lines[]")
   expect submit(order(), "{name}=1").faults() == ["{name} lines not_a_row"]
