@@ -3,7 +3,7 @@ const order = """
     \{"name": "customer", "shape": \{"single": ["text", true]}},
     \{"name": "lines", "shape": \{"list": [\{"record": [
       \{"name": "price", "shape": \{"single": [\{"decimal": 2}, false]}}
-    ]}, true]}}
+    ]}, true, 50]}}
   ]
   """
 
@@ -11,7 +11,7 @@ test "a description is read from JSON" {
   line = Shape.record([Field { name: "price", shape: :single(:decimal(2), false) }])
   expect parse(order) == [
     Field { name: "customer", shape: :single(:text, true) },
-    Field { name: "lines", shape: :list(line, true) },
+    Field { name: "lines", shape: :list(line, true, 50) },
   ]
 }
 
@@ -31,8 +31,13 @@ test "a decimal's places have to fit in an Int" {
   expect parse(order.replace("2", each("-1", "19"))) fails BadDescription { .. }
 }
 
+test "a list's limit can be any positive Int" {
+  expect parse(order.replace("50", each("1", "{Int.max_value()}"))) succeeds
+  expect parse(order.replace("50", each("0", "-1"))) fails BadDescription { .. }
+}
+
 test "a description that's too deep is refused" {
-  shape = `{"list": [`.repeat(100_000) + `{"record": []}` + ", true]}".repeat(100_000)
+  shape = `{"list": [`.repeat(100_000) + `{"record": []}` + ", true, 1]}".repeat(100_000)
   expect parse(`[{"name": "a", "shape": ` + shape + "}]") fails BadDescription { .. }
 }
 

@@ -6,7 +6,7 @@
 part meaning, harms, proofs/form, proofs/harms
 
 import ./body { Content, Entry }
-import ./description { Field, Kind, Shape }
+import ./description { Field, Kind, RowLimit, Shape }
 import ./names
 import ./rows
 import ./values { Member, Problem, Value, fits, is_complete, members_complete, members_fit }
@@ -50,7 +50,8 @@ pub fn decode(fields: [Field], take entries: List<Entry>) -> Form {
   claim result.paths.size == sent.size
   claim is_reported(form_findings(fields, sent), result.paths, result.errors)
 
-  // The record has the described fields and no others, and each value has its described type.
+  // The record has the described fields and no others, and each value has its described type. No
+  // list has more rows than its limit.
   claim members_fit(result.record, fields)
 
   // A form with no errors lacks nothing that's required.
@@ -126,7 +127,8 @@ fn Walk.value(edit self, shape: Shape, inputs: [Input], depth: Size, place: Plac
   match shape {
     :single(kind, is_required) => @single(kind, is_required, inputs, depth, place)
     :record(fields) => :record(@members(fields, inputs, depth, place))
-    :list(row, is_required) => :list(@items(row, is_required, inputs, depth, place))
+    :list(row, is_required, max_rows) =>
+      :list(@items(row, is_required, max_rows, inputs, depth, place))
   }
 }
 
@@ -171,12 +173,14 @@ fn Walk.items(
   edit self,
   row: Shape,
   is_required: Bool,
+  max_rows: RowLimit,
   inputs: [Input],
   depth: Size,
   place: Place,
 ) -> List<Value> {
   // However large its row numbers are, a list has no more rows than it has inputs.
   claim result.size <= inputs.size
+  claim result.size <= max_rows
   claim (old @errors).is_prefix_of(@errors) and every item in result { fits(item, row) }
   claim if is_clean(old self, self, inputs) {
     (result.size > 0 or not is_required) and every item in result { is_complete(item, row) }

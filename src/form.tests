@@ -105,10 +105,10 @@ test "a value and a group can't stand in for each other" {
 
 fn order() -> List<Field> {
   line = Shape.record([field("n", required(:integer)), field("gift", optional(:checkbox))])
-  [field("lines", :list(line, true))]
+  [field("lines", :list(line, true, 1000))]
 }
 
-fn tags() -> List<Field> { [field("tags", :list(optional(:text), false))] }
+fn tags() -> List<Field> { [field("tags", :list(optional(:text), false, 1000))] }
 
 test "rows keep their numeric order, and gaps are closed" {
   form = submit(order(), "lines[10][n]=3&lines[2][gift]=on&lines[9][n]=2&lines[2][n]=1")
@@ -155,15 +155,15 @@ test "a required list needs a row" {
 }
 
 test "a blank row satisfies a required list" {
-  form = submit([field("tags", :list(optional(:text), true))], "tags[]=")
+  form = submit([field("tags", :list(optional(:text), true, 1000))], "tags[]=")
   expect form.shown() == "(tags=[_])" and form.errors.is_empty()
 }
 
 test "a list of checkboxes closes its gaps, and a list of choices says which were checked" {
-  boxes = [field("days", :list(optional(:checkbox), false))]
+  boxes = [field("days", :list(optional(:checkbox), false, 1000))]
   expect submit(boxes, "days[0]=on&days[2]=on").shown() == "(days=[true true])"
 
-  choices = [field("days", :list(optional(:choice(["mon", "tue", "wed"])), false))]
+  choices = [field("days", :list(optional(:choice(["mon", "tue", "wed"])), false, 1000))]
   expect submit(choices, "days[]=mon&days[]=wed").shown() == "(days=[mon wed])"
 }
 
@@ -171,7 +171,7 @@ test "an empty multipart file input makes no row" {
   header = `Content-Disposition: form-data; name="photos[0]"; filename=""`
   parts = "--B\r\n{header}\r\n\r\n\r\n--B--\r\n"
   entries = body.read_entries("multipart/form-data; boundary=B", parts)
-  form = decode([field("photos", :list(required(:file), false))], entries)
+  form = decode([field("photos", :list(required(:file), false, 1000))], entries)
   expect form.shown() == "(photos=[])" and form.errors.is_empty()
 }
 
@@ -196,14 +196,14 @@ test "a list can't be sent both with and without brackets" {
 }
 
 test "lists nest" {
-  grid = [field("g", :list(:list(optional(:integer), false), false))]
+  grid = [field("g", :list(:list(optional(:integer), false, 1000), false, 1000))]
   form = submit(grid, "g[8][5]=3&g[2][]=2&g[2][7]=1&g[8][6]=x")
   expect form.shown() == "(g=[[1 2] [3 _]])"
   expect form.faults() == ["g[8][6] g[1][1] not_a_number"]
 }
 
 test "an inner row is named as its own inputs were" {
-  fields = [field("a", :list(:record(order()), false))]
+  fields = [field("a", :list(:record(order()), false, 1000))]
   expect submit(fields, "a[001][lines][0][gift]=on&a[1][lines][1][gift]=on").faults() == [
     "a[001][lines][0][n] a[0][lines][0][n] required",
     "a[1][lines][1][n] a[0][lines][1][n] required",

@@ -36,7 +36,7 @@ spec fn is_kept(input: Input, path: [u8], value: Value, shape: Shape, here: [u8]
       and content_problem(input, kind) is none
       and (value == reading(input, kind) or kind is :checkbox and value is :checkbox(true))
     :record(fields) => value is :record(members) and is_kept_in(input, path, members, fields, here)
-    :list(row, _) => value is :list(items) and any i in 0..items.size {
+    :list(row, _, _) => value is :list(items) and any i in 0..items.size {
       is_kept(input, path, items[i], row, bracketed(here, signed_decimal(i)))
     }
   }
@@ -80,7 +80,7 @@ spec fn is_good(shape: Shape, part: Part) -> Bool {
       })
       and (not is_required or any input in part.inputs { is_filled(reading(input, kind)) })
     :record(fields) => is_good_record(fields, part)
-    :list(row, is_required) => (not is_required or part.inputs.size > 0)
+    :list(row, is_required, _) => (not is_required or part.inputs.size > 0)
       and (every input in part.inputs {
         part.row_number(input) is not none or part.is_next_value(input, row)
       })

@@ -76,7 +76,7 @@ spec fn is_value_of(value: Value, shape: Shape, part: Part) -> Bool {
   match shape {
     :single(kind, _) => value == part.single_value(kind)
     :record(fields) => value is :record(members) and are_members_of(members, fields, part)
-    :list(row, _) => value is :list(items) and are_items_of(items, row, part)
+    :list(row, _, _) => value is :list(items) and are_items_of(items, row, part)
   }
 }
 
@@ -142,7 +142,7 @@ spec fn findings(shape: Shape, part: Part) -> [Finding] {
   match shape {
     :single(kind, is_required) => single_findings(kind, is_required, part)
     :record(fields) => record_findings(fields, part)
-    :list(row, is_required) => list_findings(row, is_required, part)
+    :list(row, is_required, _) => list_findings(row, is_required, part)
   }
 }
 

@@ -15,7 +15,7 @@ test "a name with a stray bracket is left whole" {
 
 // Only `grid` and its rows are lists.
 fn clashing(names: [Str]) -> List<Bool> {
-  grid = Field { name: "grid", shape: :list(:list(:record([]), false), false) }
+  grid = Field { name: "grid", shape: :list(:list(:record([]), false, 9), false, 9) }
   find_clashes(:record([grid]), names.map(name => split_steps(name)))
 }
 

@@ -23,12 +23,15 @@ pub data Amount { units: Int, places: Places }
 
 pub data Member { name: Text, value: Value }
 
-// Whether a value has the described shape all the way down. A single value may be empty.
+// Whether a value has the described shape all the way down, with no list over its limit. A single
+// value may be empty.
 pub spec fn fits(value: Value, shape: Shape) -> Bool {
   match shape {
     :single(kind, _) => value is :empty or has_kind(value, kind)
     :record(fields) => value is :record(members) and members_fit(members, fields)
-    :list(row, _) => value is :list(items) and every item in items { fits(item, row) }
+    :list(row, _, max_rows) => value is :list(items)
+      and items.size <= max_rows
+      and every item in items { fits(item, row) }
   }
 }
 
@@ -57,7 +60,7 @@ pub spec fn is_complete(value: Value, shape: Shape) -> Bool {
     :single(:checkbox, is_required) => value is :checkbox(is_on) and (is_on or not is_required)
     :single(kind, is_required) => has_kind(value, kind) or not is_required
     :record(fields) => value is :record(members) and members_complete(members, fields)
-    :list(row, is_required) => value is :list(items)
+    :list(row, is_required, _) => value is :list(items)
       and (items.size > 0 or not is_required)
       and every item in items { is_complete(item, row) }
   }
@@ -76,6 +79,7 @@ pub table Problem | message: Str {
   not_single      | "must be a single value"
   not_a_group     | "must be a group of values"
   not_a_row       | "must have a row number"
+  too_many_rows   | "has too many rows"
   repeated        | "was sent more than once"
   not_utf8        | "isn't valid text"
   not_a_number    | "must be a number"

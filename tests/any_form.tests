@@ -6,7 +6,7 @@ import json
 import random { Rng }
 import ../nestform
 import ../src/body { BadBody }
-import ../src/description { Field, Kind, Shape }
+import ../src/description { Field, Kind, RowLimit, Shape }
 import ../src/form { Form }
 import ../src/values { Problem, Value }
 
@@ -29,7 +29,7 @@ data Sent { steps: List<Text>, stray: Text, typed: Typed }
 data Submission { form: Shape, all: List<Sent> }
 
 // Where a name leads. A row's step is its rank, so that every spelling of it is the same.
-type Step = field(Text) | row(Int)
+type Step = field(Text) | row(rank: Int, max_rows: RowLimit)
 data Target { address: List<Step>, shape: Shape, misfit: Problem? }
 
 const first_unnumbered_rank = 100
@@ -53,14 +53,14 @@ fn Submission.target(self, at: Size) -> Target? {
         shape = (try fields.first_where(field => field.name == step)).shape
         if misfit is none { address.push(:field(step)) }
       }
-      :list(row, _) => {
+      :list(row, _, max_rows) => {
         is_next = step.is_empty() and i == steps.size - 1 and row is :single(_, _)
         if misfit is none and rank(step) is none and not is_next {
           (misfit, stopped) = (some(Problem.not_a_row), some(shape))
         }
 
         if misfit is none {
-          address.push(:row(rank(step) else first_unnumbered_rank + at))
+          address.push(:row(rank(step) else first_unnumbered_rank + at, max_rows))
         }
 
         shape = row
@@ -68,8 +68,8 @@ fn Submission.target(self, at: Size) -> Target? {
     }
   }
 
-  if misfit is none and copy shape is :list(:single(kind, is_required), _) {
-    address.push(:row(first_unnumbered_rank + at))
+  if misfit is none and copy shape is :list(:single(kind, is_required), _, max_rows) {
+    address.push(:row(first_unnumbered_rank + at, max_rows))
     shape = :single(kind, is_required)
   }
 
@@ -81,7 +81,7 @@ fn Submission.target(self, at: Size) -> Target? {
 fn plain_steps(shape: Shape, steps: [Text]) -> List<Text> {
   [step, ..] = steps else return []
   match shape {
-    :list(row, _) =>
+    :list(row, _, _) =>
       [if rank(step) is some(n) { "row {n}" } else { step }] + plain_steps(row, steps[1..])
     :record(fields) if fields.first_where(field => field.name == step) is some(field) =>
       [step] + plain_steps(field.shape, steps[1..])
@@ -118,27 +118,38 @@ fn Model.under(self, address: [Step]) -> List<Int> {
 fn Model.rows(self, list: [Step]) -> List<Int> {
   var ranks = List<Int>()
   for at in @under(list) {
-    if @targets[at]?.address.get(list.size) is some(:row(n)) { ranks.push_unique(n) }
+    if @targets[at]?.address.get(list.size) is some(:row(n, _)) { ranks.push_unique(n) }
   }
 
   ranks.sorted()
 }
 
+// Returns the outermost list that has no room for the row that an address is in, if there is one.
+fn Model.full_list(self, address: [Step]) -> [Step]? {
+  for i, step in address {
+    if step is :row(n, max_rows) and @rows(address[..i]).count(other => other < n) >= max_rows {
+      return address[..i]
+    }
+  }
+
+  none
+}
+
 fn Model.path(self, address: [Step]) -> Text {
   spell(List.filled_by(address.size, i => match address[i] {
     :field(name) => name
-    :row(n) => "{@rows(address[..i]).count(other => other < n)}"
+    :row(n, _) => "{@rows(address[..i]).count(other => other < n)}"
   }))
 }
 
 // Returns an address as the page spelled it, going by the first input of the innermost row.
 fn Model.name(self, address: [Step]) -> Text {
-  row_end = (address.find_last_where(step => step is :row(_)) else return @path(address)) + 1
+  row_end = (address.find_last_where(step => step is :row(_, _)) else return @path(address)) + 1
   first = @all[@under(address[..row_end])[0]]
   spell(
     first.steps[..row_end] + address[row_end..].filter_map(step => match step {
       :field(name) => some(name)
-      :row(_) => none
+      :row(_, _) => none
     })
   )
 }
@@ -185,6 +196,7 @@ fn Model.refusal(self, at: Size) -> Problem? {
   }
 
   target = try @targets[at]
+  if @full_list(target.address) is not none { return none }
   if target.misfit is some(problem) { return problem }
   if @at(target.address).size > 1 and kind_of(target) is not :checkbox { return :repeated }
   content_problem(@all[at].typed, kind_of(target))
@@ -198,10 +210,16 @@ fn Model.expand(self, shape: Shape, address: [Step], edit expected: Expected) {
     :record(fields) => for field in fields {
       @expand(field.shape, address + [Step.field(field.name)], edit expected)
     }
-    :list(row, is_required) => {
-      expected.values.push("{@path(address)} has {@rows(address).size}")
-      if is_required and @under(address).is_empty() { expected.absent.push(@absence(address)) }
-      for n in @rows(address) { @expand(row, address + [Step.row(n)], edit expected) }
+    :list(row, is_required, max_rows) => {
+      sent = @rows(address).map(n => address + [Step.row(n, max_rows)])
+      kept = sent.filter(inner => @full_list(inner) is none)
+      expected.values.push("{@path(address)} has {kept.size}")
+      if is_required and @under(address).is_empty() {
+        expected.absent.push(@error_at(address, :required))
+      }
+
+      if sent.size > max_rows { expected.absent.push(@error_at(address, :too_many_rows)) }
+      for inner in kept { @expand(row, inner, edit expected) }
     }
     :single(kind, is_required) => {
       sent = @at(address)
@@ -213,14 +231,16 @@ fn Model.expand(self, shape: Shape, address: [Step], edit expected: Expected) {
         if sent.last() is some(at) {
           expected.blanks.push(at)
         } else {
-          expected.absent.push(@absence(address))
+          expected.absent.push(@error_at(address, :required))
         }
       }
     }
   }
 }
 
-fn Model.absence(self, address: [Step]) -> Text { "{@name(address)} {@path(address)} required" }
+fn Model.error_at(self, address: [Step], problem: Problem) -> Text {
+  "{@name(address)} {@path(address)} {problem.name}"
+}
 
 fn Model.is_filled(self, at: Size, kind: Kind) -> Bool {
   if kind is :checkbox { @all[at].typed is :good } else { @all[at].typed is not :blank }
@@ -307,7 +327,10 @@ fn expect_agreement(submission: Submission) -> Form? {
     if expected.blanks.has(at) { errors.push("entry {at} required") }
   }
 
-  expect decoded.paths == model.targets.map(target => target.map(to => model.path(to.address)))
+  expect decoded.paths == model.targets.map(target => target.map(to => {
+    model.path(model.full_list(to.address) else to.address)
+  }))
+
   expect flatten([], :record(decoded.record)) == expected.values
   expect errors + expected.absent == decoded.errors.map(error => match error.input {
     :entry(at) => "entry {at} {error.problem.name}"
@@ -334,7 +357,17 @@ fn random_shape(edit rng: Rng, levels: Int) -> Shape {
   match rng.below(if levels > 0 { 4 } else { 1 }) {
     0 => :single(pick(edit rng, kinds), is_required)
     1 => random_record(edit rng, levels - 1)
-    else => :list(random_shape(edit rng, levels - 1), is_required)
+    else => :list(random_shape(edit rng, levels - 1), is_required, Int.max_value())
+  }
+}
+
+// Gives each list a limit that's small enough for a few entries to pass it.
+fn with_limits(edit rng: Rng, shape: Shape) -> Shape {
+  match shape {
+    :single(_, _) => shape
+    :record(fields) =>
+      :record(fields.map(field => Field { ..field, shape: with_limits(edit rng, field.shape) }))
+    :list(row, is_required, _) => :list(with_limits(edit rng, row), is_required, rng.below(3) + 1)
   }
 }
 
@@ -349,7 +382,7 @@ fn random_entry(edit rng: Rng, form: Shape, odds: Int) -> Sent {
         steps.push(field.name)
         shape = field.shape
       }
-      :list(row, _) => {
+      :list(row, _, _) => {
         is_next = row is :single(_, _) and rng.below(3) == 0
         steps.push(if is_next { "" } else { pick(edit rng, row_ranks).0 })
         shape = row
@@ -372,8 +405,38 @@ fn random_submission(seed: Int) -> Submission {
   Submission { form, all: List.filled_by(rng.below(13), _ => random_entry(edit rng, form, odds)) }
 }
 
+fn limited_submission(seed: Int) -> Submission {
+  var rng = random.new(~seed)
+  unlimited = random_submission(seed)
+  Submission { ..unlimited, form: with_limits(edit rng, unlimited.form) }
+}
+
+fn is_over_limit(form: Form) -> Bool { form.errors.any(error => error.problem is :too_many_rows) }
+
 test "the decoder agrees with the model on any form" (seed: Int) {
   _ = expect_agreement(random_submission(seed))
+}
+
+test "the decoder agrees with the model on any form whose lists have limits" (seed: Int) {
+  _ = expect_agreement(limited_submission(seed))
+}
+
+test "limits change a form just if it says that a list has too many rows" (seed: Int) {
+  (limited, unlimited) = (limited_submission(seed), random_submission(seed))
+  entries = unlimited.model().entries()
+  decoded = submit(limited.form, entries) else return
+  expect (submit(unlimited.form, entries) != decoded) == is_over_limit(decoded)
+}
+
+test "the random limits are met, and are passed by inner lists and beside clashes" {
+  forms = List.filled_by(500, limited_submission).filter_map(sent => expect_agreement(sent))
+  over = forms.filter(is_over_limit)
+  errors = over.flat_map(form => form.errors)
+  expect 100 < over.size < forms.size - 100
+  expect errors.any(error => error.problem is :clash)
+  expect errors.any(error => {
+    error.problem is :too_many_rows and error.input is :absent(place) and place.path.contains("[1]")
+  })
 }
 
 test "the random forms reach nested rows, files, good forms and each kind of error" {
@@ -385,10 +448,11 @@ test "the random forms reach nested rows, files, good forms and each kind of err
   expect good_paths.any(path => path.contains("[1][a][1]"))
   expect good.any(form => flatten([], :record(form.record)).any(line => line.contains("]=file")))
 
-  // The others are about how a number or a text is written, which values.tests covers.
+  // These forms have no limits. The other problems are about how a number or a text is written,
+  // which values.tests covers.
   unseen = Problem.all.filter(problem => {
     not forms.any(form => form.errors.any(error => error.problem == problem))
   })
 
-  expect unseen == [:not_utf8, :not_whole, :too_many_places, :out_of_range]
+  expect unseen == [:too_many_rows, :not_utf8, :not_whole, :too_many_places, :out_of_range]
 }

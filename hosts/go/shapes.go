@@ -1,6 +1,7 @@
 package nestform
 
 import (
+	"cmp"
 	"fmt"
 	"maps"
 	"reflect"
@@ -51,7 +52,10 @@ type Group map[string]Shape
 type List struct {
 	Of       Shape
 	Required bool
+	MaxRows  int // Left at 0, it means 1,000. It can't be negative.
 }
+
+const defaultMaxRows = 1000
 
 type object = map[string]any
 
@@ -85,7 +89,7 @@ func (s Group) describe(depth int) (any, error) {
 
 func (s List) describe(depth int) (any, error) {
 	row, err := describe(s.Of, depth+1)
-	return object{"list": []any{row, s.Required}}, err
+	return object{"list": []any{row, s.Required, cmp.Or(s.MaxRows, defaultMaxRows)}}, err
 }
 
 // fields sorts the names, so that errors come in the same order in every run.

@@ -16,7 +16,7 @@ proof fn described_inputs_are_placed(shape: Shape, part: Part, input: Input) {
       prove has_path(part.placed(input, part.refusal(input, kind)), input.at)
     }
     :record(fields) => described_fields_are_placed(fields, part, input)
-    :list(row, _) => {
+    :list(row, _, _) => {
       split = part.row_inputs(row)
       if split.find_where(inside => inside.has(input)) is some(i) {
         described_inputs_are_placed(row, part.row(row, i), input)
@@ -84,7 +84,7 @@ proof fn only_inputs_are_placed(shape: Shape, part: Part, at: Int, path: [u8]) {
   match shape {
     :single(_, _) => {}
     :record(fields) => only_fields_are_placed(fields, part, at, path)
-    :list(row, _) => {
+    :list(row, _, _) => {
       count = part.row_inputs(row).size
       findings_come_from_rows(row, part, count, :path(at, path))
       prove every i in 0..count {
@@ -130,7 +130,7 @@ proof fn values_are_kept(input: Input, path: [u8], value: Value, shape: Shape, p
   match (shape, value) {
     (:single(kind, is_required), _) => single_is_kept(input, path, kind, is_required, part)
     (:record(fields), :record(members)) => members_are_kept(input, path, members, fields, part)
-    (:list(row, _), :list(items)) => {
+    (:list(row, _, _), :list(items)) => {
       prove every other in part.inputs { part.list_misfit(other, row).size == 0 }
       findings_come_from_rows(row, part, items.size, :path(input.at, path))
       prove every i in 0..items.size {
@@ -193,7 +193,7 @@ proof fn good_parts_have_no_errors(shape: Shape, part: Part) {
       prove if is_required { is_filled(part.single_value(kind)) }
     }
     :record(fields) => good_records_have_no_errors(fields, part)
-    :list(row, _) => {
+    :list(row, _, _) => {
       count = part.row_inputs(row).size
       prove every i in 0..count { has_no_errors(findings(row, part.row(row, i))) } by {
         good_parts_have_no_errors(row, part.row(row, i))
