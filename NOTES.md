@@ -1,20 +1,23 @@
 # Notes
 
 ## Open questions
-- **Should a list have a limit on its rows?** SPEC.md gives none, so only the body's size limits
-  them. A hostile 1 MB body takes 600 MB if a row has ten required fields. A limit would stop that,
-  but could refuse a large, honest form.
 - **Should `Inputs()` say whether a checkbox is checked?** It gives the last entry's text, which is
   `off` for `gift=on&gift=off`, though the record has `true`. It could gain a `Checked` field.
 
 ## Rules that must always hold
 1. A field that I didn't describe never reaches my record, and never makes a row.
 2. Rows come in the order of their numbers, with no gaps, and a huge number makes only one row.
-3. A name used as both a single value and a group is an error, whichever comes first.
+3. A name used as both a single value and a group is an error, whichever comes first, also past a
+   list's limit.
 4. A form with no errors has every required value, and each value has the type that I described.
 5. Each error points at the input that caused it, even after rows were renumbered.
-6. I get back every entry as it was sent, in order, so nobody has to type anything twice.
+6. I get back every entry as it was sent, in order, also past a list's limit, so nobody has to type
+   anything twice.
 7. A checkbox that wasn't sent is unchecked.
+8. No list in my record has more rows than its limit, and rows are never left out for the limit
+   without an error.
+9. A form whose lists are all within their limits has the same record, entries and errors as it
+   would with no limits.
 
 ## Other rules
 - A clash is an error even if its name isn't described, as in `x=1&x[y]=2`, and then it has no path.
@@ -38,6 +41,10 @@
 - Rows with no number follow the numbered ones, in the order that they were sent.
 - A row exists if any of its described inputs was sent, even blank. So a row that has only unchecked
   checkboxes or empty file inputs needs a hidden, described input to be kept.
+- A list's limit counts the rows that exist, whatever their numbers. An entry that makes no row,
+  such as `lines[new][n]`, isn't counted, and has its own error even if the list is over its limit.
+- `too_many_rows` has the name, the path and the place among the errors that the list's `required`
+  would have. So it follows the entries' errors, and comes before those for what its rows lack.
 - A list of checkboxes closes its gaps like any list, so `days[0]=on&days[2]=on` gives two checked
   rows.
 - A required list needs one row, and a blank one will do. So `tags[]=` gives `[nil]` and no error,

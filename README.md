@@ -74,16 +74,30 @@ left empty looks like a deleted one, and is dropped with no error, even if its f
 each box the name `days[]` and its day as its value. A list of checkboxes closes its gaps like any
 list, so `days[0]=on&days[2]=on` gives two checked rows, and doesn't say which they were.
 
-**Limit the body's size,** with `http.MaxBytesReader`, since the library sets no limit. A 10 MB body
-with 300,000 rows took under a second and 400 MB here. A hostile body costs far more, and the cost
-grows with the description too:
+## Limits
+**A list keeps at most 1,000 rows.** To change that, set `MaxRows` to any positive number, as in
+`List{Of: Text{}, MaxRows: 50_000}`. A list that's sent more keeps its first `MaxRows` rows, which
+are checked as usual, and gets one error, `too_many_rows`, whose `Entry` is -1. The other rows aren't
+read, and nothing in them is an error except a clash. They're only in `form.Entries`, where those
+entries that are described have the list's path, so a page that's drawn from the record omits them.
+
+**The limits of nested lists multiply,** since a list inside a row is counted afresh in each row. A
+list of lists may have a million rows by default, so give those smaller limits.
+
+**Limit the body's size,** with `http.MaxBytesReader`, since the library doesn't. With `MaxRows`
+raised, a 10 MB body with 330,000 rows took a second and 400 MB here. A hostile body can cost far
+more, since every entry is returned, and the cost grows with the description too:
 
 | The description | A hostile body of | Took |
 |-|-|-|
-| A list of required texts | 10 MB | 4 s and 2.9 GB |
-| A list whose rows have ten required fields | 10 MB | 9 s and 5.4 GB |
-| A group of 2,000 fields | 10 MB | 27 s |
-| A list of choices with 40,000 options | 1 MB | 9 s |
+| A list of required texts | 10 MB, `t&t&…&t[]` | 6 s and 2.6 GB |
+| A list whose rows have ten required fields | 1 MB, `l[0]&l[1]&…` | 0.1 s and 60 MB |
+| The same | 10 MB | 0.8 s and 520 MB |
+| The same, with `MaxRows` raised to take every row | 10 MB | 11 s and 4.6 GB |
+| A list of such lists, with the default limits | 1 MB, `l[0][0]&l[0][1]&…` | 0.9 s and 440 MB |
+| The same | 10 MB | 8 s and 3.8 GB |
+| A group of 2,000 fields | 10 MB, `a&a&…` | 100 s and 2.3 GB |
+| A list of choices with 40,000 options | 1 MB, `t=x&t=x&…` | 0.3 s and 130 MB |
 
 ## What's proved
 These hold for every description and every list of entries, once the body has been split into those.
@@ -94,16 +108,19 @@ They stop where the Stet library returns, before Go copies its answer.
   exact, and a checkbox that wasn't sent is false.
 - A list has one row for each different row number, however long, in numeric order. Then it has one
   for each value that has no number. An entry that isn't described gives no value and makes no row.
+- No list has more rows than its limit. One that was sent more keeps the first of them, and has one
+  `too_many_rows`. The described entries of its other rows have its path, and no error but a clash.
 - If a name is used as both a single value and a group, each entry involved gets that error and no
   other, in whatever order they came and however a row's number was spelled. A name with a stray
   bracket matches no field and clashes with nothing.
 - The errors are exactly those that the rules call for, each with its code and its entry, or with
   the name and path of the input that's missing.
-- An entry has a path just if it's described. That's the path of what it was sent for, with rows
-  counted as they are in the record. In a form with no errors, it leads to the entry's own value, or
-  to a checkbox that another entry checked.
+- An entry has a path just if it's described. Within the limits, that's the path of what it was sent
+  for, with rows counted as they are in the record. In a form with no errors, it leads to the
+  entry's own value, or to a checkbox that another entry checked.
 - A form with no errors has every required value, in each row that it has. A form with no clash,
-  whose described entries are all valid and which lacks nothing required, has no errors.
+  whose described entries are all valid, whose lists are within their limits and which lacks nothing
+  required, has no errors.
 - The entries come back unchanged and in order.
 
 The claims are on `decode` in src/form.stet, and in src/harms.stet. The rules that they refer to are
@@ -113,14 +130,15 @@ libraries to say what white space and a date are.
 ## What's only tested
 - Splitting a body into entries, which is also compared with what Go's own writers sent.
 - Passing a description from Go to the library unchanged, and refusing a bad one.
+- The default limit, and that limits change nothing in a form that's within them.
 - The order of the errors.
 - The exports in nestform.stet, which pass the description and the entries to `decode`.
 - The Go package, with concurrent callers and with hostile bodies of 10 to 20 MB. The times and
   memory above were measured by hand.
 
 The Stet library is also compared with two slow models. tests/model.tests tries every pair of names
-on one form. tests/any_form.tests draws random descriptions, with nested lists, groups and files,
-and sends them in both encodings.
+on one form. tests/any_form.tests draws random descriptions, with nested lists, groups, files and
+limits, and sends them in both encodings.
 
 The proofs are about calls that return. Indexes and sums are checked at run time. If such a check
 failed, `Decode` would return an error, and the server would keep running.

@@ -14,15 +14,17 @@ import ./values { Member, Problem, Value, fits, is_complete, members_complete, m
 pub data Form {
   record: List<Member>,
   entries: List<Entry>,
-  // For each entry, its name once rows are numbered from 0, or none if it isn't described.
+  // For each entry, its name once rows are numbered from 0, or none if it isn't described. In a row
+  // that's past its list's limit, it's the list's path.
   paths: List<Text?>,
-  // In the order of their entries, and then those for inputs that weren't sent.
+  // In the order of their entries, and then those that have no entry.
   errors: List<InputError>,
 }
 
 pub data InputError { input: Source, problem: Problem }
 
-// The position of an entry, or the place of an input that wasn't sent.
+// The position of an entry, or the place of what the record lacks. That's an input that wasn't
+// sent, or a list that had no room for some rows.
 pub type Source = entry(Size) | absent(Place)
 
 // Where a value is. `name` has the row numbers that were sent, and `path` has them counted from 0.
@@ -179,16 +181,15 @@ fn Walk.items(
   place: Place,
 ) -> List<Value> {
   // However large its row numbers are, a list has no more rows than it has inputs.
-  claim result.size <= inputs.size
-  claim result.size <= max_rows
+  claim result.size <= inputs.size and result.size <= max_rows
   claim (old @errors).is_prefix_of(@errors) and every item in result { fits(item, row) }
   claim if is_clean(old self, self, inputs) {
     (result.size > 0 or not is_required) and every item in result { is_complete(item, row) }
   }
 
   spec part = part_at(inputs, depth, place)
-  claim are_items_of(result, row, part)
-  claim @found == old @found + list_findings(row, is_required, part)
+  claim are_items_of(result, row, max_rows, part)
+  claim @found == old @found + list_findings(row, is_required, max_rows, part)
 
   if is_required and inputs.is_empty() { @add_error(:absent(place), :required) }
 
@@ -205,22 +206,46 @@ fn Walk.items(
     @reject(input, place, if input.steps.size <= depth { :not_a_group } else { :not_a_row })
   }
 
-  spec misfits = @found
+  sent_rows = split_rows(inputs, depth, row, proof_only(part))
+  if sent_rows.size > max_rows { @leave_out(sent_rows[max_rows..], place, proof_only(part)) }
+
+  spec before_rows = @found
   var items = List<Value>()
-  for position, inside in split_rows(inputs, depth, row, proof_only(part)) {
+  for position, inside in sent_rows[..min(sent_rows.size, max_rows)] {
     invariant (old @errors).is_prefix_of(@errors) and every item in items { fits(item, row) }
     invariant if is_clean(old self, self, inputs) {
       every item in items { is_complete(item, row) }
     }
 
     invariant items.size == position
-    invariant @found == misfits + rows_findings(row, part, position)
+    invariant @found == before_rows + rows_findings(row, part, position)
     invariant every i in 0..position { is_value_of(items[i], row, part.row(row, i)) }
 
     items.push(@value(row, inside, depth + 1, place.row(position, inside[0], depth)))
   }
 
   items
+}
+
+// The rows that are past a list's limit aren't read, so they cost no more than their inputs do.
+fn Walk.leave_out(edit self, extra_rows: [List<Input>], list: Place, part: ProofOnly<Part>) {
+  proved require part.name == list.name.bytes and part.path == list.path.bytes
+  claim (old @errors).is_prefix_of(@errors) and @errors.size == (old @errors).size + 1
+  claim @found == old @found + part.left_out(extra_rows)
+
+  @add_error(:absent(list), :too_many_rows)
+
+  spec before = @found
+  for done, inputs in extra_rows {
+    invariant @found == before + extra_rows[..done].flat_map(others => part.unread(others))
+
+    spec before_row = @found
+    for count, input in inputs {
+      invariant @found == before_row + part.unread(inputs[..count])
+
+      @set_path(input, list)
+    }
+  }
 }
 
 // Returns the inputs of each of a list's rows.

@@ -209,3 +209,18 @@ test "an inner row is named as its own inputs were" {
     "a[1][lines][1][n] a[0][lines][1][n] required",
   ]
 }
+
+test "a list that's over its limit has its error before those for what its kept rows lack" {
+  line = Shape.record([field("n", required(:integer)), field("gift", optional(:checkbox))])
+  fields = [field("a", required(:text)), field("lines", :list(line, true, 2))]
+  form = submit(fields, "lines[9][n]=x&lines[8]=1&lines[3][gift]=on&lines[4][n]=x&lines[new][n]=1")
+  expect form.shown() == "(a=_ lines=[(n=_ gift=true) (n=_ gift=false)])"
+  expect form.paths == ["lines", "lines", "lines[0][gift]", "lines[1][n]", "lines"]
+  expect form.faults() == [
+    "lines[4][n] lines[1][n] not_a_number",
+    "lines[new][n] lines not_a_row",
+    "a a required",
+    "lines lines too_many_rows",
+    "lines[3][n] lines[0][n] required",
+  ]
+}

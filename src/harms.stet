@@ -4,6 +4,7 @@
 part of form
 
 // An entry has a path just if it's described, and in a form with no errors, its value is there.
+// So no row is left out for a limit without an error.
 pub proof fn no_value_is_lost(fields: [Field], entries: List<Entry>, at: Int) {
   require 0 <= at < entries.size
 
@@ -71,7 +72,8 @@ pub proof fn good_forms_are_accepted(fields: [Field], entries: List<Entry>) {
   }
 }
 
-// Whether each input names a single value and has that type, and all that's required is there.
+// Whether each input names a single value and has that type, all that's required is there, and no
+// list was sent too many rows.
 spec fn is_good(shape: Shape, part: Part) -> Bool {
   match shape {
     :single(kind, is_required) => (part.inputs.size <= 1 or kind is :checkbox)
@@ -80,7 +82,8 @@ spec fn is_good(shape: Shape, part: Part) -> Bool {
       })
       and (not is_required or any input in part.inputs { is_filled(reading(input, kind)) })
     :record(fields) => is_good_record(fields, part)
-    :list(row, is_required, _) => (not is_required or part.inputs.size > 0)
+    :list(row, is_required, max_rows) => (not is_required or part.inputs.size > 0)
+      and part.row_inputs(row).size <= max_rows
       and (every input in part.inputs {
         part.row_number(input) is not none or part.is_next_value(input, row)
       })

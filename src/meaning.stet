@@ -58,8 +58,8 @@ spec fn Part.is_next_value(self, input: Input, row: Shape) -> Bool {
     and (input.steps.size <= @depth or input.steps.size == @depth + 1 and @step(input) == "")
 }
 
-// A list has a row for each different number, smallest first, and then one for each value that has
-// no number.
+// A list is sent a row for each different number, smallest first, and then one for each value that
+// has no number.
 spec fn Part.row_inputs(self, row: Shape) -> [[Input]] {
   claim result.size <= @inputs.size by { no_input_makes_two_rows(self, @inputs, row) }
   claim every inside in result {
@@ -71,12 +71,16 @@ spec fn Part.row_inputs(self, row: Shape) -> [[Input]] {
     + @inputs.filter(input => @is_next_value(input, row)).map(input => [input])
 }
 
+spec fn Part.kept_count(self, row: Shape, max_rows: RowLimit) -> Int {
+  min(@row_inputs(row).size, max_rows)
+}
+
 // Whether a value is the one that a part's inputs give, all the way down.
 spec fn is_value_of(value: Value, shape: Shape, part: Part) -> Bool {
   match shape {
     :single(kind, _) => value == part.single_value(kind)
     :record(fields) => value is :record(members) and are_members_of(members, fields, part)
-    :list(row, _, _) => value is :list(items) and are_items_of(items, row, part)
+    :list(row, _, max_rows) => value is :list(items) and are_items_of(items, row, max_rows, part)
   }
 }
 
@@ -86,8 +90,8 @@ spec fn are_members_of(members: [Member], fields: [Field], part: Part) -> Bool {
   }
 }
 
-spec fn are_items_of(items: [Value], row: Shape, part: Part) -> Bool {
-  items.size == part.row_inputs(row).size
+spec fn are_items_of(items: [Value], row: Shape, max_rows: RowLimit, part: Part) -> Bool {
+  items.size == part.kept_count(row, max_rows)
     and every i in 0..items.size { is_value_of(items[i], row, part.row(row, i)) }
 }
 
@@ -142,7 +146,7 @@ spec fn findings(shape: Shape, part: Part) -> [Finding] {
   match shape {
     :single(kind, is_required) => single_findings(kind, is_required, part)
     :record(fields) => record_findings(fields, part)
-    :list(row, is_required, _) => list_findings(row, is_required, part)
+    :list(row, is_required, max_rows) => list_findings(row, is_required, max_rows, part)
   }
 }
 
@@ -151,10 +155,21 @@ spec fn record_findings(fields: [Field], part: Part) -> [Finding] {
     + fields.flat_map(field => findings(field.shape, part.field(field.name)))
 }
 
-spec fn list_findings(row: Shape, is_required: Bool, part: Part) -> [Finding] {
+spec fn list_findings(row: Shape, is_required: Bool, max_rows: RowLimit, part: Part) -> [Finding] {
+  sent_rows = part.row_inputs(row)
   (if is_required and part.inputs.size == 0 { [part.absent()] } else { [] })
     + part.inputs.flat_map(input => part.list_misfit(input, row))
-    + rows_findings(row, part, part.row_inputs(row).size)
+    + (if sent_rows.size > max_rows { part.left_out(sent_rows[max_rows..]) } else { [] })
+    + rows_findings(row, part, part.kept_count(row, max_rows))
+}
+
+// The rows that are past a list's limit give it one error, and their inputs only have its path.
+spec fn Part.left_out(self, extra_rows: [[Input]]) -> [Finding] {
+  [Finding.absent(@name, @path, :too_many_rows)] + extra_rows.flat_map(inputs => @unread(inputs))
+}
+
+spec fn Part.unread(self, inputs: [Input]) -> [Finding] {
+  inputs.map(input => Finding.path(input.at, @path))
 }
 
 // Returns the findings of a list's first `count` rows.

@@ -3,6 +3,7 @@ package nestform
 import (
 	"errors"
 	"fmt"
+	"math"
 	"strings"
 	"testing"
 )
@@ -11,6 +12,8 @@ import (
 const largeBytes = 10 << 20
 
 const multipartType = "multipart/form-data; boundary=B"
+
+var unlimitedLines = List{Of: order["lines"].(List).Of, MaxRows: math.MaxInt}
 
 // fill joins pieces until they come to largeBytes, and returns how many that took.
 func fill(piece func(i int) string) (string, int) {
@@ -28,7 +31,7 @@ func part(parameters, content string) string {
 
 func expectCounts(t *testing.T, contentType, body string, rows, faults int) *Form {
 	t.Helper()
-	form, err := mustNew(t, Group{"lines": order["lines"]}).Decode(contentType, []byte(body))
+	form, err := mustNew(t, Group{"lines": unlimitedLines}).Decode(contentType, []byte(body))
 	if err != nil && !errors.Is(err, ErrInvalid) {
 		t.Fatal(err)
 	}
@@ -47,6 +50,17 @@ func TestLargeNumberOfRowsInReverse(t *testing.T) {
 	}
 }
 
+func TestLargeNumberOfRowsPastTheLimit(t *testing.T) {
+	body, count := fill(func(i int) string {
+		return fmt.Sprintf("lines[%d][quantity]=%d&", 1_000_000-i, i)
+	})
+	form, _ := mustNew(t, Group{"lines": order["lines"]}).Decode(urlEncoded, []byte(body))
+	expectEqual(t, form.Errors, []Error{tooManyRows("lines", "lines")})
+	rows := form.Record["lines"].([]any)
+	expectEqual(t, []int{len(rows), len(form.Entries)}, []int{1000, count})
+	expectEqual(t, rows[999].(Record)["quantity"], int64(count-1000))
+}
+
 func TestLargeRowNumber(t *testing.T) {
 	expectCounts(t, urlEncoded, "lines["+strings.Repeat("9", largeBytes)+"][quantity]=1", 1, 0)
 }
@@ -60,7 +74,7 @@ func TestLargePaddingAmongManyRows(t *testing.T) {
 func TestLargePaddingAboveManyRows(t *testing.T) {
 	body, count := fill(func(i int) string { return fmt.Sprintf("a[1][%d][gift]=on&", i) })
 	padded := "a[" + strings.Repeat("0", largeBytes) + "1][0][price]=1&"
-	form, err := mustNew(t, Group{"a": List{Of: order["lines"]}}).Decode(urlEncoded, []byte(padded+body))
+	form, err := mustNew(t, Group{"a": List{Of: unlimitedLines}}).Decode(urlEncoded, []byte(padded+body))
 	expectEqual(t, err, ErrInvalid)
 	expectEqual(t, len(form.Errors), count) // Each row lacks its quantity.
 }

@@ -55,7 +55,7 @@ func (d *Decoder) Decode(contentType string, body []byte) (*Form, error) {
 type Form struct {
 	Record  Record
 	Entries []Entry // All that was sent, in order.
-	Errors  []Error // In the order of their entries, and then those for inputs that weren't sent.
+	Errors  []Error // In the order of their entries, and then those that have no entry.
 }
 
 // An Input has what's needed to show one input again.
@@ -84,7 +84,8 @@ func (f *Form) Inputs() map[string]Input {
 // A Record has a value for each field of a Group, and no others.
 type Record map[string]any
 
-// An Entry is one name and value, as they were sent.
+// An Entry is one name and value, as they were sent. In a row that's past its list's MaxRows, a
+// described entry has the list's Path.
 type Entry struct {
 	Name string  // As it was sent, such as lines[7][quantity].
 	Path string  // With rows counted from 0, such as lines[1][quantity], or "" if it isn't described.
@@ -96,7 +97,7 @@ type Entry struct {
 type Error struct {
 	Name    string // The input's name on the page that was sent.
 	Path    string // Its name on a page that's drawn from the Record, or "" if it isn't described.
-	Entry   int    // Its position in Entries, or -1 if it wasn't sent.
+	Entry   int    // Its position in Entries, or -1 if it wasn't sent or is a list with too many rows.
 	Code    string // Such as "not_a_number".
 	Message string // Such as "must be a number".
 }

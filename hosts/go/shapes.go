@@ -48,7 +48,8 @@ type File struct{ Required bool }
 // have brackets.
 type Group map[string]Shape
 
-// List is a []any with an item for each row. A required one needs at least one row.
+// List is a []any with an item for each row. A required one needs at least one row. If it's
+// sent more than MaxRows rows, it keeps the first MaxRows and gets the error too_many_rows.
 type List struct {
 	Of       Shape
 	Required bool

@@ -1,6 +1,7 @@
 package main
 
 import (
+	"fmt"
 	"net/http/httptest"
 	"strings"
 	"testing"
@@ -51,6 +52,14 @@ func TestABadOrderIsShownAgainWithItsGapsClosed(t *testing.T) {
 		`name="lines[1][item]" value=""> <strong>is required</strong>`,
 		`name="lines[1][quantity]" value="&lt;two&gt;"> <strong>must be a number</strong>`,
 		`name="lines[1][gift]">`)
+}
+
+func TestAnOrderWithTooManyLinesSaysSo(t *testing.T) {
+	body := customer
+	for i := range 1001 {
+		body += fmt.Sprintf("&lines[%d][item]=Mug&lines[%d][quantity]=1", i, i)
+	}
+	expectAnswer(t, "POST", urlEncoded, body, 422, "<ul><li>lines has too many rows</li></ul>")
 }
 
 func TestBodiesThatAreRefused(t *testing.T) {
