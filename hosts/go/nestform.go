@@ -60,8 +60,9 @@ type Form struct {
 
 // An Input has what's needed to show one input again.
 type Input struct {
-	Text   string // What was typed. If there were several entries, it's the last one's.
-	Errors []Error
+	Text    string // What was typed. If there were several entries, it's the last one's.
+	Checked bool   // Whether the Record has true at the input's path.
+	Errors  []Error
 }
 
 // Inputs returns the inputs by their paths, for a page whose rows are numbered from 0. Errors about
