@@ -1,6 +1,12 @@
 package nestform
 
-import "testing"
+import (
+	"fmt"
+	"math/rand/v2"
+	"strconv"
+	"strings"
+	"testing"
+)
 
 func TestAnInputSaysWhetherItsBoxIsChecked(t *testing.T) {
 	for _, test := range []struct {
@@ -21,5 +27,74 @@ func TestAnInputSaysWhetherItsBoxIsChecked(t *testing.T) {
 		if input := form.Inputs()["gift"]; input.Text != test.text || input.Checked != test.checked {
 			t.Errorf("%q gave %+v", test.body, input)
 		}
+	}
+}
+
+func randomShape(random *rand.Rand, levels int) Shape {
+	if levels == 0 || random.IntN(4) == 0 {
+		return []Shape{Checkbox{}, Checkbox{Required: true}, Text{}}[random.IntN(3)]
+	}
+	if random.IntN(2) == 0 {
+		return Group{"a": randomShape(random, levels-1), "0": randomShape(random, levels-1)}
+	}
+	return List{Of: randomShape(random, levels-1), MaxRows: random.IntN(3)}
+}
+
+// randomSteps returns the bracketed steps to one of a shape's values, and sometimes stops short.
+func randomSteps(random *rand.Rand, shape Shape) string {
+	if random.IntN(40) == 0 {
+		return ""
+	}
+	switch shape := shape.(type) {
+	case Group:
+		name := []string{"a", "0"}[random.IntN(2)]
+		return "[" + name + "]" + randomSteps(random, shape[name])
+	case List:
+		return []string{"[1]", "[7]", "[007]", "[30]", "[]"}[random.IntN(5)] + randomSteps(random, shape.Of)
+	}
+	return ""
+}
+
+func valueAt(record Record, path string) any {
+	var value any = record
+	for step := range strings.SplitSeq(strings.ReplaceAll(path, "]", ""), "[") {
+		if rows, isList := value.([]any); isList {
+			row, _ := strconv.Atoi(step)
+			value = rows[row]
+		} else {
+			value = value.(Record)[step]
+		}
+	}
+	return value
+}
+
+func TestAnInputIsCheckedJustIfTheRecordHasTrue(t *testing.T) {
+	random := rand.New(rand.NewPCG(7, 8))
+	words := []string{"on", "YES", "+1", "off", "0", "", "maybe"}
+	hiddenTicks := 0
+	for range 2000 {
+		shape, body := randomShape(random, 3), ""
+		for range random.IntN(8) {
+			body += "f" + randomSteps(random, shape) + "=" + words[random.IntN(len(words))] + "&"
+		}
+		form, _ := mustNew(t, Group{"f": shape}).Decode(urlEncoded, []byte(body))
+
+		ticks := 0
+		for path, input := range form.Inputs() {
+			if input.Checked != (valueAt(form.Record, path) == true) {
+				t.Fatalf("%q gave %v, but %s is %+v", body, form.Record, path, input)
+			}
+			if input.Checked {
+				ticks++
+			}
+			if input.Checked && input.Text == "off" {
+				hiddenTicks++
+			}
+		}
+		// No tick lacks an input. None of the words is "true", so only a checked box prints that.
+		expectEqual(t, ticks, strings.Count(fmt.Sprint(form.Record), "true"))
+	}
+	if hiddenTicks < 50 {
+		t.Errorf("only %d checked boxes had the text off", hiddenTicks)
 	}
 }
