@@ -63,9 +63,10 @@ Any shape but a group can be `Required`. A single value that's blank, wasn't sen
 `Decode` returns the record, every entry as it was sent, and the errors. If there are any errors, it
 also returns `ErrInvalid`. Each entry and error has a `Name`, as the page sent it, and a `Path`, with
 rows counted from 0 as they are in the record. To draw the form again, loop over the record's rows,
-and look each path up in `form.Inputs()`. Take a checkbox from the record, since its text may be
-that of a hidden input beside it. An error has an English `Message`, and a `Code` for your own
-wording. The codes are the `Problem` table in src/values.stet. NOTES.md has the finer rules.
+and look each path up in `form.Inputs()`. Draw a checkbox from its input's `Checked`, which is true
+just if the record has `true` there, since its `Text` may be that of a hidden input beside it. An
+error has an English `Message`, and a `Code` for your own wording. The codes are the `Problem` table
+in src/values.stet. NOTES.md has the finer rules.
 
 **Give a row a hidden, described input if it has only checkboxes or files.** Otherwise a row that's
 left empty looks like a deleted one, and is dropped with no error, even if its fields are required.
@@ -133,6 +134,7 @@ libraries to say what white space and a date are.
 - The default limit, and that limits change nothing in a form that's within them.
 - The order of the errors.
 - The exports in nestform.stet, which pass the description and the entries to `decode`.
+- That `Checked` agrees with the record, on random nested forms.
 - The Go package, with concurrent callers and with hostile bodies of 10 to 20 MB. The times and
   memory above were measured by hand.
 

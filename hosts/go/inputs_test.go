@@ -72,7 +72,7 @@ func TestAnInputIsCheckedJustIfTheRecordHasTrue(t *testing.T) {
 	random := rand.New(rand.NewPCG(7, 8))
 	words := []string{"on", "YES", "+1", "off", "0", "", "maybe"}
 	hiddenTicks := 0
-	for range 2000 {
+	for range 5000 {
 		shape, body := randomShape(random, 3), ""
 		for range random.IntN(8) {
 			body += "f" + randomSteps(random, shape) + "=" + words[random.IntN(len(words))] + "&"

@@ -5,6 +5,7 @@ package nestform
 import (
 	"encoding/json"
 	"errors"
+	"strconv"
 )
 
 var (
@@ -79,7 +80,36 @@ func (f *Form) Inputs() map[string]Input {
 		input.Errors = append(input.Errors, fault)
 		inputs[fault.Path] = input
 	}
+	for name, value := range f.Record {
+		markChecked(inputs, []byte(name), value)
+	}
 	return inputs
+}
+
+// markChecked sets Checked for each true in the value at path. The calls share path's bytes, so
+// that only a checked box needs a string.
+func markChecked(inputs map[string]Input, path []byte, value any) {
+	size := len(path)
+	markInside := func(step string, inner any) {
+		path = append(path[:size], "["+step+"]"...)
+		markChecked(inputs, path, inner)
+	}
+	switch value := value.(type) {
+	case bool:
+		if value {
+			input := inputs[string(path)]
+			input.Checked = true
+			inputs[string(path)] = input
+		}
+	case Record:
+		for name, member := range value {
+			markInside(name, member)
+		}
+	case []any:
+		for row, item := range value {
+			markInside(strconv.Itoa(row), item)
+		}
+	}
 }
 
 // A Record has a value for each field of a Group, and no others.
