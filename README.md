@@ -136,6 +136,7 @@ libraries to say what white space and a date are.
 - The exports in nestform.stet, which pass the description and the entries to `decode`.
 - That `Checked` agrees with the record, on random nested forms.
 - That numbers of every size reach Go exactly, with the places that were described.
+- That memory levels off as one decoder decodes form after form. That test only runs on Linux.
 - The Go package, with concurrent callers and with hostile bodies of 10 to 20 MB. The times and
   memory above were measured by hand.
 
