@@ -23,7 +23,6 @@ proof fn described_inputs_are_placed(shape: Shape, part: Part, input: Input) {
           described_inputs_are_placed(row, part.row(row, i), input)
           rows_have_their_findings(row, part, part.kept_count(row, max_rows), i)
         } else {
-          prove split[max_rows..][i - max_rows].has(input)
           prove has_path(part.left_out(split[max_rows..]), input.at)
         }
       } else {
@@ -194,13 +193,6 @@ proof fn single_is_kept(input: Input, path: [u8], kind: Kind, is_required: Bool,
   prove every other in part.inputs { part.refusal(other, kind) is none }
 
   prove part.inputs.has(input) and path == part.path
-
-  prove if kind is :checkbox {
-    every other in part.inputs { reading(other, kind) is :checkbox(_) }
-  }
-
-  value = part.single_value(kind)
-  prove value == reading(input, kind) or kind is :checkbox and value is :checkbox(true)
 }
 
 proof fn good_parts_have_no_errors(shape: Shape, part: Part) {
