@@ -44,7 +44,7 @@ There are none.
   such as `lines[new][n]`, isn't counted, and has its own error even if the list is over its limit.
 - `too_many_rows` has the name, the path and the place among the errors that the list's `required`
   would have. So it follows the entries' errors, and comes before those for what its rows lack.
-- In `Inputs()`, the entries that are past a list's limit are under the list's path, with its errors.
+- In `Inputs()`, the entries past a list's limit are under the list's path, with its errors.
 - A list of checkboxes closes its gaps like any list, so `days[0]=on&days[2]=on` gives two checked
   rows.
 - A required list needs one row, and a blank one will do. So `tags[]=` gives `[nil]` and no error,

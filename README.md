@@ -78,9 +78,9 @@ list, so `days[0]=on&days[2]=on` gives two checked rows, and doesn't say which t
 ## Limits
 **A list keeps at most 1,000 rows.** To change that, set `MaxRows` to any positive number, as in
 `List{Of: Text{}, MaxRows: 50_000}`. A list that's sent more keeps its first `MaxRows` rows, which
-are checked as usual, and gets one error, `too_many_rows`, whose `Entry` is -1. The other rows aren't
-read, and nothing in them is an error except a clash. They're only in `form.Entries`, where those
-entries that are described have the list's path, so a page that's drawn from the record omits them.
+are checked as usual, and gets one error, `too_many_rows`, whose `Entry` is -1. The other rows
+aren't read, and nothing in them is an error except a clash. Their entries stay in `form.Entries`,
+with the list's path if they're described. A page that's drawn from the record won't show them.
 
 **The limits of nested lists multiply,** since a list inside a row is counted afresh in each row. A
 list of lists may have a million rows by default, so give those smaller limits.
