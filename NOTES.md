@@ -1,14 +1,17 @@
 # Notes
 
 ## Open questions
-There are none.
+- Should a deletion that's inside another deletion keep the errors of its key? I took "its own key"
+  to mean that the outer one keeps only its own. So in a form with no errors, an inner deletion's key
+  may be nil because it couldn't be read. An outermost deletion's never is.
 
 ## Rules that must always hold
 1. A field that I didn't describe never reaches my record, and never makes a row.
 2. Rows come in the order of their numbers, with no gaps, and a huge number makes only one row.
 3. A name used as both a single value and a group is an error, whichever comes first, also past a
    list's limit.
-4. A form with no errors has every required value, and each value has the type that I described.
+4. In a form with no errors, every row and group that's there, outside deletions, has all of its
+   required values. Each value has the type that I described.
 5. Each error points at the input that caused it, even after rows were renumbered.
 6. I get back every entry as it was sent, in order, also past a list's limit, so nobody has to type
    anything twice.
@@ -17,6 +20,11 @@ There are none.
    without an error.
 9. A form whose lists are all within their limits has the same record, entries and errors as it
    would with no limits.
+10. A row or group is left out as blank only if all of it is blank, so nothing that a person filled
+    in vanishes that way.
+11. A row is a deletion just if its own mark reads as true.
+12. A description with no skipped rows, optional groups or delete marks pays nothing for them. Its
+    answers and its speed are what they'd be without those options.
 
 ## Other rules
 - A clash is an error even if its name isn't described, as in `x=1&x[y]=2`, and then it has no path.
@@ -40,16 +48,29 @@ There are none.
 - Rows with no number follow the numbered ones, in the order that they were sent.
 - A row exists if any of its described inputs was sent, even blank. So a row that has only unchecked
   checkboxes or empty file inputs needs a hidden, described input to be kept.
-- A list's limit counts the rows that exist, whatever their numbers. An entry that makes no row,
-  such as `lines[new][n]`, isn't counted, and has its own error even if the list is over its limit.
+- A list's limit counts the rows that exist and aren't skipped, whatever their numbers. An entry that
+  makes no row, such as `lines[new][n]`, isn't counted, and has its own error even if the list is
+  over its limit.
 - `too_many_rows` has the name, the path and the place among the errors that the list's `required`
   would have. So it follows the entries' errors, and comes before those for what its rows lack.
-- In `Inputs()`, the entries past a list's limit are under the list's path, with its errors.
+- In `Inputs()`, the entries that are past a list's limit or in its skipped rows are under the list's
+  path, with its errors. Those of a blank optional group are under the group's.
 - A list of checkboxes closes its gaps like any list, so `days[0]=on&days[2]=on` gives two checked
   rows.
-- A required list needs one row, and a blank one will do. So `tags[]=` gives `[nil]` and no error,
-  unless the row is required too.
-- A group is always in the record, so its required fields are required even if none of it was sent.
+- A required list needs one row that isn't skipped or a deletion. If it doesn't skip blank rows, a
+  blank one will do, so `tags[]=` gives `[nil]` and no error, unless the row is required too.
+- A required list that has only deletions doesn't get `required` if it was also sent an entry that
+  makes no row, or a row past its limit. Those have their own errors.
+- A group that isn't optional is always in the record, so its required fields are required even if
+  none of it was sent.
+- An entry is blank if it names a single value, isn't a file or in a clash, and has only white space
+  or a word that unchecks its checkbox. It may repeat. `lines[0][item][x]=`, `lines[0]=` and
+  `billing[phones][new]=` name no single value, so they aren't blank, and they keep their errors.
+- A row or group is blank if all of its described entries are, at any depth, whatever the limits.
+  Names in it that aren't described may still clash with each other, and that's still an error.
+- A mark with an error deletes nothing, and a row past its list's limit is never a deletion.
+- A deletion keeps only a clash, `too_many_rows` and the errors of its own key, at any depth, in
+  their usual order. That includes `required`, if the key is required.
 - A multipart file input that was left empty counts as not sent. It isn't among the entries, and
   makes no row.
 - A part whose file name is empty is a text if it has any content.
