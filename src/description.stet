@@ -11,7 +11,9 @@ pub type FieldName = Text
 pub type Shape =
   | single(kind: Kind, is_required: Bool)
   | record(List<Field>)
-  | list(row: Shape, is_required: Bool, max_rows: RowLimit)
+  | list(row: Shape, rules: ListRules)
+
+pub data ListRules { is_required: Bool, max_rows: RowLimit }
 
 pub type RowLimit = Int where it > 0, "must be a positive number of rows"
 
@@ -47,7 +49,7 @@ fn check_shape(shape: Shape) {
   match shape {
     :single(_, _) => {}
     :record(fields) => check_fields(fields)
-    :list(row, _, _) => check_shape(row)
+    :list(row, _) => check_shape(row)
   }
 }
 
@@ -66,7 +68,7 @@ fn Shape.describes(self, steps: [Str]) -> Bool {
   match self {
     :single(_, _) => true
     :record(fields) => has_field(fields, steps)
-    :list(row, _, _) => steps.is_empty() or row.describes(steps[1..])
+    :list(row, _) => steps.is_empty() or row.describes(steps[1..])
   }
 }
 
@@ -80,7 +82,7 @@ pub spec fn is_described(shape: Shape, steps: [Str]) -> Bool {
   match shape {
     :single(_, _) => true
     :record(fields) => is_field(fields, steps)
-    :list(row, _, _) => steps.size == 0 or is_described(row, steps[1..])
+    :list(row, _) => steps.size == 0 or is_described(row, steps[1..])
   }
 }
 
@@ -93,12 +95,12 @@ pub fn Shape.inside(self, step: Str) -> read Shape? {
     } else {
       every field in fields { field.name != step }
     }
-    :list(row, _, _) => result == row
+    :list(row, _) => result == row
   }
 
   match self {
     :single(_, _) => none
     :record(fields) => fields.first_where(field => field.name == step)?.shape
-    :list(row, _, _) => row
+    :list(row, _) => row
   }
 }

@@ -3,7 +3,7 @@ const order = """
     \{"name": "customer", "shape": \{"single": ["text", true]}},
     \{"name": "lines", "shape": \{"list": [\{"record": [
       \{"name": "price", "shape": \{"single": [\{"decimal": 2}, false]}}
-    ]}, true, 50]}}
+    ]}, \{"is_required": true, "max_rows": 50}]}}
   ]
   """
 
@@ -11,7 +11,7 @@ test "a description is read from JSON" {
   line = Shape.record([Field { name: "price", shape: :single(:decimal(2), false) }])
   expect parse(order) == [
     Field { name: "customer", shape: :single(:text, true) },
-    Field { name: "lines", shape: :list(line, true, 50) },
+    Field { name: "lines", shape: :list(line, ListRules { is_required: true, max_rows: 50 }) },
   ]
 }
 
@@ -37,7 +37,8 @@ test "a list's limit can be any positive Int" {
 }
 
 test "a description that's too deep is refused" {
-  shape = `{"list": [`.repeat(100_000) + `{"record": []}` + ", true, 1]}".repeat(100_000)
+  ending = `, {"is_required": true, "max_rows": 1}]}`
+  shape = `{"list": [`.repeat(100_000) + `{"record": []}` + ending.repeat(100_000)
   expect parse(`[{"name": "a", "shape": ` + shape + "}]") fails BadDescription { .. }
 }
 

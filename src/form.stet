@@ -6,7 +6,7 @@
 part meaning, harms, proofs/form, proofs/harms
 
 import ./body { Content, Entry }
-import ./description { Field, Kind, RowLimit, Shape }
+import ./description { Field, Kind, ListRules, Shape }
 import ./names
 import ./rows
 import ./values { Member, Problem, Value, fits, is_complete, members_complete, members_fit }
@@ -129,8 +129,7 @@ fn Walk.value(edit self, shape: Shape, inputs: [Input], depth: Size, place: Plac
   match shape {
     :single(kind, is_required) => @single(kind, is_required, inputs, depth, place)
     :record(fields) => :record(@members(fields, inputs, depth, place))
-    :list(row, is_required, max_rows) =>
-      :list(@items(row, is_required, max_rows, inputs, depth, place))
+    :list(row, rules) => :list(@items(row, rules, inputs, depth, place))
   }
 }
 
@@ -174,31 +173,30 @@ fn Walk.members(
 fn Walk.items(
   edit self,
   row: Shape,
-  is_required: Bool,
-  max_rows: RowLimit,
+  rules: ListRules,
   inputs: [Input],
   depth: Size,
   place: Place,
 ) -> List<Value> {
   // However large its row numbers are, a list has no more rows than it has inputs.
-  claim result.size <= inputs.size and result.size <= max_rows
+  claim result.size <= inputs.size and result.size <= rules.max_rows
   claim (old @errors).is_prefix_of(@errors) and every item in result { fits(item, row) }
   claim if is_clean(old self, self, inputs) {
-    (result.size > 0 or not is_required) and every item in result { is_complete(item, row) }
+    (result.size > 0 or not rules.is_required) and every item in result { is_complete(item, row) }
   }
 
   spec part = part_at(inputs, depth, place)
-  claim are_items_of(result, row, max_rows, part)
-  claim @found == old @found + list_findings(row, is_required, max_rows, part)
+  claim are_items_of(result, row, rules, part)
+  claim @found == old @found + list_findings(row, rules, part)
 
-  if is_required and inputs.is_empty() { @add_error(:absent(place), :required) }
+  if rules.is_required and inputs.is_empty() { @add_error(:absent(place), :required) }
 
   spec before = @found
   for done, input in inputs {
     invariant @found == before + inputs[..done].flat_map(other => part.list_misfit(other, row))
     invariant (old @errors).is_prefix_of(@errors)
     invariant if is_clean(old self, self, inputs) {
-      (inputs.size > 0 or not is_required)
+      (inputs.size > 0 or not rules.is_required)
         and (done == 0 or inputs[0].is_numbered(depth) or inputs[0].is_unnumbered(depth, row))
     }
 
@@ -207,11 +205,13 @@ fn Walk.items(
   }
 
   sent_rows = split_rows(inputs, depth, row, proof_only(part))
-  if sent_rows.size > max_rows { @leave_out(sent_rows[max_rows..], place, proof_only(part)) }
+  if sent_rows.size > rules.max_rows {
+    @leave_out(sent_rows[rules.max_rows..], place, proof_only(part))
+  }
 
   spec before_rows = @found
   var items = List<Value>()
-  for position, inside in sent_rows[..min(sent_rows.size, max_rows)] {
+  for position, inside in sent_rows[..min(sent_rows.size, rules.max_rows)] {
     invariant (old @errors).is_prefix_of(@errors) and every item in items { fits(item, row) }
     invariant if is_clean(old self, self, inputs) {
       every item in items { is_complete(item, row) }

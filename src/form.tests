@@ -2,6 +2,10 @@ fn field(name: Str, shape: Shape) -> Field { Field { name, shape } }
 fn optional(kind: Kind) -> Shape { :single(kind, false) }
 fn required(kind: Kind) -> Shape { :single(kind, true) }
 
+fn list(row: Shape, is_required: Bool = false, max_rows: Int = 1000) -> Shape {
+  :list(row, ListRules { is_required, max_rows })
+}
+
 fn submit(fields: [Field], text: Str) -> Form {
   decode(fields, body.read_entries("application/x-www-form-urlencoded", text))
 }
@@ -105,10 +109,10 @@ test "a value and a group can't stand in for each other" {
 
 fn order() -> List<Field> {
   line = Shape.record([field("n", required(:integer)), field("gift", optional(:checkbox))])
-  [field("lines", :list(line, true, 1000))]
+  [field("lines", list(line, is_required: true))]
 }
 
-fn tags() -> List<Field> { [field("tags", :list(optional(:text), false, 1000))] }
+fn tags() -> List<Field> { [field("tags", list(optional(:text)))] }
 
 test "rows keep their numeric order, and gaps are closed" {
   form = submit(order(), "lines[10][n]=3&lines[2][gift]=on&lines[9][n]=2&lines[2][n]=1")
@@ -155,15 +159,15 @@ test "a required list needs a row" {
 }
 
 test "a blank row satisfies a required list" {
-  form = submit([field("tags", :list(optional(:text), true, 1000))], "tags[]=")
+  form = submit([field("tags", list(optional(:text), is_required: true))], "tags[]=")
   expect form.shown() == "(tags=[_])" and form.errors.is_empty()
 }
 
 test "a list of checkboxes closes its gaps, and a list of choices says which were checked" {
-  boxes = [field("days", :list(optional(:checkbox), false, 1000))]
+  boxes = [field("days", list(optional(:checkbox)))]
   expect submit(boxes, "days[0]=on&days[2]=on").shown() == "(days=[true true])"
 
-  choices = [field("days", :list(optional(:choice(["mon", "tue", "wed"])), false, 1000))]
+  choices = [field("days", list(optional(:choice(["mon", "tue", "wed"]))))]
   expect submit(choices, "days[]=mon&days[]=wed").shown() == "(days=[mon wed])"
 }
 
@@ -171,7 +175,7 @@ test "an empty multipart file input makes no row" {
   header = `Content-Disposition: form-data; name="photos[0]"; filename=""`
   parts = "--B\r\n{header}\r\n\r\n\r\n--B--\r\n"
   entries = body.read_entries("multipart/form-data; boundary=B", parts)
-  form = decode([field("photos", :list(required(:file), false, 1000))], entries)
+  form = decode([field("photos", list(required(:file)))], entries)
   expect form.shown() == "(photos=[])" and form.errors.is_empty()
 }
 
@@ -196,14 +200,14 @@ test "a list can't be sent both with and without brackets" {
 }
 
 test "lists nest" {
-  grid = [field("g", :list(:list(optional(:integer), false, 1000), false, 1000))]
+  grid = [field("g", list(list(optional(:integer))))]
   form = submit(grid, "g[8][5]=3&g[2][]=2&g[2][7]=1&g[8][6]=x")
   expect form.shown() == "(g=[[1 2] [3 _]])"
   expect form.faults() == ["g[8][6] g[1][1] not_a_number"]
 }
 
 test "an inner row is named as its own inputs were" {
-  fields = [field("a", :list(:record(order()), false, 1000))]
+  fields = [field("a", list(:record(order())))]
   expect submit(fields, "a[001][lines][0][gift]=on&a[1][lines][1][gift]=on").faults() == [
     "a[001][lines][0][n] a[0][lines][0][n] required",
     "a[1][lines][1][n] a[0][lines][1][n] required",
@@ -212,7 +216,7 @@ test "an inner row is named as its own inputs were" {
 
 test "a list that's over its limit has its error before those for what its kept rows lack" {
   line = Shape.record([field("n", required(:integer)), field("gift", optional(:checkbox))])
-  fields = [field("a", required(:text)), field("lines", :list(line, true, 2))]
+  fields = [field("a", required(:text)), field("lines", list(line, is_required: true, max_rows: 2))]
   form = submit(fields, "lines[9][n]=x&lines[8]=1&lines[3][gift]=on&lines[4][n]=x&lines[new][n]=1")
   expect form.shown() == "(a=_ lines=[(n=_ gift=true) (n=_ gift=false)])"
   expect form.paths == ["lines", "lines", "lines[0][gift]", "lines[1][n]", "lines"]

@@ -37,7 +37,7 @@ spec fn is_kept(input: Input, path: [u8], value: Value, shape: Shape, here: [u8]
       and content_problem(input, kind) is none
       and (value == reading(input, kind) or kind is :checkbox and value is :checkbox(true))
     :record(fields) => value is :record(members) and is_kept_in(input, path, members, fields, here)
-    :list(row, _, _) => value is :list(items) and any i in 0..items.size {
+    :list(row, _) => value is :list(items) and any i in 0..items.size {
       is_kept(input, path, items[i], row, bracketed(here, signed_decimal(i)))
     }
   }
@@ -82,8 +82,8 @@ spec fn is_good(shape: Shape, part: Part) -> Bool {
       })
       and (not is_required or any input in part.inputs { is_filled(reading(input, kind)) })
     :record(fields) => is_good_record(fields, part)
-    :list(row, is_required, max_rows) => (not is_required or part.inputs.size > 0)
-      and part.row_inputs(row).size <= max_rows
+    :list(row, rules) => (not rules.is_required or part.inputs.size > 0)
+      and part.row_inputs(row).size <= rules.max_rows
       and (every input in part.inputs {
         part.row_number(input) is not none or part.is_next_value(input, row)
       })

@@ -71,8 +71,8 @@ spec fn Part.row_inputs(self, row: Shape) -> [[Input]] {
     + @inputs.filter(input => @is_next_value(input, row)).map(input => [input])
 }
 
-spec fn Part.kept_count(self, row: Shape, max_rows: RowLimit) -> Int {
-  min(@row_inputs(row).size, max_rows)
+spec fn Part.kept_count(self, row: Shape, rules: ListRules) -> Int {
+  min(@row_inputs(row).size, rules.max_rows)
 }
 
 // Whether a value is the one that a part's inputs give, all the way down.
@@ -80,7 +80,7 @@ spec fn is_value_of(value: Value, shape: Shape, part: Part) -> Bool {
   match shape {
     :single(kind, _) => value == part.single_value(kind)
     :record(fields) => value is :record(members) and are_members_of(members, fields, part)
-    :list(row, _, max_rows) => value is :list(items) and are_items_of(items, row, max_rows, part)
+    :list(row, rules) => value is :list(items) and are_items_of(items, row, rules, part)
   }
 }
 
@@ -90,8 +90,8 @@ spec fn are_members_of(members: [Member], fields: [Field], part: Part) -> Bool {
   }
 }
 
-spec fn are_items_of(items: [Value], row: Shape, max_rows: RowLimit, part: Part) -> Bool {
-  items.size == part.kept_count(row, max_rows)
+spec fn are_items_of(items: [Value], row: Shape, rules: ListRules, part: Part) -> Bool {
+  items.size == part.kept_count(row, rules)
     and every i in 0..items.size { is_value_of(items[i], row, part.row(row, i)) }
 }
 
@@ -146,7 +146,7 @@ spec fn findings(shape: Shape, part: Part) -> [Finding] {
   match shape {
     :single(kind, is_required) => single_findings(kind, is_required, part)
     :record(fields) => record_findings(fields, part)
-    :list(row, is_required, max_rows) => list_findings(row, is_required, max_rows, part)
+    :list(row, rules) => list_findings(row, rules, part)
   }
 }
 
@@ -155,12 +155,16 @@ spec fn record_findings(fields: [Field], part: Part) -> [Finding] {
     + fields.flat_map(field => findings(field.shape, part.field(field.name)))
 }
 
-spec fn list_findings(row: Shape, is_required: Bool, max_rows: RowLimit, part: Part) -> [Finding] {
+spec fn list_findings(row: Shape, rules: ListRules, part: Part) -> [Finding] {
   sent_rows = part.row_inputs(row)
-  (if is_required and part.inputs.size == 0 { [part.absent()] } else { [] })
+  (if rules.is_required and part.inputs.size == 0 { [part.absent()] } else { [] })
     + part.inputs.flat_map(input => part.list_misfit(input, row))
-    + (if sent_rows.size > max_rows { part.left_out(sent_rows[max_rows..]) } else { [] })
-    + rows_findings(row, part, part.kept_count(row, max_rows))
+    + (if sent_rows.size > rules.max_rows {
+      part.left_out(sent_rows[rules.max_rows..])
+    } else {
+      []
+    })
+    + rows_findings(row, part, part.kept_count(row, rules))
 }
 
 // The rows that are past a list's limit give it one error, and their inputs only have its path.

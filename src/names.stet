@@ -65,7 +65,7 @@ pub spec fn is_inside(shape: Shape?, inner: [Str], outer: [Str]) -> Bool {
   if inner.size == 0 or outer.size == 0 { return inner.size > 0 }
 
   // Only a list has rows. A record may have one field named 7 and another named 007.
-  (inner[0] == outer[0] or shape is some(:list(_, _, _)) and rows.is_same_row(inner[0], outer[0]))
+  (inner[0] == outer[0] or shape is some(:list(_, _)) and rows.is_same_row(inner[0], outer[0]))
     and is_inside(shape?.inside(outer[0]), inner[1..], outer[1..])
 }
 
@@ -130,7 +130,7 @@ fn clash_key(form: Shape, steps: [Str]) -> List<u8> {
 fn add_step(edit key: List<u8>, shape: read Shape?, step: Str) {
   claim key == old key + step_key(shape, step)
 
-  if shape is some(:list(_, _, _)) and rows.is_row_number(step) {
+  if shape is some(:list(_, _)) and rows.is_row_number(step) {
     key.push('0')
     key.extend(rows.without_zeros(step))
   } else {

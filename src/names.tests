@@ -15,7 +15,8 @@ test "a name with a stray bracket is left whole" {
 
 // Only `grid` and its rows are lists.
 fn clashing(names: [Str]) -> List<Bool> {
-  grid = Field { name: "grid", shape: :list(:list(:record([]), false, 9), false, 9) }
+  rules = description.ListRules { is_required: false, max_rows: 9 }
+  grid = Field { name: "grid", shape: :list(:list(:record([]), rules), rules) }
   find_clashes(:record([grid]), names.map(name => split_steps(name)))
 }
 

@@ -29,8 +29,8 @@ pub spec fn fits(value: Value, shape: Shape) -> Bool {
   match shape {
     :single(kind, _) => value is :empty or has_kind(value, kind)
     :record(fields) => value is :record(members) and members_fit(members, fields)
-    :list(row, _, max_rows) => value is :list(items)
-      and items.size <= max_rows
+    :list(row, rules) => value is :list(items)
+      and items.size <= rules.max_rows
       and every item in items { fits(item, row) }
   }
 }
@@ -60,8 +60,8 @@ pub spec fn is_complete(value: Value, shape: Shape) -> Bool {
     :single(:checkbox, is_required) => value is :checkbox(is_on) and (is_on or not is_required)
     :single(kind, is_required) => has_kind(value, kind) or not is_required
     :record(fields) => value is :record(members) and members_complete(members, fields)
-    :list(row, is_required, _) => value is :list(items)
-      and (items.size > 0 or not is_required)
+    :list(row, rules) => value is :list(items)
+      and (items.size > 0 or not rules.is_required)
       and every item in items { is_complete(item, row) }
   }
 }

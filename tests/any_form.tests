@@ -6,7 +6,7 @@ import json
 import random { Rng }
 import ../nestform
 import ../src/body { BadBody }
-import ../src/description { Field, Kind, RowLimit, Shape }
+import ../src/description { Field, Kind, ListRules, RowLimit, Shape }
 import ../src/form { Form }
 import ../src/values { Problem, Value }
 
@@ -53,14 +53,14 @@ fn Submission.target(self, at: Size) -> Target? {
         shape = (try fields.first_where(field => field.name == step)).shape
         if misfit is none { address.push(:field(step)) }
       }
-      :list(row, _, max_rows) => {
+      :list(row, rules) => {
         is_next = step.is_empty() and i == steps.size - 1 and row is :single(_, _)
         if misfit is none and rank(step) is none and not is_next {
           (misfit, stopped) = (some(Problem.not_a_row), some(shape))
         }
 
         if misfit is none {
-          address.push(:row(rank(step) else first_unnumbered_rank + at, max_rows))
+          address.push(:row(rank(step) else first_unnumbered_rank + at, rules.max_rows))
         }
 
         shape = row
@@ -68,8 +68,8 @@ fn Submission.target(self, at: Size) -> Target? {
     }
   }
 
-  if misfit is none and copy shape is :list(:single(kind, is_required), _, max_rows) {
-    address.push(:row(first_unnumbered_rank + at, max_rows))
+  if misfit is none and copy shape is :list(:single(kind, is_required), rules) {
+    address.push(:row(first_unnumbered_rank + at, rules.max_rows))
     shape = :single(kind, is_required)
   }
 
@@ -81,7 +81,7 @@ fn Submission.target(self, at: Size) -> Target? {
 fn plain_steps(shape: Shape, steps: [Text]) -> List<Text> {
   [step, ..] = steps else return []
   match shape {
-    :list(row, _, _) =>
+    :list(row, _) =>
       [if rank(step) is some(n) { "row {n}" } else { step }] + plain_steps(row, steps[1..])
     :record(fields) if fields.first_where(field => field.name == step) is some(field) =>
       [step] + plain_steps(field.shape, steps[1..])
@@ -210,15 +210,15 @@ fn Model.expand(self, shape: Shape, address: [Step], edit expected: Expected) {
     :record(fields) => for field in fields {
       @expand(field.shape, address + [Step.field(field.name)], edit expected)
     }
-    :list(row, is_required, max_rows) => {
-      sent = @rows(address).map(n => address + [Step.row(n, max_rows)])
+    :list(row, rules) => {
+      sent = @rows(address).map(n => address + [Step.row(n, rules.max_rows)])
       kept = sent.filter(inner => @full_list(inner) is none)
       expected.values.push("{@path(address)} has {kept.size}")
-      if is_required and @under(address).is_empty() {
+      if rules.is_required and @under(address).is_empty() {
         expected.absent.push(@error_at(address, :required))
       }
 
-      if sent.size > max_rows { expected.absent.push(@error_at(address, :too_many_rows)) }
+      if sent.size > rules.max_rows { expected.absent.push(@error_at(address, :too_many_rows)) }
       for inner in kept { @expand(row, inner, edit expected) }
     }
     :single(kind, is_required) => {
@@ -357,7 +357,10 @@ fn random_shape(edit rng: Rng, levels: Int) -> Shape {
   match rng.below(if levels > 0 { 4 } else { 1 }) {
     0 => :single(pick(edit rng, kinds), is_required)
     1 => random_record(edit rng, levels - 1)
-    else => :list(random_shape(edit rng, levels - 1), is_required, Int.max_value())
+    else => :list(random_shape(edit rng, levels - 1), ListRules {
+      is_required,
+      max_rows: Int.max_value(),
+    })
   }
 }
 
@@ -367,7 +370,8 @@ fn with_limits(edit rng: Rng, shape: Shape) -> Shape {
     :single(_, _) => shape
     :record(fields) =>
       :record(fields.map(field => Field { ..field, shape: with_limits(edit rng, field.shape) }))
-    :list(row, is_required, _) => :list(with_limits(edit rng, row), is_required, rng.below(3) + 1)
+    :list(row, rules) =>
+      :list(with_limits(edit rng, row), ListRules { ..rules, max_rows: rng.below(3) + 1 })
   }
 }
 
@@ -382,7 +386,7 @@ fn random_entry(edit rng: Rng, form: Shape, odds: Int) -> Sent {
         steps.push(field.name)
         shape = field.shape
       }
-      :list(row, _, _) => {
+      :list(row, _) => {
         is_next = row is :single(_, _) and rng.below(3) == 0
         steps.push(if is_next { "" } else { pick(edit rng, row_ranks).0 })
         shape = row

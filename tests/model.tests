@@ -6,10 +6,12 @@ import ../src/form { Form }
 import ../src/values { Value }
 
 const fields = `[{"name": "age", "shape": {"single": ["integer", false]}},`
-  + `{"name": "ids", "shape": {"list": [{"single": ["integer", false]}, false, 1000]}},`
+  + `{"name": "ids", "shape": {"list": [{"single": ["integer", false]},`
+  + `{"is_required": false, "max_rows": 1000}]}},`
   + `{"name": "rows", "shape": {"list": [{"record": [`
   + `{"name": "n", "shape": {"single": ["integer", true]}},`
-  + `{"name": "gift", "shape": {"single": ["checkbox", false]}}]}, true, 1000]}}]`
+  + `{"name": "gift", "shape": {"single": ["checkbox", false]}}]},`
+  + `{"is_required": true, "max_rows": 1000}]}}]`
 
 // There are only a few of each, so that entries often meet.
 table Row | spelled: Str           | rank: Int {

@@ -90,7 +90,8 @@ func (s Group) describe(depth int) (any, error) {
 
 func (s List) describe(depth int) (any, error) {
 	row, err := describe(s.Of, depth+1)
-	return object{"list": []any{row, s.Required, cmp.Or(s.MaxRows, defaultMaxRows)}}, err
+	rules := object{"is_required": s.Required, "max_rows": cmp.Or(s.MaxRows, defaultMaxRows)}
+	return object{"list": []any{row, rules}}, err
 }
 
 // fields sorts the names, so that errors come in the same order in every run.

@@ -16,14 +16,14 @@ proof fn described_inputs_are_placed(shape: Shape, part: Part, input: Input) {
       prove has_path(part.placed(input, part.refusal(input, kind)), input.at)
     }
     :record(fields) => described_fields_are_placed(fields, part, input)
-    :list(row, _, max_rows) => {
+    :list(row, rules) => {
       split = part.row_inputs(row)
       if split.find_where(inside => inside.has(input)) is some(i) {
-        if i < max_rows {
+        if i < rules.max_rows {
           described_inputs_are_placed(row, part.row(row, i), input)
-          rows_have_their_findings(row, part, part.kept_count(row, max_rows), i)
+          rows_have_their_findings(row, part, part.kept_count(row, rules), i)
         } else {
-          prove has_path(part.left_out(split[max_rows..]), input.at)
+          prove has_path(part.left_out(split[rules.max_rows..]), input.at)
         }
       } else {
         prove part.row_number(input) is none and not part.is_next_value(input, row) by {
@@ -88,11 +88,13 @@ proof fn only_inputs_are_placed(shape: Shape, part: Part, at: Int, path: [u8]) {
   match shape {
     :single(_, _) => {}
     :record(fields) => only_fields_are_placed(fields, part, at, path)
-    :list(row, _, max_rows) => {
+    :list(row, rules) => {
       split = part.row_inputs(row)
-      if split.size > max_rows { only_inputs_are_left_out(part, split[max_rows..], at, path) }
+      if split.size > rules.max_rows {
+        only_inputs_are_left_out(part, split[rules.max_rows..], at, path)
+      }
 
-      count = part.kept_count(row, max_rows)
+      count = part.kept_count(row, rules)
       findings_come_from_rows(row, part, count, :path(at, path))
       prove every i in 0..count {
         if findings(row, part.row(row, i)).has(:path(at, path)) {
@@ -147,8 +149,8 @@ proof fn values_are_kept(input: Input, path: [u8], value: Value, shape: Shape, p
   match (shape, value) {
     (:single(kind, is_required), _) => single_is_kept(input, path, kind, is_required, part)
     (:record(fields), :record(members)) => members_are_kept(input, path, members, fields, part)
-    (:list(row, _, max_rows), :list(items)) => {
-      prove part.row_inputs(row).size <= max_rows
+    (:list(row, rules), :list(items)) => {
+      prove part.row_inputs(row).size <= rules.max_rows
       prove every other in part.inputs { part.list_misfit(other, row).size == 0 }
       findings_come_from_rows(row, part, items.size, :path(input.at, path))
       prove every i in 0..items.size {
@@ -204,8 +206,8 @@ proof fn good_parts_have_no_errors(shape: Shape, part: Part) {
       prove if is_required { is_filled(part.single_value(kind)) }
     }
     :record(fields) => good_records_have_no_errors(fields, part)
-    :list(row, _, max_rows) => {
-      count = part.kept_count(row, max_rows)
+    :list(row, rules) => {
+      count = part.kept_count(row, rules)
       prove every i in 0..count { has_no_errors(findings(row, part.row(row, i))) } by {
         good_parts_have_no_errors(row, part.row(row, i))
       }

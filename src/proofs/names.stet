@@ -68,13 +68,13 @@ spec fn key_of(shape: Shape?, steps: [Str]) -> [u8] {
 }
 
 spec fn step_key(shape: Shape?, step: Str) -> [u8] {
-  is_row = shape is some(:list(_, _, _)) and rows.is_row_number(step)
+  is_row = shape is some(:list(_, _)) and rows.is_row_number(step)
   if is_row { ['0'] + rows.without_zeros(step) } else { step.bytes }
 }
 
 proof fn step_keys_agree(shape: Shape?, a: Str, b: Str) {
   claim (step_key(shape, a) == step_key(shape, b))
-    == (a == b or shape is some(:list(_, _, _)) and rows.is_same_row(a, b))
+    == (a == b or shape is some(:list(_, _)) and rows.is_same_row(a, b))
   claim not step_key(shape, a).has(end_of_step) and not step_key(shape, b).has(end_of_step)
 
   text_has_no_end(a)
