@@ -1,6 +1,7 @@
 // Describes the fields that a form is expected to have.
 
 import json { Json }
+import ./rows
 
 pub data Field is Json { name: FieldName, shape: Shape }
 
@@ -13,7 +14,7 @@ pub type Shape =
   | record(List<Field>)
   | list(row: Shape, rules: ListRules)
 
-pub data ListRules { is_required: Bool, max_rows: RowLimit }
+pub data ListRules { is_required: Bool, max_rows: RowLimit, skips_blank: Bool = false }
 
 pub type RowLimit = Int where it > 0, "must be a positive number of rows"
 
@@ -83,6 +84,52 @@ pub spec fn is_described(shape: Shape, steps: [Str]) -> Bool {
     :single(_, _) => true
     :record(fields) => is_field(fields, steps)
     :list(row, _) => steps.size == 0 or is_described(row, steps[1..])
+  }
+}
+
+// Whether anything in a shape is left out if it's blank.
+pub fn Shape.omits_blanks(self) -> Bool {
+  claim result == has_blank_option(self)
+
+  match self {
+    :single(_, _) => false
+    :record(fields) => fields.any(field => field.shape.omits_blanks())
+    :list(row, rules) => rules.skips_blank or row.omits_blanks()
+  }
+}
+
+pub spec fn has_blank_option(shape: Shape) -> Bool {
+  match shape {
+    :single(_, _) => false
+    :record(fields) => any field in fields { has_blank_option(field.shape) }
+    :list(row, rules) => rules.skips_blank or has_blank_option(row)
+  }
+}
+
+// Returns the kind of the single value that `steps` name, if they name one.
+pub fn Shape.kind_at(self, steps: [Str]) -> read Kind? {
+  claim result == named_kind(self, steps)
+
+  if self is :single(kind, _) and steps.is_empty() { return kind }
+  if self is :list(:single(kind, _), _) and steps is [] | [""] { return kind }
+  [step, ..] = steps else return none
+  if self is :list(_, _) and not rows.is_row_number(step) { return none }
+  (try @inside(step)).kind_at(steps[1..])
+}
+
+pub spec fn named_kind(shape: Shape, steps: [Str]) -> Kind? {
+  decreases steps.size
+
+  match shape {
+    :single(kind, _) => if steps.size == 0 { kind } else { none }
+    :record(_) => named_kind(try shape.inside(try steps.first()), steps[1..])
+    :list(row, _) => if steps.size > 0 and rows.number_in(steps[0]) is not none {
+      named_kind(row, steps[1..])
+    } else if row is :single(kind, _) and (steps.size == 0 or steps.size == 1 and steps[0] == "") {
+      kind
+    } else {
+      none
+    }
   }
 }
 

@@ -48,3 +48,11 @@ test "a name is described if every record on its way has the field" {
   expect form.describes(["customer", "first"]) and form.describes(["lines"])
   expect not form.describes(["price"]) and not form.describes(["lines", "7", "customer"])
 }
+
+test "a name has a kind if it leads just to a single value" {
+  form = Shape.record(parse(order))
+  expect form.kind_at(["customer"]) == :text
+  expect form.kind_at(["lines", "7", "price"]) == :decimal(2)
+  expect form.kind_at(["customer", "first"]) is none and form.kind_at(["lines", "7"]) is none
+  expect form.kind_at(["lines", each("", "new"), "price"]) is none
+}

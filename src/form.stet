@@ -15,7 +15,7 @@ pub data Form {
   record: List<Member>,
   entries: List<Entry>,
   // For each entry, its name once rows are numbered from 0, or none if it isn't described. In a row
-  // that's past its list's limit, it's the list's path.
+  // that's skipped or past its list's limit, it's the list's path.
   paths: List<Text?>,
   // In the order of their entries, and then those that have no entry.
   errors: List<InputError>,
@@ -31,7 +31,9 @@ pub type Source = entry(Size) | absent(Place)
 pub data Place { name: Text, path: Text }
 
 // A described entry. The walk passes a `depth` beside it, which is how many steps have been taken.
-data Input { at: Size, content: read Content, steps: [Str], is_clashing: Bool }
+// `is_blank` is worked out once, since each row and group around it may ask. It's left false if the
+// description has no option that would.
+data Input { at: Size, content: read Content, steps: [Str], is_clashing: Bool, is_blank: Bool }
 
 // What the walk notes about the entries, beside the value that it returns. `found` lists the same
 // notes in the order that they were made, so that a claim can say what each call adds.
@@ -67,7 +69,9 @@ pub fn decode(fields: [Field], take entries: List<Entry>) -> Form {
   claim result.entries == old entries
 
   steps = entries.map(entry => names.split_steps(entry.name))
-  is_clashing = names.find_clashes(:record(fields), steps)
+  form = Shape.record(fields)
+  is_clashing = names.find_clashes(form, steps)
+  omits_blanks = form.omits_blanks()
 
   var walk = Walk { paths: List.filled(entries.size, none), errors: [], found: proof_only([]) }
   var inputs = List<Input>()
@@ -88,6 +92,10 @@ pub fn decode(fields: [Field], take entries: List<Entry>) -> Form {
         content: entry.content,
         steps: steps[at],
         is_clashing: is_clashing[at],
+        is_blank: omits_blanks
+          and not is_clashing[at]
+          and form.kind_at(steps[at]) is some(kind)
+          and values.is_blank_content(kind, entry.content),
       })
     }
   }
@@ -189,22 +197,24 @@ fn Walk.items(
   claim are_items_of(result, row, rules, part)
   claim @found == old @found + list_findings(row, rules, part)
 
-  if rules.is_required and inputs.is_empty() { @add_error(:absent(place), :required) }
-
-  spec before = @found
+  var has_misfit = false
   for done, input in inputs {
-    invariant @found == before + inputs[..done].flat_map(other => part.list_misfit(other, row))
+    invariant @found == old @found + inputs[..done].flat_map(other => part.list_misfit(other, row))
     invariant (old @errors).is_prefix_of(@errors)
-    invariant if is_clean(old self, self, inputs) {
-      (inputs.size > 0 or not rules.is_required)
-        and (done == 0 or inputs[0].is_numbered(depth) or inputs[0].is_unnumbered(depth, row))
-    }
+    invariant has_misfit == any other in inputs[..done] { not part.is_in_row(other, row) }
+    invariant if is_clean(old self, self, inputs) { not has_misfit }
 
     if input.is_numbered(depth) or input.is_unnumbered(depth, row) { continue }
+    has_misfit = true
     @reject(input, place, if input.steps.size <= depth { :not_a_group } else { :not_a_row })
   }
 
-  sent_rows = split_rows(inputs, depth, row, proof_only(part))
+  var sent_rows = split_rows(inputs, depth, row, proof_only(part))
+  if rules.skips_blank { @skip_blank(edit sent_rows, place, proof_only(part)) }
+  if rules.is_required and not has_misfit and sent_rows.is_empty() {
+    @add_error(:absent(place), :required)
+  }
+
   if sent_rows.size > rules.max_rows {
     @leave_out(sent_rows[rules.max_rows..], place, proof_only(part))
   }
@@ -218,14 +228,37 @@ fn Walk.items(
     }
 
     invariant items.size == position
-    invariant @found == before_rows + rows_findings(row, part, position)
-    invariant every i in 0..position { is_value_of(items[i], row, part.row(row, i)) }
+    invariant @found == before_rows + rows_findings(row, rules, part, position)
+    invariant every i in 0..position { is_value_of(items[i], row, part.row(row, rules, i)) }
 
     items.push(@value(row, inside, depth + 1, place.row(position, inside[0], depth)))
   }
 
   items
 }
+
+fn Walk.skip_blank(
+  edit self,
+  edit sent_rows: List<List<Input>>,
+  list: Place,
+  part: ProofOnly<Part>,
+) {
+  proved require part.path == list.path.bytes
+  claim @errors == old @errors
+  claim sent_rows == (old sent_rows).filter(inputs => not all_blank(inputs))
+  claim @found == old @found + part.skipped(old sent_rows)
+
+  for done, inputs in sent_rows {
+    invariant @found == old @found + part.skipped(sent_rows[..done])
+
+    if is_blank(inputs) { @set_paths(inputs, list, part) }
+  }
+
+  sent_rows.retain(inputs => not is_blank(inputs))
+}
+
+// Whether a row or a group is blank.
+fn is_blank(inputs: [Input]) -> Bool { inputs.all(input => input.is_blank) }
 
 // The rows that are past a list's limit aren't read, so they cost no more than their inputs do.
 fn Walk.leave_out(edit self, extra_rows: [List<Input>], list: Place, part: ProofOnly<Part>) {
@@ -239,12 +272,7 @@ fn Walk.leave_out(edit self, extra_rows: [List<Input>], list: Place, part: Proof
   for done, inputs in extra_rows {
     invariant @found == before + extra_rows[..done].flat_map(others => part.unread(others))
 
-    spec before_row = @found
-    for count, input in inputs {
-      invariant @found == before_row + part.unread(inputs[..count])
-
-      @set_path(input, list)
-    }
+    @set_paths(inputs, list, part)
   }
 }
 
@@ -345,6 +373,18 @@ fn Walk.reject(edit self, input: Input, place: Place, problem: Problem) {
 
   // An input in a clash already has that error, and any other would only follow from it.
   if not input.is_clashing { @add_error(:entry(input.at), problem) }
+}
+
+// Gives inputs that aren't read the path of the list that they were sent for.
+fn Walk.set_paths(edit self, inputs: [Input], place: Place, part: ProofOnly<Part>) {
+  proved require part.path == place.path.bytes
+  claim @errors == old @errors and @found == old @found + part.unread(inputs)
+
+  for done, input in inputs {
+    invariant @found == old @found + part.unread(inputs[..done])
+
+    @set_path(input, place)
+  }
 }
 
 fn Walk.set_path(edit self, input: Input, place: Place) {

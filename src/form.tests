@@ -228,3 +228,69 @@ test "a list that's over its limit has its error before those for what its kept 
     "lines[3][n] lines[0][n] required",
   ]
 }
+
+fn skipping(row: Shape, max_rows: Int = 1000) -> Shape {
+  :list(row, ListRules { is_required: false, max_rows, skips_blank: true })
+}
+
+fn spare_lines() -> List<Field> {
+  line = Shape.record([
+    field("n", required(:integer)),
+    field("gift", optional(:checkbox)),
+    field("photo", optional(:file)),
+    field("tags", list(required(:text), max_rows: 1)),
+  ])
+
+  [field("l", skipping(line))]
+}
+
+test "a row is skipped if all of it is blank, whatever its repeats and limits" {
+  form = submit(
+    spare_lines(),
+    each(
+      "l[3][n]=%C2%A0%0A",
+      "l[3][n]=&l[03][n]=+",
+      "l[3][gift]=+OFF&l[3][gift]=No&l[3][gift]=0&l[3][gift]=false",
+      "l[3][photo]=",
+      "l[3][tags]=",
+      "l[3][tags][]=&l[3][tags][]=&l[3][tags][4]=",
+    ),
+  )
+
+  expect form.shown() == "(l=[])" and form.errors.is_empty()
+  expect form.paths.all(path => path == "l")
+}
+
+test "a row is kept if any of it isn't blank" {
+  entry = each(
+    "l[3][n]=0",
+    "l[3][tags][]=no",
+    "l[3][tags][]=&l[3][tags][]=x",
+    "l[3][n]=%FF",
+    "l[3][gift]=maybe",
+    "l[3][n][x]=",
+    "l[3][tags][new]=",
+    "l[3][tags]=&l[3][tags][]=",
+  )
+
+  expect submit(spare_lines(), "l[3][photo]=&{entry}").paths[0] == "l[0][photo]"
+}
+
+test "a file isn't blank, even if it's empty" {
+  header = `Content-Disposition: form-data; name="l[3][photo]"; filename="a"`
+  parts = "--B\r\n{header}\r\n\r\n\r\n--B--\r\n"
+  form = decode(spare_lines(), body.read_entries("multipart/form-data; boundary=B", parts))
+  expect form.faults() == ["l[3][n] l[0][n] required"]
+}
+
+test "names that aren't described still clash in a skipped row" {
+  form = submit(spare_lines(), "l[0][n]=&l[0][x]=1&l[0][x][y]=2")
+  expect form.shown() == "(l=[])" and form.faults() == ["l[0][x] - clash", "l[0][x][y] - clash"]
+}
+
+test "skipped rows don't count toward a limit, in a list of lists too" {
+  grid = [field("g", skipping(skipping(required(:integer), max_rows: 1), max_rows: 1))]
+  form = submit(grid, "g[0][]=&g[0][]=&g[1][0]=&g[1][1]=5&g[2][0]=")
+  expect form.shown() == "(g=[[5]])" and form.errors.is_empty()
+  expect form.paths == ["g", "g", "g[0]", "g[0][0]", "g"]
+}

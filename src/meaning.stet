@@ -15,6 +15,10 @@ spec fn sent_inputs(fields: [Field], entries: [Entry], steps: [List<Str>]) -> [I
     content: entries[at].content,
     steps: steps[at],
     is_clashing: names.clashes(:record(fields), steps, at),
+    is_blank: description.has_blank_option(:record(fields))
+      and not names.clashes(:record(fields), steps, at)
+      and description.named_kind(:record(fields), steps[at]) is some(kind)
+      and values.means_nothing(kind, entries[at].content),
   })
 }
 
@@ -37,8 +41,8 @@ spec fn Part.field(self, name: Str) -> Part {
 }
 
 // A row is named as its first input spelled it.
-spec fn Part.row(self, row: Shape, position: Int) -> Part {
-  inputs = @row_inputs(row).get(position) else []
+spec fn Part.row(self, row: Shape, rules: ListRules, position: Int) -> Part {
+  inputs = @counted_rows(row, rules).get(position) else []
   steps = inputs.first()?.steps else []
   Part {
     inputs,
@@ -58,6 +62,10 @@ spec fn Part.is_next_value(self, input: Input, row: Shape) -> Bool {
     and (input.steps.size <= @depth or input.steps.size == @depth + 1 and @step(input) == "")
 }
 
+spec fn Part.is_in_row(self, input: Input, row: Shape) -> Bool {
+  @row_number(input) is not none or @is_next_value(input, row)
+}
+
 // A list is sent a row for each different number, smallest first, and then one for each value that
 // has no number.
 spec fn Part.row_inputs(self, row: Shape) -> [[Input]] {
@@ -71,8 +79,18 @@ spec fn Part.row_inputs(self, row: Shape) -> [[Input]] {
     + @inputs.filter(input => @is_next_value(input, row)).map(input => [input])
 }
 
+spec fn all_blank(inputs: [Input]) -> Bool {
+  every input in inputs { input.is_blank }
+}
+
+// Returns the rows that aren't skipped. Only these have a position, and count toward the limit.
+spec fn Part.counted_rows(self, row: Shape, rules: ListRules) -> [[Input]] {
+  sent_rows = @row_inputs(row)
+  if rules.skips_blank { sent_rows.filter(inputs => not all_blank(inputs)) } else { sent_rows }
+}
+
 spec fn Part.kept_count(self, row: Shape, rules: ListRules) -> Int {
-  min(@row_inputs(row).size, rules.max_rows)
+  min(@counted_rows(row, rules).size, rules.max_rows)
 }
 
 // Whether a value is the one that a part's inputs give, all the way down.
@@ -92,7 +110,7 @@ spec fn are_members_of(members: [Member], fields: [Field], part: Part) -> Bool {
 
 spec fn are_items_of(items: [Value], row: Shape, rules: ListRules, part: Part) -> Bool {
   items.size == part.kept_count(row, rules)
-    and every i in 0..items.size { is_value_of(items[i], row, part.row(row, i)) }
+    and every i in 0..items.size { is_value_of(items[i], row, part.row(row, rules, i)) }
 }
 
 spec fn Part.single_value(self, kind: Kind) -> Value {
@@ -156,15 +174,26 @@ spec fn record_findings(fields: [Field], part: Part) -> [Finding] {
 }
 
 spec fn list_findings(row: Shape, rules: ListRules, part: Part) -> [Finding] {
-  sent_rows = part.row_inputs(row)
-  (if rules.is_required and part.inputs.size == 0 { [part.absent()] } else { [] })
-    + part.inputs.flat_map(input => part.list_misfit(input, row))
+  sent_rows = part.counted_rows(row, rules)
+  part.inputs.flat_map(input => part.list_misfit(input, row))
+    + (if rules.skips_blank { part.skipped(part.row_inputs(row)) } else { [] })
+    + (if rules.is_required and part.is_unfilled(row, rules) { [part.absent()] } else { [] })
     + (if sent_rows.size > rules.max_rows {
       part.left_out(sent_rows[rules.max_rows..])
     } else {
       []
     })
-    + rows_findings(row, part, part.kept_count(row, rules))
+    + rows_findings(row, rules, part, part.kept_count(row, rules))
+}
+
+// Whether all of a list's inputs are in skipped rows.
+spec fn Part.is_unfilled(self, row: Shape, rules: ListRules) -> Bool {
+  (every input in @inputs { @is_in_row(input, row) }) and @counted_rows(row, rules).size == 0
+}
+
+// A skipped row has no errors, and its inputs have the list's path.
+spec fn Part.skipped(self, sent_rows: [[Input]]) -> [Finding] {
+  sent_rows.flat_map(inputs => if all_blank(inputs) { @unread(inputs) } else { [] })
 }
 
 // The rows that are past a list's limit give it one error, and their inputs only have its path.
@@ -177,9 +206,9 @@ spec fn Part.unread(self, inputs: [Input]) -> [Finding] {
 }
 
 // Returns the findings of a list's first `count` rows.
-spec fn rows_findings(row: Shape, part: Part, count: Int) -> [Finding] {
+spec fn rows_findings(row: Shape, rules: ListRules, part: Part, count: Int) -> [Finding] {
   if count <= 0 { return [] }
-  rows_findings(row, part, count - 1) + findings(row, part.row(row, count - 1))
+  rows_findings(row, rules, part, count - 1) + findings(row, part.row(row, rules, count - 1))
 }
 
 // A required value that's blank is the fault of its last input, or else it's absent.
@@ -198,7 +227,7 @@ spec fn Part.record_misfit(self, input: Input) -> [Finding] {
 }
 
 spec fn Part.list_misfit(self, input: Input, row: Shape) -> [Finding] {
-  if @row_number(input) is not none or @is_next_value(input, row) { return [] }
+  if @is_in_row(input, row) { return [] }
   @placed(input, if @step(input) is none { :not_a_group } else { :not_a_row })
 }
 

@@ -101,6 +101,15 @@ pub fn blank(kind: Kind) -> Value {
 
 pub fn Value.is_blank(self) -> Bool { self is :empty | :checkbox(false) }
 
+// Whether content has only white space, or a word that unchecks its checkbox.
+pub fn is_blank_content(kind: Kind, content: Content) -> Bool {
+  claim result == means_nothing(kind, content)
+
+  :text(bytes) = content else return false
+  trimmed = unicode.trim(bytes.utf8() else return false)
+  trimmed.is_empty() or kind is :checkbox and is_checked(trimmed.lower_ascii()) == false
+}
+
 // Reads the content of the entry at position `at`.
 pub fn read_value(kind: Kind, content: Content, at: Size) -> Value fails Problem {
   claim if succeeds { result is :empty or has_kind(result, kind) }
@@ -166,6 +175,13 @@ pub spec fn meant_value(kind: Kind, content: Content, at: Size) -> Value fails P
   match content {
     :file(_) => if kind is :file { :file(at) } else { fail :unexpected_file }
     :text(bytes) => meant_by_text(kind, bytes.utf8() else fail :not_utf8)
+  }
+}
+
+pub spec fn means_nothing(kind: Kind, content: Content) -> Bool {
+  content is :text(bytes) and bytes.utf8() is some(text) and {
+    word = unicode.trim(text).lower_ascii()
+    word == "" or kind is :checkbox and word is "off" | "0" | "false" | "no"
   }
 }
 

@@ -30,7 +30,9 @@ data Submission { form: Shape, all: List<Sent> }
 
 // Where a name leads. A row's step is its rank, so that every spelling of it is the same.
 type Step = field(Text) | row(rank: Int, max_rows: RowLimit)
-data Target { address: List<Step>, shape: Shape, misfit: Problem? }
+
+// `skippable` has the size of each start of the address that's left out if it's blank.
+data Target { address: List<Step>, shape: Shape, misfit: Problem?, skippable: List<Int> }
 
 const first_unnumbered_rank = 100
 
@@ -41,6 +43,7 @@ fn spell(steps: [Text]) -> Text { steps[0] + steps[1..].map(step => "[{step}]").
 // Follows the name at `at`, and returns none if it isn't described.
 fn Submission.target(self, at: Size) -> Target? {
   var shape = @form, address = List<Step>(), misfit: Problem? = none, stopped: Shape? = none
+  var skippable = List<Int>()
   steps = @all[at].steps
   if not @all[at].stray.is_empty() { return none }
   for i, step in steps {
@@ -61,6 +64,7 @@ fn Submission.target(self, at: Size) -> Target? {
 
         if misfit is none {
           address.push(:row(rank(step) else first_unnumbered_rank + at, rules.max_rows))
+          if rules.skips_blank { skippable.push(address.size) }
         }
 
         shape = row
@@ -70,11 +74,12 @@ fn Submission.target(self, at: Size) -> Target? {
 
   if misfit is none and copy shape is :list(:single(kind, is_required), rules) {
     address.push(:row(first_unnumbered_rank + at, rules.max_rows))
+    if rules.skips_blank { skippable.push(address.size) }
     shape = :single(kind, is_required)
   }
 
   if misfit is none and shape is not :single(_, _) { misfit = :not_a_group }
-  Target { address, shape: stopped else shape, misfit }
+  Target { address, shape: stopped else shape, misfit, skippable }
 }
 
 // Returns a name's steps, with one spelling for each row of a described list.
@@ -89,11 +94,17 @@ fn plain_steps(shape: Shape, steps: [Text]) -> List<Text> {
   }
 }
 
-// The model of one submission. Each list has an item for each entry.
-data Model { all: List<Sent>, targets: List<Target?>, names: List<List<Text>> }
+// The model of one submission. Its first three lists have an item for each entry. `blanks` has the
+// addresses that are left out for being blank.
+data Model {
+  all: List<Sent>,
+  targets: List<Target?>,
+  names: List<List<Text>>,
+  blanks: List<List<Step>> = [],
+}
 
 fn Submission.model(self) -> Model {
-  Model {
+  model = Model {
     all: @all,
     targets: List.filled_by(@all.size, at => @target(at)),
     names: @all.map(sent => if sent.stray.is_empty() {
@@ -102,6 +113,25 @@ fn Submission.model(self) -> Model {
       []
     }),
   }
+
+  targets = model.targets.filter_map(target => target)
+  skippable = targets.flat_map(to => to.skippable.map(size => copy to.address[..size]))
+  blanks = skippable.filter(address => model.under(address).all(at => model.is_blank(at)))
+  Model { ..model, blanks }
+}
+
+fn Model.is_clashing(self, at: Size) -> Bool {
+  @names.any(other => is_inside(other, @names[at]) or is_inside(@names[at], other))
+}
+
+fn Model.is_blank(self, at: Size) -> Bool {
+  target = @targets[at] else return false
+  is_unchecked = @all[at].typed is :off and kind_of(target) is :checkbox
+  target.misfit is none and not @is_clashing(at) and (@all[at].typed is :blank or is_unchecked)
+}
+
+fn Model.is_skipped(self, address: [Step]) -> Bool {
+  @blanks.any(blank => address.starts_with(blank))
 }
 
 fn Model.positions(self, is_wanted: fn(Target) -> Bool) -> List<Int> {
@@ -114,19 +144,21 @@ fn Model.under(self, address: [Step]) -> List<Int> {
   @positions(to => to.address.starts_with(address))
 }
 
-// Returns the ranks of a list's rows, smallest first.
+// Returns the ranks of a list's rows, smallest first, without those that are skipped.
 fn Model.rows(self, list: [Step]) -> List<Int> {
   var ranks = List<Int>()
   for at in @under(list) {
-    if @targets[at]?.address.get(list.size) is some(:row(n, _)) { ranks.push_unique(n) }
+    some(:row(n, max_rows)) = @targets[at]?.address.get(list.size) else continue
+    if not @is_skipped(list + [Step.row(n, max_rows)]) { ranks.push_unique(n) }
   }
 
   ranks.sorted()
 }
 
-// Returns the outermost list that has no room for the row that an address is in, if there is one.
-fn Model.full_list(self, address: [Step]) -> [Step]? {
+// If an address isn't read, returns the outermost list that skips its row or has no room for it.
+fn Model.unread_at(self, address: [Step]) -> [Step]? {
   for i, step in address {
+    if @is_skipped(address[..i + 1]) { return address[..i] }
     if step is :row(n, max_rows) and @rows(address[..i]).count(other => other < n) >= max_rows {
       return address[..i]
     }
@@ -191,12 +223,9 @@ table content_problem(typed: Typed, kind: Kind) -> Problem? {
 
 // Returns what's wrong with an entry, apart from being blank.
 fn Model.refusal(self, at: Size) -> Problem? {
-  if @names.any(other => is_inside(other, @names[at]) or is_inside(@names[at], other)) {
-    return :clash
-  }
-
+  if @is_clashing(at) { return :clash }
   target = try @targets[at]
-  if @full_list(target.address) is not none { return none }
+  if @unread_at(target.address) is not none { return none }
   if target.misfit is some(problem) { return problem }
   if @at(target.address).size > 1 and kind_of(target) is not :checkbox { return :repeated }
   content_problem(@all[at].typed, kind_of(target))
@@ -212,11 +241,13 @@ fn Model.expand(self, shape: Shape, address: [Step], edit expected: Expected) {
     }
     :list(row, rules) => {
       sent = @rows(address).map(n => address + [Step.row(n, rules.max_rows)])
-      kept = sent.filter(inner => @full_list(inner) is none)
+      kept = sent.filter(inner => @unread_at(inner) is none)
       expected.values.push("{@path(address)} has {kept.size}")
-      if rules.is_required and @under(address).is_empty() {
-        expected.absent.push(@error_at(address, :required))
-      }
+      is_unfilled = @under(address).all(at => {
+        @targets[at] is some(to) and @is_skipped(to.address.first_items(address.size + 1))
+      })
+
+      if rules.is_required and is_unfilled { expected.absent.push(@error_at(address, :required)) }
 
       if sent.size > rules.max_rows { expected.absent.push(@error_at(address, :too_many_rows)) }
       for inner in kept { @expand(row, inner, edit expected) }
@@ -328,7 +359,7 @@ fn expect_agreement(submission: Submission) -> Form? {
   }
 
   expect decoded.paths == model.targets.map(target => target.map(to => {
-    model.path(model.full_list(to.address) else to.address)
+    model.path(model.unread_at(to.address) else to.address)
   }))
 
   expect flatten([], :record(decoded.record)) == expected.values
@@ -415,6 +446,32 @@ fn limited_submission(seed: Int) -> Submission {
   Submission { ..unlimited, form: with_limits(edit rng, unlimited.form) }
 }
 
+// Turns each option on in about half of the places that allow it.
+fn with_options(edit rng: Rng, shape: Shape) -> Shape {
+  match shape {
+    :single(_, _) => shape
+    :record(fields) =>
+      :record(fields.map(field => Field { ..field, shape: with_options(edit rng, field.shape) }))
+    :list(row, rules) =>
+      :list(with_options(edit rng, row), ListRules { ..rules, skips_blank: rng.below(2) == 0 })
+  }
+}
+
+// Many of its entries are blank, so that whole rows often are.
+fn submission_with_options(seed: Int) -> Submission {
+  var rng = random.new(seed)
+  var form = with_options(edit rng, random_record(edit rng, 3))
+  if rng.below(2) == 0 { form = with_limits(edit rng, form) }
+
+  odds = pick(edit rng, [6, 20, 1000])
+  all = List.filled_by(rng.below(13), _ => {
+    sent = random_entry(edit rng, form, odds)
+    Sent { ..sent, typed: pick(edit rng, [sent.typed, sent.typed, :blank, :blank, :off]) }
+  })
+
+  Submission { form, all }
+}
+
 fn is_over_limit(form: Form) -> Bool { form.errors.any(error => error.problem is :too_many_rows) }
 
 test "the decoder agrees with the model on any form" (seed: Int) {
@@ -423,6 +480,19 @@ test "the decoder agrees with the model on any form" (seed: Int) {
 
 test "the decoder agrees with the model on any form whose lists have limits" (seed: Int) {
   _ = expect_agreement(limited_submission(seed))
+}
+
+test "the decoder agrees with the model on any form with options" (seed: Int) {
+  _ = expect_agreement(submission_with_options(seed))
+}
+
+test "the random options are met, and nest" {
+  submissions = List.filled_by(1000, submission_with_options)
+  for submission in submissions { _ = expect_agreement(submission) }
+
+  models = submissions.map(submission => submission.model())
+  expect models.count(model => model.blanks.size > 0) > 100
+  expect models.count(model => model.blanks.any(address => address.size > 3)) > 10
 }
 
 test "limits change a form just if it says that a list has too many rows" (seed: Int) {

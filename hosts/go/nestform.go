@@ -115,8 +115,8 @@ func markChecked(inputs map[string]Input, path []byte, value any) {
 // A Record has a value for each field of a Group, and no others.
 type Record map[string]any
 
-// An Entry is one name and value, as they were sent. In a row that's past its list's MaxRows, a
-// described entry has the list's Path.
+// An Entry is one name and value, as they were sent. In a row that's skipped or past its list's
+// MaxRows, a described entry has the list's Path.
 type Entry struct {
 	Name string  // As it was sent, such as lines[7][quantity].
 	Path string  // With rows counted from 0, such as lines[1][quantity], or "" if it isn't described.

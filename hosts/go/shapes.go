@@ -54,6 +54,10 @@ type List struct {
 	Of       Shape
 	Required bool
 	MaxRows  int // Left at 0, it means 1,000. It can't be negative.
+
+	// SkipBlank leaves out each row that has only white space and unchecked checkboxes. Such a row
+	// has no errors, and counts for neither Required nor MaxRows.
+	SkipBlank bool
 }
 
 const defaultMaxRows = 1000
@@ -91,6 +95,9 @@ func (s Group) describe(depth int) (any, error) {
 func (s List) describe(depth int) (any, error) {
 	row, err := describe(s.Of, depth+1)
 	rules := object{"is_required": s.Required, "max_rows": cmp.Or(s.MaxRows, defaultMaxRows)}
+	if s.SkipBlank {
+		rules["skips_blank"] = true
+	}
 	return object{"list": []any{row, rules}}, err
 }
 

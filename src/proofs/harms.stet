@@ -17,11 +17,11 @@ proof fn described_inputs_are_placed(shape: Shape, part: Part, input: Input) {
     }
     :record(fields) => described_fields_are_placed(fields, part, input)
     :list(row, rules) => {
-      split = part.row_inputs(row)
+      split = part.counted_rows(row, rules)
       if split.find_where(inside => inside.has(input)) is some(i) {
         if i < rules.max_rows {
-          described_inputs_are_placed(row, part.row(row, i), input)
-          rows_have_their_findings(row, part, part.kept_count(row, rules), i)
+          described_inputs_are_placed(row, part.row(row, rules, i), input)
+          rows_have_their_findings(row, rules, part, part.kept_count(row, rules), i)
         } else {
           prove has_path(part.left_out(split[rules.max_rows..]), input.at)
         }
@@ -60,25 +60,33 @@ proof fn no_row_is_lost(part: Part, row: Shape, input: Input) {
   }
 }
 
-proof fn rows_have_their_findings(row: Shape, part: Part, count: Int, i: Int) {
+proof fn rows_have_their_findings(row: Shape, rules: ListRules, part: Part, count: Int, i: Int) {
   require 0 <= i < count
-  claim every finding in findings(row, part.row(row, i)) {
-    rows_findings(row, part, count).has(finding)
+  claim every finding in findings(row, part.row(row, rules, i)) {
+    rows_findings(row, rules, part, count).has(finding)
   }
 
   decreases count
 
-  if i < count - 1 { rows_have_their_findings(row, part, count - 1, i) }
+  if i < count - 1 { rows_have_their_findings(row, rules, part, count - 1, i) }
 }
 
-proof fn findings_come_from_rows(row: Shape, part: Part, count: Int, finding: Finding) {
-  claim if rows_findings(row, part, count).has(finding) {
-    any i in 0..count { findings(row, part.row(row, i)).has(finding) }
+proof fn findings_come_from_rows(
+  row: Shape,
+  rules: ListRules,
+  part: Part,
+  count: Int,
+  finding: Finding,
+) {
+  claim if rows_findings(row, rules, part, count).has(finding) {
+    any i in 0..count { findings(row, part.row(row, rules, i)).has(finding) }
   }
 
   decreases max(count, 0)
 
-  if count > 0 { findings_come_from_rows(row, part, count - 1, finding) }
+  if count > 0 {
+    findings_come_from_rows(row, rules, part, count - 1, finding)
+  }
 }
 
 proof fn only_inputs_are_placed(shape: Shape, part: Part, at: Int, path: [u8]) {
@@ -89,19 +97,19 @@ proof fn only_inputs_are_placed(shape: Shape, part: Part, at: Int, path: [u8]) {
     :single(_, _) => {}
     :record(fields) => only_fields_are_placed(fields, part, at, path)
     :list(row, rules) => {
-      split = part.row_inputs(row)
+      split = part.counted_rows(row, rules)
       if split.size > rules.max_rows {
         only_inputs_are_left_out(part, split[rules.max_rows..], at, path)
       }
 
       count = part.kept_count(row, rules)
-      findings_come_from_rows(row, part, count, :path(at, path))
+      findings_come_from_rows(row, rules, part, count, :path(at, path))
       prove every i in 0..count {
-        if findings(row, part.row(row, i)).has(:path(at, path)) {
+        if findings(row, part.row(row, rules, i)).has(:path(at, path)) {
           any input in part.inputs { input.at == at }
         }
       } by {
-        only_inputs_are_placed(row, part.row(row, i), at, path)
+        only_inputs_are_placed(row, part.row(row, rules, i), at, path)
       }
     }
   }
@@ -150,16 +158,16 @@ proof fn values_are_kept(input: Input, path: [u8], value: Value, shape: Shape, p
     (:single(kind, is_required), _) => single_is_kept(input, path, kind, is_required, part)
     (:record(fields), :record(members)) => members_are_kept(input, path, members, fields, part)
     (:list(row, rules), :list(items)) => {
-      prove part.row_inputs(row).size <= rules.max_rows
+      prove part.counted_rows(row, rules).size <= rules.max_rows
       prove every other in part.inputs { part.list_misfit(other, row).size == 0 }
-      findings_come_from_rows(row, part, items.size, :path(input.at, path))
+      findings_come_from_rows(row, rules, part, items.size, :path(input.at, path))
       prove every i in 0..items.size {
-        if findings(row, part.row(row, i)).has(:path(input.at, path)) {
+        if findings(row, part.row(row, rules, i)).has(:path(input.at, path)) {
           is_kept(input, path, items[i], row, bracketed(part.path, signed_decimal(i)))
         }
       } by {
-        rows_have_their_findings(row, part, items.size, i)
-        values_are_kept(input, path, items[i], row, part.row(row, i))
+        rows_have_their_findings(row, rules, part, items.size, i)
+        values_are_kept(input, path, items[i], row, part.row(row, rules, i))
       }
     }
     else => {}
@@ -208,12 +216,12 @@ proof fn good_parts_have_no_errors(shape: Shape, part: Part) {
     :record(fields) => good_records_have_no_errors(fields, part)
     :list(row, rules) => {
       count = part.kept_count(row, rules)
-      prove every i in 0..count { has_no_errors(findings(row, part.row(row, i))) } by {
-        good_parts_have_no_errors(row, part.row(row, i))
+      prove every i in 0..count { has_no_errors(findings(row, part.row(row, rules, i))) } by {
+        good_parts_have_no_errors(row, part.row(row, rules, i))
       }
 
-      prove every finding in rows_findings(row, part, count) { finding is :path(_, _) } by {
-        findings_come_from_rows(row, part, count, finding)
+      prove every finding in rows_findings(row, rules, part, count) { finding is :path(_, _) } by {
+        findings_come_from_rows(row, rules, part, count, finding)
       }
     }
   }

@@ -1,0 +1,67 @@
+package nestform
+
+import (
+	"fmt"
+	"testing"
+)
+
+var editedLines = List{
+	Required:  true,
+	SkipBlank: true,
+	Of: Group{
+		"id":       Integer{},
+		"item":     Text{Required: true},
+		"qty":      Integer{Required: true},
+		"_destroy": Checkbox{},
+	},
+}
+
+func line(id, item, qty, destroy any) Record {
+	return Record{"id": id, "item": item, "qty": qty, "_destroy": destroy}
+}
+
+// expectField decodes a form of one field. Each fault is an error's code, path and entry.
+func expectField(t *testing.T, name string, shape Shape, body string, value any, faults ...string) *Form {
+	t.Helper()
+	form, err := mustNew(t, Group{name: shape}).Decode(urlEncoded, []byte(body))
+	expectEqual(t, err, map[bool]error{true: ErrInvalid}[len(faults) > 0])
+	expectEqual(t, form.Record, Record{name: value})
+	var found []string
+	for _, fault := range form.Errors {
+		found = append(found, fmt.Sprint(fault.Code, " ", fault.Path, " ", fault.Entry))
+	}
+	expectEqual(t, found, faults)
+	return form
+}
+
+func expectPaths(t *testing.T, form *Form, paths ...string) {
+	t.Helper()
+	var found []string
+	for _, entry := range form.Entries {
+		found = append(found, entry.Path)
+	}
+	expectEqual(t, found, paths)
+}
+
+func TestASkippedRowLeavesNoGap(t *testing.T) {
+	body := "lines[0][item]=+&lines[0][_destroy]=0&lines[0][other]=x&lines[5][item]=Pen&lines[5][qty]=two"
+	form := expectField(t, "lines", editedLines, body, []any{line(nil, "Pen", nil, false)},
+		"not_a_number lines[0][qty] 4")
+	expectPaths(t, form, "lines", "lines", "", "lines[0][item]", "lines[0][qty]")
+}
+
+func TestARepeatIsBlankButAZeroOrAClashIsNot(t *testing.T) {
+	expectField(t, "lines", editedLines, "lines[0][item]=&lines[0][item]=", []any{}, "required lines -1")
+	expectField(t, "lines", editedLines, "lines[0][qty]=0", []any{line(nil, nil, int64(0), false)},
+		"required lines[0][item] -1")
+	expectField(t, "lines", editedLines, "lines[0]=&lines[0][item]=", []any{line(nil, nil, nil, false)},
+		"clash lines[0] 0", "clash lines[0][item] 1", "required lines[0][qty] -1")
+}
+
+func TestAListOfSingleValuesSkipsBlankRows(t *testing.T) {
+	tags := List{Of: Text{}, Required: true, SkipBlank: true}
+	expectPaths(t, expectField(t, "tags", tags, "tags[]=&tags[]=a", []any{"a"}), "tags", "tags[0]")
+	expectField(t, "tags", tags, "tags[]=", []any{}, "required tags -1")
+	tags.SkipBlank = false
+	expectField(t, "tags", tags, "tags[]=", []any{nil})
+}
