@@ -12,6 +12,7 @@ pub type FieldName = Text
 pub type Shape =
   | single(kind: Kind, is_required: Bool)
   | record(List<Field>)
+  | optional_record(List<Field>)  // It's left out if it's blank.
   | list(row: Shape, rules: ListRules)
 
 pub data ListRules { is_required: Bool, max_rows: RowLimit, skips_blank: Bool = false }
@@ -49,7 +50,8 @@ fn check_fields(fields: [Field]) {
 fn check_shape(shape: Shape) {
   match shape {
     :single(_, _) => {}
-    :record(fields) => check_fields(fields)
+    :record(fields) | :optional_record(fields) => check_fields(fields)
+    :list(:optional_record(_), _) => fail BadDescription { why: "a list's row can't be optional" }
     :list(row, _) => check_shape(row)
   }
 }
@@ -68,7 +70,7 @@ fn Shape.describes(self, steps: [Str]) -> Bool {
 
   match self {
     :single(_, _) => true
-    :record(fields) => has_field(fields, steps)
+    :record(fields) | :optional_record(fields) => has_field(fields, steps)
     :list(row, _) => steps.is_empty() or row.describes(steps[1..])
   }
 }
@@ -82,7 +84,7 @@ pub spec fn is_field(fields: [Field], steps: [Str]) -> Bool {
 pub spec fn is_described(shape: Shape, steps: [Str]) -> Bool {
   match shape {
     :single(_, _) => true
-    :record(fields) => is_field(fields, steps)
+    :record(fields) | :optional_record(fields) => is_field(fields, steps)
     :list(row, _) => steps.size == 0 or is_described(row, steps[1..])
   }
 }
@@ -94,6 +96,7 @@ pub fn Shape.omits_blanks(self) -> Bool {
   match self {
     :single(_, _) => false
     :record(fields) => fields.any(field => field.shape.omits_blanks())
+    :optional_record(_) => true
     :list(row, rules) => rules.skips_blank or row.omits_blanks()
   }
 }
@@ -102,6 +105,7 @@ pub spec fn has_blank_option(shape: Shape) -> Bool {
   match shape {
     :single(_, _) => false
     :record(fields) => any field in fields { has_blank_option(field.shape) }
+    :optional_record(_) => true
     :list(row, rules) => rules.skips_blank or has_blank_option(row)
   }
 }
@@ -122,7 +126,7 @@ pub spec fn named_kind(shape: Shape, steps: [Str]) -> Kind? {
 
   match shape {
     :single(kind, _) => if steps.size == 0 { kind } else { none }
-    :record(_) => named_kind(try shape.inside(try steps.first()), steps[1..])
+    :record(_) | :optional_record(_) => named_kind(try shape.inside(try steps.first()), steps[1..])
     :list(row, _) => if steps.size > 0 and rows.number_in(steps[0]) is not none {
       named_kind(row, steps[1..])
     } else if row is :single(kind, _) and (steps.size == 0 or steps.size == 1 and steps[0] == "") {
@@ -137,7 +141,7 @@ pub spec fn named_kind(shape: Shape, steps: [Str]) -> Kind? {
 pub fn Shape.inside(self, step: Str) -> read Shape? {
   claim match self {
     :single(_, _) => result is none
-    :record(fields) => if result is some(shape) {
+    :record(fields) | :optional_record(fields) => if result is some(shape) {
       any field in fields { field.name == step and field.shape == shape }
     } else {
       every field in fields { field.name != step }
@@ -147,7 +151,8 @@ pub fn Shape.inside(self, step: Str) -> read Shape? {
 
   match self {
     :single(_, _) => none
-    :record(fields) => fields.first_where(field => field.name == step)?.shape
+    :record(fields) | :optional_record(fields) =>
+      fields.first_where(field => field.name == step)?.shape
     :list(row, _) => row
   }
 }

@@ -15,7 +15,8 @@ pub data Form {
   record: List<Member>,
   entries: List<Entry>,
   // For each entry, its name once rows are numbered from 0, or none if it isn't described. In a row
-  // that's skipped or past its list's limit, it's the list's path.
+  // that's skipped or past its list's limit, it's the list's path, and in a blank optional record,
+  // it's the record's.
   paths: List<Text?>,
   // In the order of their entries, and then those that have no entry.
   errors: List<InputError>,
@@ -136,7 +137,11 @@ fn Walk.value(edit self, shape: Shape, inputs: [Input], depth: Size, place: Plac
 
   match shape {
     :single(kind, is_required) => @single(kind, is_required, inputs, depth, place)
-    :record(fields) => :record(@members(fields, inputs, depth, place))
+    :optional_record(_) if is_blank(inputs) => {
+      @set_paths(inputs, place, proof_only(part))
+      :empty
+    }
+    :record(fields) | :optional_record(fields) => :record(@members(fields, inputs, depth, place))
     :list(row, rules) => :list(@items(row, rules, inputs, depth, place))
   }
 }
@@ -375,7 +380,7 @@ fn Walk.reject(edit self, input: Input, place: Place, problem: Problem) {
   if not input.is_clashing { @add_error(:entry(input.at), problem) }
 }
 
-// Gives inputs that aren't read the path of the list that they were sent for.
+// Gives inputs that aren't read the path of the list or record that they were sent for.
 fn Walk.set_paths(edit self, inputs: [Input], place: Place, part: ProofOnly<Part>) {
   proved require part.path == place.path.bytes
   claim @errors == old @errors and @found == old @found + part.unread(inputs)

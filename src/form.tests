@@ -294,3 +294,27 @@ test "skipped rows don't count toward a limit, in a list of lists too" {
   expect form.shown() == "(g=[[5]])" and form.errors.is_empty()
   expect form.paths == ["g", "g", "g[0]", "g[0][0]", "g"]
 }
+
+fn addresses() -> List<Field> {
+  zone = Shape.optional_record([field("n", required(:integer)), field("far", optional(:checkbox))])
+  [field("to", :optional_record([field("city", required(:text)), field("zone", zone)]))]
+}
+
+test "optional groups nest, and the outermost blank one takes the entries" {
+  form = submit(addresses(), "to[zone][far]=off&to[x]=1")
+  expect form.shown() == "(to=_)" and form.paths == ["to", none] and form.errors.is_empty()
+
+  inner = submit(addresses(), "to[zone][far]=off&to[city]=Oslo")
+  expect inner.shown() == "(to=(city=Oslo zone=_))" and inner.errors.is_empty()
+  expect inner.paths == ["to[zone]", "to[city]"]
+}
+
+test "one tick, however deep, has an optional group checked" {
+  expect submit(addresses(), "to[zone][far]=on").faults()
+    == ["to[city] to[city] required", "to[zone][n] to[zone][n] required"]
+}
+
+test "the rows of an optional group clash under any spelling" {
+  form = submit([field("a", :optional_record(order()))], "a[lines][7]=&a[lines][07][n]=")
+  expect form.errors.map(error => error.problem) == [:clash, :clash]
+}

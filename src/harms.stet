@@ -4,8 +4,8 @@
 part of form
 
 // An entry has a path just if it's described, and in a form with no errors, its value is there
-// unless it's blank. So no row is left out for a limit without an error, or skipped with anything
-// in it.
+// unless it's blank. So no row is left out for a limit without an error, and no row or group is
+// left out as blank with anything in it.
 pub proof fn no_value_is_lost(fields: [Field], entries: List<Entry>, at: Int) {
   require 0 <= at < entries.size
 
@@ -38,6 +38,8 @@ spec fn is_kept(input: Input, path: [u8], value: Value, shape: Shape, here: [u8]
       and content_problem(input, kind) is none
       and (value == reading(input, kind) or kind is :checkbox and value is :checkbox(true))
     :record(fields) => value is :record(members) and is_kept_in(input, path, members, fields, here)
+    :optional_record(fields) => input.is_blank and here == path
+      or value is :record(members) and is_kept_in(input, path, members, fields, here)
     :list(row, rules) => value is :list(items)
       and (rules.skips_blank and input.is_blank and here == path or any i in 0..items.size {
         is_kept(input, path, items[i], row, bracketed(here, signed_decimal(i)))
@@ -75,7 +77,7 @@ pub proof fn good_forms_are_accepted(fields: [Field], entries: List<Entry>) {
 }
 
 // Whether each input names a single value and has that type, all that's required is there, and no
-// list was sent too many rows. A skipped row needs nothing.
+// list was sent too many rows. A skipped row or a blank optional record needs nothing.
 spec fn is_good(shape: Shape, part: Part) -> Bool {
   match shape {
     :single(kind, is_required) => (part.inputs.size <= 1 or kind is :checkbox)
@@ -84,6 +86,7 @@ spec fn is_good(shape: Shape, part: Part) -> Bool {
       })
       and (not is_required or any input in part.inputs { is_filled(reading(input, kind)) })
     :record(fields) => is_good_record(fields, part)
+    :optional_record(fields) => all_blank(part.inputs) or is_good_record(fields, part)
     :list(row, rules) => (not rules.is_required or part.counted_rows(row, rules).size > 0)
       and part.counted_rows(row, rules).size <= rules.max_rows
       and (every input in part.inputs { part.is_in_row(input, row) })

@@ -98,6 +98,11 @@ spec fn is_value_of(value: Value, shape: Shape, part: Part) -> Bool {
   match shape {
     :single(kind, _) => value == part.single_value(kind)
     :record(fields) => value is :record(members) and are_members_of(members, fields, part)
+    :optional_record(fields) => if all_blank(part.inputs) {
+      value is :empty
+    } else {
+      value is :record(members) and are_members_of(members, fields, part)
+    }
     :list(row, rules) => value is :list(items) and are_items_of(items, row, rules, part)
   }
 }
@@ -164,6 +169,11 @@ spec fn findings(shape: Shape, part: Part) -> [Finding] {
   match shape {
     :single(kind, is_required) => single_findings(kind, is_required, part)
     :record(fields) => record_findings(fields, part)
+    :optional_record(fields) => if all_blank(part.inputs) {
+      part.unread(part.inputs)
+    } else {
+      record_findings(fields, part)
+    }
     :list(row, rules) => list_findings(row, rules, part)
   }
 }

@@ -8,7 +8,7 @@ import ./body { Content }
 import ./description { Field, Kind, Places, Shape }
 
 pub type Value =
-  | empty  // The input was left blank, wasn't sent, or has an error.
+  | empty  // It was left blank or wasn't sent, or it's a single value with an error.
   | text(Text)
   | integer(Int)
   | decimal(Amount)
@@ -24,11 +24,13 @@ pub data Amount { units: Int, places: Places }
 pub data Member { name: Text, value: Value }
 
 // Whether a value has the described shape all the way down, with no list over its limit. A single
-// value may be empty.
+// value or an optional record may be empty.
 pub spec fn fits(value: Value, shape: Shape) -> Bool {
   match shape {
     :single(kind, _) => value is :empty or has_kind(value, kind)
     :record(fields) => value is :record(members) and members_fit(members, fields)
+    :optional_record(fields) =>
+      value is :empty or value is :record(members) and members_fit(members, fields)
     :list(row, rules) => value is :list(items)
       and items.size <= rules.max_rows
       and every item in items { fits(item, row) }
@@ -60,6 +62,8 @@ pub spec fn is_complete(value: Value, shape: Shape) -> Bool {
     :single(:checkbox, is_required) => value is :checkbox(is_on) and (is_on or not is_required)
     :single(kind, is_required) => has_kind(value, kind) or not is_required
     :record(fields) => value is :record(members) and members_complete(members, fields)
+    :optional_record(fields) =>
+      value is :empty or value is :record(members) and members_complete(members, fields)
     :list(row, rules) => value is :list(items)
       and (items.size > 0 or not rules.is_required)
       and every item in items { is_complete(item, row) }

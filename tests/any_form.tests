@@ -52,9 +52,10 @@ fn Submission.target(self, at: Size) -> Target? {
         misfit = misfit else :not_single
         break
       }
-      :record(fields) => {
+      :record(fields) | :optional_record(fields) => {
         shape = (try fields.first_where(field => field.name == step)).shape
         if misfit is none { address.push(:field(step)) }
+        if misfit is none and shape is :optional_record(_) { skippable.push(address.size) }
       }
       :list(row, rules) => {
         is_next = step.is_empty() and i == steps.size - 1 and row is :single(_, _)
@@ -88,8 +89,9 @@ fn plain_steps(shape: Shape, steps: [Text]) -> List<Text> {
   match shape {
     :list(row, _) =>
       [if rank(step) is some(n) { "row {n}" } else { step }] + plain_steps(row, steps[1..])
-    :record(fields) if fields.first_where(field => field.name == step) is some(field) =>
-      [step] + plain_steps(field.shape, steps[1..])
+    :record(fields) | :optional_record(fields)
+      if fields.first_where(field => field.name == step) is some(field) =>
+        [step] + plain_steps(field.shape, steps[1..])
     else => steps
   }
 }
@@ -155,10 +157,14 @@ fn Model.rows(self, list: [Step]) -> List<Int> {
   ranks.sorted()
 }
 
-// If an address isn't read, returns the outermost list that skips its row or has no room for it.
+// If an address isn't read, returns the outermost group that's left out around it, or list that
+// skips its row or has no room for it.
 fn Model.unread_at(self, address: [Step]) -> [Step]? {
   for i, step in address {
-    if @is_skipped(address[..i + 1]) { return address[..i] }
+    if @is_skipped(address[..i + 1]) {
+      return address[..if step is :field(_) { i + 1 } else { i }]
+    }
+
     if step is :row(n, max_rows) and @rows(address[..i]).count(other => other < n) >= max_rows {
       return address[..i]
     }
@@ -236,7 +242,9 @@ data Expected { values: List<Text> = [], blanks: List<Int> = [], absent: List<Te
 
 fn Model.expand(self, shape: Shape, address: [Step], edit expected: Expected) {
   match shape {
-    :record(fields) => for field in fields {
+    :optional_record(_) if @under(address).all(at => @is_blank(at)) =>
+      expected.values.push("{@path(address)}=")
+    :record(fields) | :optional_record(fields) => for field in fields {
       @expand(field.shape, address + [Step.field(field.name)], edit expected)
     }
     :list(row, rules) => {
@@ -399,11 +407,15 @@ fn random_shape(edit rng: Rng, levels: Int) -> Shape {
 fn with_limits(edit rng: Rng, shape: Shape) -> Shape {
   match shape {
     :single(_, _) => shape
-    :record(fields) =>
-      :record(fields.map(field => Field { ..field, shape: with_limits(edit rng, field.shape) }))
+    :record(fields) => :record(fields_with_limits(edit rng, fields))
+    :optional_record(fields) => :optional_record(fields_with_limits(edit rng, fields))
     :list(row, rules) =>
       :list(with_limits(edit rng, row), ListRules { ..rules, max_rows: rng.below(3) + 1 })
   }
+}
+
+fn fields_with_limits(edit rng: Rng, fields: [Field]) -> List<Field> {
+  fields.map(field => Field { ..field, shape: with_limits(edit rng, field.shape) })
 }
 
 // Follows the description to a single value, and makes a mistake once in every `odds` chances.
@@ -412,7 +424,7 @@ fn random_entry(edit rng: Rng, form: Shape, odds: Int) -> Sent {
   while shape is not :single(_, _) {
     if not steps.is_empty() and rng.below(odds) == 0 { break }
     match copy shape {
-      :record(fields) => {
+      :record(fields) | :optional_record(fields) => {
         field = pick(edit rng, fields)
         steps.push(field.name)
         shape = field.shape
@@ -449,9 +461,11 @@ fn limited_submission(seed: Int) -> Submission {
 // Turns each option on in about half of the places that allow it.
 fn with_options(edit rng: Rng, shape: Shape) -> Shape {
   match shape {
-    :single(_, _) => shape
-    :record(fields) =>
-      :record(fields.map(field => Field { ..field, shape: with_options(edit rng, field.shape) }))
+    :single(_, _) | :optional_record(_) => shape
+    :record(fields) => :record(fields.map(field => match with_options(edit rng, field.shape) {
+      :record(inner) if rng.below(2) == 0 => Field { ..field, shape: :optional_record(inner) }
+      other => Field { ..field, shape: other }
+    }))
     :list(row, rules) =>
       :list(with_options(edit rng, row), ListRules { ..rules, skips_blank: rng.below(2) == 0 })
   }
@@ -493,6 +507,7 @@ test "the random options are met, and nest" {
   models = submissions.map(submission => submission.model())
   expect models.count(model => model.blanks.size > 0) > 100
   expect models.count(model => model.blanks.any(address => address.size > 3)) > 10
+  expect models.count(model => model.blanks.any(address => address.last() is some(:field(_)))) > 20
 }
 
 test "limits change a form just if it says that a list has too many rows" (seed: Int) {

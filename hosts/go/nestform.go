@@ -116,7 +116,7 @@ func markChecked(inputs map[string]Input, path []byte, value any) {
 type Record map[string]any
 
 // An Entry is one name and value, as they were sent. In a row that's skipped or past its list's
-// MaxRows, a described entry has the list's Path.
+// MaxRows, a described entry has the list's Path. In a blank OptionalGroup, it has the group's.
 type Entry struct {
 	Name string  // As it was sent, such as lines[7][quantity].
 	Path string  // With rows counted from 0, such as lines[1][quantity], or "" if it isn't described.

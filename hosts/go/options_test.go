@@ -65,3 +65,25 @@ func TestAListOfSingleValuesSkipsBlankRows(t *testing.T) {
 	tags.SkipBlank = false
 	expectField(t, "tags", tags, "tags[]=", []any{nil})
 }
+
+func TestAnOptionalGroupIsNilIfItIsBlank(t *testing.T) {
+	billing := OptionalGroup{
+		"street": Text{Required: true},
+		"city":   Text{Required: true},
+		"phones": List{Of: Text{Required: true}},
+	}
+	expectField(t, "billing", billing, "", nil)
+	form := expectField(t, "billing", billing, "billing[street]=+&billing[phones][]=", nil)
+	expectPaths(t, form, "billing", "billing")
+
+	expectField(t, "billing", billing, "billing[street]=&billing[city]=Oslo",
+		Record{"street": nil, "city": "Oslo", "phones": []any{}}, "required billing[street] 0")
+	expectField(t, "billing", billing, "billing=", Record{"street": nil, "city": nil, "phones": []any{}},
+		"not_a_group billing 0", "required billing[city] -1", "required billing[street] -1")
+}
+
+func TestARowCantBeOptional(t *testing.T) {
+	expectRefused(t, Group{"a": List{Of: OptionalGroup{"n": Text{}}}})
+	expectRefused(t, Group{"a": OptionalGroup{"b": List{Of: List{Of: &OptionalGroup{}}}}})
+	mustNew(t, Group{"a": List{Of: Group{"b": OptionalGroup{}}}})
+}

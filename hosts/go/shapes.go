@@ -48,6 +48,10 @@ type File struct{ Required bool }
 // have brackets.
 type Group map[string]Shape
 
+// OptionalGroup is nil, with no errors, if none of it was sent, or only white space and unchecked
+// checkboxes. Otherwise it's a Record, which is checked as a Group is. It can't be a list's row.
+type OptionalGroup Group
+
 // List is a []any with an item for each row. A required one needs at least one row. If it's
 // sent more than MaxRows rows, it keeps the first MaxRows and gets the error too_many_rows.
 type List struct {
@@ -90,6 +94,11 @@ func (s Choice) describe(int) (any, error) {
 func (s Group) describe(depth int) (any, error) {
 	fields, err := s.fields(depth)
 	return object{"record": fields}, err
+}
+
+func (s OptionalGroup) describe(depth int) (any, error) {
+	fields, err := Group(s).fields(depth)
+	return object{"optional_record": fields}, err
 }
 
 func (s List) describe(depth int) (any, error) {

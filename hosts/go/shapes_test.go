@@ -24,6 +24,12 @@ func TestAGroupThatHoldsItselfIsRefused(t *testing.T) {
 	expectRefused(t, comment)
 }
 
+func TestAnOptionalGroupThatHoldsItselfIsRefused(t *testing.T) {
+	comment := OptionalGroup{"text": Text{}}
+	comment["reply"] = comment
+	expectRefused(t, Group{"comment": comment})
+}
+
 func TestANilPointerIsRefusedAsAShape(t *testing.T) {
 	expectRefused(t, Group{"a": (*Text)(nil)})
 }

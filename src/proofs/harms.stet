@@ -15,7 +15,7 @@ proof fn described_inputs_are_placed(shape: Shape, part: Part, input: Input) {
     :single(kind, _) => {
       prove has_path(part.placed(input, part.refusal(input, kind)), input.at)
     }
-    :record(fields) => described_fields_are_placed(fields, part, input)
+    :record(fields) | :optional_record(fields) => described_fields_are_placed(fields, part, input)
     :list(row, rules) => {
       split = part.counted_rows(row, rules)
       if split.find_where(inside => inside.has(input)) is some(i) {
@@ -95,7 +95,8 @@ proof fn only_inputs_are_placed(shape: Shape, part: Part, at: Int, path: [u8]) {
 
   match shape {
     :single(_, _) => {}
-    :record(fields) => only_fields_are_placed(fields, part, at, path)
+    :optional_record(_) if all_blank(part.inputs) => {}
+    :record(fields) | :optional_record(fields) => only_fields_are_placed(fields, part, at, path)
     :list(row, rules) => {
       split = part.counted_rows(row, rules)
       if split.size > rules.max_rows {
@@ -156,7 +157,8 @@ proof fn values_are_kept(input: Input, path: [u8], value: Value, shape: Shape, p
 
   match (shape, value) {
     (:single(kind, is_required), _) => single_is_kept(input, path, kind, is_required, part)
-    (:record(fields), :record(members)) => members_are_kept(input, path, members, fields, part)
+    (:record(fields) | :optional_record(fields), :record(members)) =>
+      members_are_kept(input, path, members, fields, part)
     (:list(row, rules), :list(items)) => {
       prove part.counted_rows(row, rules).size <= rules.max_rows
       prove every other in part.inputs { part.list_misfit(other, row).size == 0 }
@@ -213,7 +215,8 @@ proof fn good_parts_have_no_errors(shape: Shape, part: Part) {
     :single(kind, is_required) => {
       prove if is_required { is_filled(part.single_value(kind)) }
     }
-    :record(fields) => good_records_have_no_errors(fields, part)
+    :optional_record(_) if all_blank(part.inputs) => {}
+    :record(fields) | :optional_record(fields) => good_records_have_no_errors(fields, part)
     :list(row, rules) => {
       count = part.kept_count(row, rules)
       prove every i in 0..count { has_no_errors(findings(row, part.row(row, rules, i))) } by {
