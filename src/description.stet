@@ -15,7 +15,15 @@ pub type Shape =
   | optional_record(List<Field>)  // It's left out if it's blank.
   | list(row: Shape, rules: ListRules)
 
-pub data ListRules { is_required: Bool, max_rows: RowLimit, skips_blank: Bool = false }
+pub data ListRules {
+  is_required: Bool,
+  max_rows: RowLimit,
+  skips_blank: Bool = false,
+  mark: DeleteMark? = none,
+}
+
+// Names the checkbox that makes a row a deletion, and the value that says which row is meant.
+pub data DeleteMark { name: FieldName, key: FieldName? = none }
 
 pub type RowLimit = Int where it > 0, "must be a positive number of rows"
 
@@ -52,7 +60,22 @@ fn check_shape(shape: Shape) {
     :single(_, _) => {}
     :record(fields) | :optional_record(fields) => check_fields(fields)
     :list(:optional_record(_), _) => fail BadDescription { why: "a list's row can't be optional" }
-    :list(row, _) => check_shape(row)
+    :list(row, rules) => {
+      check_shape(row)
+      if rules.mark is some(mark) { check_mark(row, mark) }
+    }
+  }
+}
+
+fn check_mark(row: Shape, mark: DeleteMark) {
+  if row is not :record(_) or row.inside(mark.name) is not some(:single(:checkbox, false)) {
+    fail BadDescription {
+      why: "the delete mark {mark.name} must be a checkbox of the row that isn't required",
+    }
+  }
+
+  if mark.key is some(key) and (key == mark.name or row.inside(key) is not some(:single(_, _))) {
+    fail BadDescription { why: "the key {key} must be another single value of the row" }
   }
 }
 

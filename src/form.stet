@@ -6,7 +6,7 @@
 part meaning, harms, proofs/form, proofs/harms
 
 import ./body { Content, Entry }
-import ./description { Field, Kind, ListRules, Shape }
+import ./description { DeleteMark, Field, Kind, ListRules, Shape }
 import ./names
 import ./rows
 import ./values { Member, Problem, Value, fits, is_complete, members_complete, members_fit }
@@ -56,11 +56,11 @@ pub fn decode(fields: [Field], take entries: List<Entry>) -> Form {
   claim is_reported(form_findings(fields, sent), result.paths, result.errors)
 
   // The record has the described fields and no others, and each value has its described type. No
-  // list has more rows than its limit.
+  // list has more rows than its limit, and a row is a deletion just if its mark is true.
   claim members_fit(result.record, fields)
 
-  // A form with no errors lacks nothing that's required.
-  claim if result.errors.is_empty() { members_complete(result.record, fields) }
+  // A form with no errors lacks nothing that's required, apart from in its deletions.
+  claim if result.errors.is_empty() { members_complete(result.record, fields, none) }
 
   // Every input in a clash has that error.
   claim every at in 0..(old entries).size {
@@ -147,18 +147,20 @@ fn Walk.value(edit self, shape: Shape, inputs: [Input], depth: Size, place: Plac
 }
 
 // A record is built even if none of its inputs were sent, since it may hold only checkboxes.
+// `deleted_by` is the list's mark, if the record is a row that it has made a deletion.
 fn Walk.members(
   edit self,
   fields: [Field],
   inputs: [Input],
   depth: Size,
   place: Place,
+  deleted_by: read DeleteMark? = none,
 ) -> List<Member> {
   claim (old @errors).is_prefix_of(@errors) and members_fit(result, fields)
-  claim if is_clean(old self, self, inputs) { members_complete(result, fields) }
+  claim if is_clean(old self, self, inputs) { members_complete(result, fields, deleted_by) }
   spec part = part_at(inputs, depth, place)
   claim are_members_of(result, fields, part)
-  claim @found == old @found + record_findings(fields, part)
+  claim @found == old @found + record_findings(fields, part, deleted_by)
 
   for done, input in inputs {
     invariant @found == old @found + inputs[..done].flat_map(other => part.record_misfit(other))
@@ -170,17 +172,40 @@ fn Walk.members(
   var members = List<Member>()
   for done, field in fields {
     invariant (old @errors).is_prefix_of(@errors) and members_fit(members, fields[..done])
-    invariant if is_clean(old self, self, inputs) { members_complete(members, fields[..done]) }
+    invariant if is_clean(old self, self, inputs) {
+      members_complete(members, fields[..done], deleted_by)
+    }
+
     invariant are_members_of(members, fields[..done], part)
     invariant @found
-      == misfits + fields[..done].flat_map(other => findings(other.shape, part.field(other.name)))
+      == misfits + fields[..done].flat_map(other => field_findings(other, part, deleted_by))
 
     inside = inputs.filter(input => input.steps.get(depth) == field.name[..])
+    spec before = @found
+    first_error = @errors.size
     value = @value(field.shape, inside, depth + 1, place.field(field.name))
+    if deleted_by is some(mark) and mark.key != field.name {
+      @excuse(first_error, proof_only(before))
+    }
+
     members.push(Member { name: field.name, value })
   }
 
   members
+}
+
+// Drops the errors from `first_error` on, apart from those for too many rows. Clashes stay too,
+// since they were all added before the walk began.
+fn Walk.excuse(edit self, first_error: Size, before: ProofOnly<[Finding]>) {
+  proved require before.is_prefix_of(@found) and first_error <= @errors.size
+  proved require first_error == before.filter(finding => finding is not :path(_, _)).size
+  claim (old @errors)[..first_error].is_prefix_of(@errors)
+  claim @found == before + excused((old @found)[before.size..])
+
+  var errors = @errors.split_off(first_error)
+  errors.retain(error => error.problem is :too_many_rows)
+  @errors.append(errors)
+  @found = proof_only(before + excused(@found[before.size..]))
 }
 
 fn Walk.items(
@@ -193,9 +218,11 @@ fn Walk.items(
 ) -> List<Value> {
   // However large its row numbers are, a list has no more rows than it has inputs.
   claim result.size <= inputs.size and result.size <= rules.max_rows
-  claim (old @errors).is_prefix_of(@errors) and every item in result { fits(item, row) }
+  claim (old @errors).is_prefix_of(@errors)
+    and every item in result { values.row_fits(item, row, rules.mark) }
   claim if is_clean(old self, self, inputs) {
-    (result.size > 0 or not rules.is_required) and every item in result { is_complete(item, row) }
+    (not rules.is_required or any item in result { item is not :deletion(_) })
+      and every item in result { values.is_complete_row(item, row, rules.mark) }
   }
 
   spec part = part_at(inputs, depth, place)
@@ -216,30 +243,66 @@ fn Walk.items(
 
   var sent_rows = split_rows(inputs, depth, row, proof_only(part))
   if rules.skips_blank { @skip_blank(edit sent_rows, place, proof_only(part)) }
-  if rules.is_required and not has_misfit and sent_rows.is_empty() {
-    @add_error(:absent(place), :required)
-  }
-
   if sent_rows.size > rules.max_rows {
     @leave_out(sent_rows[rules.max_rows..], place, proof_only(part))
+  } else if rules.is_required and not has_misfit {
+    has_row = sent_rows.any(inside => not is_deletion(row, rules, inside, depth + 1))
+    if not has_row { @add_error(:absent(place), :required) }
   }
 
   spec before_rows = @found
   var items = List<Value>()
   for position, inside in sent_rows[..min(sent_rows.size, rules.max_rows)] {
-    invariant (old @errors).is_prefix_of(@errors) and every item in items { fits(item, row) }
+    invariant (old @errors).is_prefix_of(@errors)
+      and every item in items { values.row_fits(item, row, rules.mark) }
     invariant if is_clean(old self, self, inputs) {
-      every item in items { is_complete(item, row) }
+      every item in items { values.is_complete_row(item, row, rules.mark) }
     }
 
     invariant items.size == position
     invariant @found == before_rows + rows_findings(row, rules, part, position)
-    invariant every i in 0..position { is_value_of(items[i], row, part.row(row, rules, i)) }
+    invariant every i in 0..position { is_item_of(items[i], row, rules, part.row(row, rules, i)) }
 
-    items.push(@value(row, inside, depth + 1, place.row(position, inside[0], depth)))
+    items.push(@item(row, rules, inside, depth + 1, place.row(position, inside[0], depth)))
   }
 
   items
+}
+
+fn Walk.item(
+  edit self,
+  row: Shape,
+  rules: ListRules,
+  inputs: [Input],
+  depth: Size,
+  place: Place,
+) -> Value {
+  claim (old @errors).is_prefix_of(@errors) and values.row_fits(result, row, rules.mark)
+  claim if is_clean(old self, self, inputs) { values.is_complete_row(result, row, rules.mark) }
+  spec part = part_at(inputs, depth, place)
+  claim is_item_of(result, row, rules, part)
+  claim @found == old @found + row_findings(row, rules, part)
+
+  if row is :record(fields) and is_deletion(row, rules, inputs, depth) {
+    return :deletion(@members(fields, inputs, depth, place, rules.mark))
+  }
+
+  @value(row, inputs, depth, place)
+}
+
+// Whether a row's mark reads as true. One with an error doesn't.
+fn is_deletion(row: Shape, rules: ListRules, inputs: [Input], depth: Size) -> Bool {
+  claim result == is_marked(row, rules, inputs, depth)
+
+  mark = rules.mark else return false
+  sent = inputs.filter(input => input.steps.get(depth) == mark.name[..])
+  var is_checked = false
+  for input in sent {
+    read = read_input(:checkbox, input, depth + 1, sent.size) catch _ { return false }
+    if not read.is_blank() { is_checked = true }
+  }
+
+  is_checked and row is :record(_)
 }
 
 fn Walk.skip_blank(

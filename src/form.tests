@@ -18,6 +18,7 @@ fn show(value: Value) -> Text {
     :integer(number) => "{number}"
     :checkbox(is_checked) => "{is_checked}"
     :record(members) => "({members.map(member => "{member.name}={show(member.value)}").join(" ")})"
+    :deletion(members) => "deleted{show(:record(members))}"
     :list(items) => "[{items.map(item => show(item)).join(" ")}]"
     :decimal(_) | :date(_) | :file(_) => "{value}"
   }
@@ -317,4 +318,58 @@ test "one tick, however deep, has an optional group checked" {
 test "the rows of an optional group clash under any spelling" {
   form = submit([field("a", :optional_record(order()))], "a[lines][7]=&a[lines][07][n]=")
   expect form.errors.map(error => error.problem) == [:clash, :clash]
+}
+
+// Each row has the mark `x`, the key `id` and these other fields.
+fn deleting(others: [Field], id: Shape = optional(:integer), max_rows: Int = 1000) -> Shape {
+  row = Shape.record(others + [field("id", id), field("x", optional(:checkbox))])
+  mark = DeleteMark { name: "x", key: "id" }
+  :list(row, ListRules { is_required: true, max_rows, mark })
+}
+
+test "a mark with an error deletes nothing" {
+  spoiler = each("l[0][x]=maybe", "l[0][x][y]=1", "l[00]=1", "l[0][x]=%FF")
+  expect submit([field("l", deleting([]))], "l[0][x]=1&{spoiler}").shown() == "(l=[(id=_ x=_)])"
+}
+
+test "a deletion keeps every kind of error that its key has" {
+  fields = [field("l", deleting([field("n", required(:integer))], id: required(:integer)))]
+  sent = "l[0][n]=1&l[0][id]=1&l[4][x]=1"
+  expect submit(fields, "{sent}&l[4][id]=7").errors.is_empty()
+  expect submit(fields, "{sent}&{each("", "l[4][id]=")}").faults() == ["l[4][id] l[1][id] required"]
+  expect submit(fields, "{sent}&l[4][id][y]=7").faults() == ["l[4][id][y] l[1][id] not_single"]
+  expect submit(fields, "{sent}&l[4][id]=7&l[4][id]=7").faults()
+    == ["l[4][id] l[1][id] repeated", "l[4][id] l[1][id] repeated"]
+}
+
+test "a deletion keeps its clashes and limits, and the list's own error comes first" {
+  fields = [
+    field("l", deleting([field("t", list(required(:integer), max_rows: 1))], id: required(:text))),
+  ]
+  expect submit(fields, "l[4][x]=1&l[4][t][0]=a&l[4][t][1]=1&l[4][t][1][y]=1").faults() == [
+    "l[4][t][1] l[0][t] clash",
+    "l[4][t][1][y] l[0][t] clash",
+    "l l required",
+    "l[4][t] l[0][t] too_many_rows",
+    "l[4][id] l[0][id] required",
+  ]
+}
+
+test "a mark deletes only its own row, and a deletion keeps only its own key's errors" {
+  fields = [field("a", deleting([field("b", deleting([]))]))]
+  inner = "a[0][b][0][x]=1&a[0][b][0][id]=bad&a[1][b][0][id]=1"
+  form = submit(fields, inner)
+  expect form.shown().starts_with("(a=[(b=[deleted(id=_ x=true)] id=_ x=false)")
+  expect form.faults() == ["a[0][b][0][id] a[0][b][0][id] not_a_number", "a[0][b] a[0][b] required"]
+
+  both = submit(fields, "{inner}&a[0][x]=1")
+  expect both.shown().starts_with("(a=[deleted(b=[deleted(id=_ x=true)] id=_ x=true)")
+  expect both.errors.is_empty()
+}
+
+test "a list of deletions isn't called missing if it has another error of its own" {
+  fields = [field("l", deleting([], max_rows: 1))]
+  expect submit(fields, "l[0][x]=1").faults() == ["l l required"]
+  expect submit(fields, "l[0][x]=1&l[1][x]=1").faults() == ["l l too_many_rows"]
+  expect submit(fields, "l[0][x]=1&l[new][x]=1").faults() == ["l[new][x] l not_a_row"]
 }

@@ -5,7 +5,7 @@ part of form
 
 // An entry has a path just if it's described, and in a form with no errors, its value is there
 // unless it's blank. So no row is left out for a limit without an error, and no row or group is
-// left out as blank with anything in it.
+// left out as blank with anything in it. A deletion is never accepted with a key that wasn't read.
 pub proof fn no_value_is_lost(fields: [Field], entries: List<Entry>, at: Int) {
   require 0 <= at < entries.size
 
@@ -13,19 +13,21 @@ pub proof fn no_value_is_lost(fields: [Field], entries: List<Entry>, at: Int) {
   claim if decode(fields, entries) returns form {
     (form.paths[at] is not none) == description.is_field(fields, sent[at].steps)
       and if form.errors.is_empty() and form.paths[at] is some(path) {
-        is_kept_in(sent[at], path, form.record, fields, [])
+        is_kept_in(sent[at], path, form.record, fields, [], none)
       }
   }
 
   if decode(fields, entries) returns form {
     whole = whole_form(fields, sent)
     if description.is_field(fields, sent[at].steps) {
-      described_fields_are_placed(fields, whole, sent[at])
+      described_fields_are_placed(fields, whole, none, sent[at])
     }
 
     if form.paths[at] is some(path) {
-      only_fields_are_placed(fields, whole, at, path)
-      if form.errors.is_empty() { members_are_kept(sent[at], path, form.record, fields, whole) }
+      only_fields_are_placed(fields, whole, none, at, path)
+      if form.errors.is_empty() {
+        members_are_kept(sent[at], path, form.record, fields, whole, none)
+      }
     }
   }
 }
@@ -37,27 +39,49 @@ spec fn is_kept(input: Input, path: [u8], value: Value, shape: Shape, here: [u8]
     :single(kind, _) => here == path
       and content_problem(input, kind) is none
       and (value == reading(input, kind) or kind is :checkbox and value is :checkbox(true))
-    :record(fields) => value is :record(members) and is_kept_in(input, path, members, fields, here)
+    :record(fields) =>
+      value is :record(members) and is_kept_in(input, path, members, fields, here, none)
     :optional_record(fields) => input.is_blank and here == path
-      or value is :record(members) and is_kept_in(input, path, members, fields, here)
+      or value is :record(members) and is_kept_in(input, path, members, fields, here, none)
     :list(row, rules) => value is :list(items)
       and (rules.skips_blank and input.is_blank and here == path or any i in 0..items.size {
-        is_kept(input, path, items[i], row, bracketed(here, signed_decimal(i)))
+        is_kept_in_row(input, path, items[i], row, rules, bracketed(here, signed_decimal(i)))
       })
   }
 }
 
+spec fn is_kept_in_row(
+  input: Input,
+  path: [u8],
+  item: Value,
+  row: Shape,
+  rules: ListRules,
+  here: [u8],
+) -> Bool {
+  if item is :deletion(members) and row is :record(fields) {
+    is_kept_in(input, path, members, fields, here, rules.mark)
+  } else {
+    is_kept(input, path, item, row, here)
+  }
+}
+
+// In a deletion, only the key has to be readable. Any other path just has to lead into its field.
 spec fn is_kept_in(
   input: Input,
   path: [u8],
   members: [Member],
   fields: [Field],
   here: [u8],
+  deleted_by: DeleteMark?,
 ) -> Bool {
   members.size == fields.size and any i in 0..fields.size {
     name = fields[i].name.bytes
     inner = if here.size == 0 { name } else { bracketed(here, name) }
-    is_kept(input, path, members[i].value, fields[i].shape, inner)
+    if values.is_excused(fields[i], deleted_by) {
+      inner.is_prefix_of(path)
+    } else {
+      is_kept(input, path, members[i].value, fields[i].shape, inner)
+    }
   }
 }
 
@@ -65,13 +89,13 @@ spec fn is_kept_in(
 pub proof fn good_forms_are_accepted(fields: [Field], entries: List<Entry>) {
   spec sent = sent_inputs(fields, entries, entries.map(entry => names.split_steps(entry.name)))
   claim if decode(fields, entries) returns form {
-    if no_clashes(sent) and is_good_record(fields, whole_form(fields, sent)) {
+    if no_clashes(sent) and is_good_record(fields, whole_form(fields, sent), none) {
       form.errors.is_empty()
     }
   }
 
-  if no_clashes(sent) and is_good_record(fields, whole_form(fields, sent)) {
-    good_records_have_no_errors(fields, whole_form(fields, sent))
+  if no_clashes(sent) and is_good_record(fields, whole_form(fields, sent), none) {
+    good_records_have_no_errors(fields, whole_form(fields, sent), none)
     prove clash_findings(sent).size == 0
   }
 }
@@ -85,18 +109,50 @@ spec fn is_good(shape: Shape, part: Part) -> Bool {
         part.step(input) is none and content_problem(input, kind) is none
       })
       and (not is_required or any input in part.inputs { is_filled(reading(input, kind)) })
-    :record(fields) => is_good_record(fields, part)
-    :optional_record(fields) => all_blank(part.inputs) or is_good_record(fields, part)
-    :list(row, rules) => (not rules.is_required or part.counted_rows(row, rules).size > 0)
+    :record(fields) => is_good_record(fields, part, none)
+    :optional_record(fields) => all_blank(part.inputs) or is_good_record(fields, part, none)
+    :list(row, rules) => (not rules.is_required or any inputs in part.counted_rows(row, rules) {
+      not is_marked(row, rules, inputs, part.depth + 1)
+    })
       and part.counted_rows(row, rules).size <= rules.max_rows
       and (every input in part.inputs { part.is_in_row(input, row) })
-      and every i in 0..part.counted_rows(row, rules).size { is_good(row, part.row(row, rules, i)) }
+      and every i in 0..part.counted_rows(row, rules).size {
+        is_good_row(row, rules, part.row(row, rules, i))
+      }
   }
 }
 
-spec fn is_good_record(fields: [Field], part: Part) -> Bool {
-  (every input in part.inputs { part.step(input) is not none })
-    and every field in fields { is_good(field.shape, part.field(field.name)) }
+spec fn is_good_row(row: Shape, rules: ListRules, part: Part) -> Bool {
+  if row is :record(fields) and is_marked(row, rules, part.inputs, part.depth) {
+    is_good_record(fields, part, rules.mark)
+  } else {
+    is_good(row, part)
+  }
+}
+
+// A deletion only needs a good key, and to be within its limits.
+spec fn is_good_record(fields: [Field], part: Part, deleted_by: DeleteMark?) -> Bool {
+  (every input in part.inputs { part.step(input) is not none }) and every field in fields {
+    if values.is_excused(field, deleted_by) {
+      is_within_limits(field.shape, part.field(field.name))
+    } else {
+      is_good(field.shape, part.field(field.name))
+    }
+  }
+}
+
+spec fn is_within_limits(shape: Shape, part: Part) -> Bool {
+  match shape {
+    :single(_, _) => true
+    :optional_record(_) if all_blank(part.inputs) => true
+    :record(fields) | :optional_record(fields) => every field in fields {
+      is_within_limits(field.shape, part.field(field.name))
+    }
+    :list(row, rules) => part.counted_rows(row, rules).size <= rules.max_rows
+      and every i in 0..part.counted_rows(row, rules).size {
+        is_within_limits(row, part.row(row, rules, i))
+      }
+  }
 }
 
 // A name with a stray bracket matches no field, and can't spoil another entry by clashing with it.

@@ -115,7 +115,24 @@ spec fn are_members_of(members: [Member], fields: [Field], part: Part) -> Bool {
 
 spec fn are_items_of(items: [Value], row: Shape, rules: ListRules, part: Part) -> Bool {
   items.size == part.kept_count(row, rules)
-    and every i in 0..items.size { is_value_of(items[i], row, part.row(row, rules, i)) }
+    and every i in 0..items.size { is_item_of(items[i], row, rules, part.row(row, rules, i)) }
+}
+
+// A deletion holds the row, read as usual.
+spec fn is_item_of(item: Value, row: Shape, rules: ListRules, part: Part) -> Bool {
+  if row is :record(fields) and is_marked(row, rules, part.inputs, part.depth) {
+    item is :deletion(members) and are_members_of(members, fields, part)
+  } else {
+    is_value_of(item, row, part)
+  }
+}
+
+// Whether the inputs of a row give its own mark the value true.
+spec fn is_marked(row: Shape, rules: ListRules, inputs: [Input], depth: Int) -> Bool {
+  part = Part { inputs, depth, name: [], path: [] }
+  row is :record(_)
+    and rules.mark is some(mark)
+    and part.field(mark.name).single_value(:checkbox) is :checkbox(true)
 }
 
 spec fn Part.single_value(self, kind: Kind) -> Value {
@@ -158,7 +175,7 @@ spec type Finding =
 
 // A clash is found for any entry, and the rest only for those that are described.
 spec fn form_findings(fields: [Field], sent: [Input]) -> [Finding] {
-  clash_findings(sent) + record_findings(fields, whole_form(fields, sent))
+  clash_findings(sent) + record_findings(fields, whole_form(fields, sent), none)
 }
 
 spec fn clash_findings(sent: [Input]) -> [Finding] {
@@ -168,19 +185,31 @@ spec fn clash_findings(sent: [Input]) -> [Finding] {
 spec fn findings(shape: Shape, part: Part) -> [Finding] {
   match shape {
     :single(kind, is_required) => single_findings(kind, is_required, part)
-    :record(fields) => record_findings(fields, part)
+    :record(fields) => record_findings(fields, part, none)
     :optional_record(fields) => if all_blank(part.inputs) {
       part.unread(part.inputs)
     } else {
-      record_findings(fields, part)
+      record_findings(fields, part, none)
     }
     :list(row, rules) => list_findings(row, rules, part)
   }
 }
 
-spec fn record_findings(fields: [Field], part: Part) -> [Finding] {
+spec fn record_findings(fields: [Field], part: Part, deleted_by: DeleteMark?) -> [Finding] {
   part.inputs.flat_map(input => part.record_misfit(input))
-    + fields.flat_map(field => findings(field.shape, part.field(field.name)))
+    + fields.flat_map(field => field_findings(field, part, deleted_by))
+}
+
+spec fn field_findings(field: Field, part: Part, deleted_by: DeleteMark?) -> [Finding] {
+  found = findings(field.shape, part.field(field.name))
+  if values.is_excused(field, deleted_by) { excused(found) } else { found }
+}
+
+// What remains in a deletion, at any depth, beside its clashes and the errors of its key.
+spec fn excused(found: [Finding]) -> [Finding] {
+  found.filter(
+    finding => finding is :path(_, _) | :error(_, :too_many_rows) | :absent(_, _, :too_many_rows)
+  )
 }
 
 spec fn list_findings(row: Shape, rules: ListRules, part: Part) -> [Finding] {
@@ -196,9 +225,12 @@ spec fn list_findings(row: Shape, rules: ListRules, part: Part) -> [Finding] {
     + rows_findings(row, rules, part, part.kept_count(row, rules))
 }
 
-// Whether all of a list's inputs are in skipped rows.
+// Whether all of a list's inputs are in skipped rows or deletions. A row that's past the limit is
+// never a deletion.
 spec fn Part.is_unfilled(self, row: Shape, rules: ListRules) -> Bool {
-  (every input in @inputs { @is_in_row(input, row) }) and @counted_rows(row, rules).size == 0
+  (every input in @inputs { @is_in_row(input, row) })
+    and @counted_rows(row, rules).size <= rules.max_rows
+    and every inputs in @counted_rows(row, rules) { is_marked(row, rules, inputs, @depth + 1) }
 }
 
 // A skipped row has no errors, and its inputs have the list's path.
@@ -218,7 +250,16 @@ spec fn Part.unread(self, inputs: [Input]) -> [Finding] {
 // Returns the findings of a list's first `count` rows.
 spec fn rows_findings(row: Shape, rules: ListRules, part: Part, count: Int) -> [Finding] {
   if count <= 0 { return [] }
-  rows_findings(row, rules, part, count - 1) + findings(row, part.row(row, rules, count - 1))
+  rows_findings(row, rules, part, count - 1)
+    + row_findings(row, rules, part.row(row, rules, count - 1))
+}
+
+spec fn row_findings(row: Shape, rules: ListRules, part: Part) -> [Finding] {
+  if row is :record(fields) and is_marked(row, rules, part.inputs, part.depth) {
+    record_findings(fields, part, rules.mark)
+  } else {
+    findings(row, part)
+  }
 }
 
 // A required value that's blank is the fault of its last input, or else it's absent.

@@ -5,7 +5,7 @@ part proofs/values
 import time
 import unicode
 import ./body { Content }
-import ./description { Field, Kind, Places, Shape }
+import ./description { DeleteMark, Field, Kind, Places, Shape }
 
 pub type Value =
   | empty  // It was left blank or wasn't sent, or it's a single value with an error.
@@ -17,6 +17,7 @@ pub type Value =
   | file(Size)  // The position of the entry that holds it.
   | record(List<Member>)
   | list(List<Value>)
+  | deletion(List<Member>)  // A list's row whose delete mark is checked.
 
 // An exact number. With two places, 12.50 is 1250 units.
 pub data Amount { units: Int, places: Places }
@@ -33,7 +34,32 @@ pub spec fn fits(value: Value, shape: Shape) -> Bool {
       value is :empty or value is :record(members) and members_fit(members, fields)
     :list(row, rules) => value is :list(items)
       and items.size <= rules.max_rows
-      and every item in items { fits(item, row) }
+      and every item in items { row_fits(item, row, rules.mark) }
+  }
+}
+
+// A row is a deletion just if its own mark is true, and then it still has the row's fields.
+pub spec fn row_fits(item: Value, row: Shape, mark: DeleteMark?) -> Bool {
+  :record(fields) = row else return fits(item, row)
+  match item {
+    :record(members) => members_fit(members, fields) and is_marked_as(false, members, fields, mark)
+    :deletion(members) => mark is not none
+      and members_fit(members, fields)
+      and is_marked_as(true, members, fields, mark)
+    else => false
+  }
+}
+
+pub spec fn is_marked_as(
+  is_on: Bool,
+  members: [Member],
+  fields: [Field],
+  mark: DeleteMark?,
+) -> Bool {
+  members.size == fields.size and every i in 0..fields.size {
+    if mark?.name == fields[i].name and fields[i].shape is :single(:checkbox, _) {
+      (members[i].value is :checkbox(true)) == is_on
+    }
   }
 }
 
@@ -61,18 +87,33 @@ pub spec fn is_complete(value: Value, shape: Shape) -> Bool {
   match shape {
     :single(:checkbox, is_required) => value is :checkbox(is_on) and (is_on or not is_required)
     :single(kind, is_required) => has_kind(value, kind) or not is_required
-    :record(fields) => value is :record(members) and members_complete(members, fields)
+    :record(fields) => value is :record(members) and members_complete(members, fields, none)
     :optional_record(fields) =>
-      value is :empty or value is :record(members) and members_complete(members, fields)
+      value is :empty or value is :record(members) and members_complete(members, fields, none)
     :list(row, rules) => value is :list(items)
-      and (items.size > 0 or not rules.is_required)
-      and every item in items { is_complete(item, row) }
+      and (not rules.is_required or any item in items { item is not :deletion(_) })
+      and every item in items { is_complete_row(item, row, rules.mark) }
   }
 }
 
-pub spec fn members_complete(members: [Member], fields: [Field]) -> Bool {
-  members.size == fields.size
-    and every i in 0..fields.size { is_complete(members[i].value, fields[i].shape) }
+// A deletion only needs its key.
+pub spec fn is_complete_row(item: Value, row: Shape, mark: DeleteMark?) -> Bool {
+  if item is :deletion(members) and row is :record(fields) {
+    members_complete(members, fields, mark)
+  } else {
+    is_complete(item, row)
+  }
+}
+
+pub spec fn members_complete(members: [Member], fields: [Field], deleted_by: DeleteMark?) -> Bool {
+  members.size == fields.size and every i in 0..fields.size {
+    is_excused(fields[i], deleted_by) or is_complete(members[i].value, fields[i].shape)
+  }
+}
+
+// Whether a field is in a deletion, and isn't its key. `deleted_by` is none for any other record.
+pub spec fn is_excused(field: Field, deleted_by: DeleteMark?) -> Bool {
+  deleted_by is some(mark) and mark.key != field.name
 }
 
 // What can be wrong with an input. A case's name is its code in Go, and its message is worded to be

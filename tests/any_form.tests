@@ -300,6 +300,7 @@ fn flatten(path: [Text], value: Value) -> List<Text> {
     :record(members) => members.flat_map(member => flatten(path + [member.name], member.value))
     :list(items) => ["{spell(path)} has {items.size}"]
       + List.filled_by(items.size, i => flatten(path + ["{i}"], items[i])).join([])
+    :deletion(members) => ["{spell(path)} is deleted"] + flatten(path, :record(members))
     :empty => ["{spell(path)}="]
     :text(text) => ["{spell(path)}={text}"]
     :integer(number) => ["{spell(path)}={number}"]

@@ -166,6 +166,8 @@ func copyValue(from *C.nestform_Value, entries []Entry) any {
 		return entries[*as[C.int64_t](&from.anon0)].File
 	case C.nestform_Value_record:
 		return copyRecord(as[C.nestform_MemberList](&from.anon0), entries)
+	case C.nestform_Value_deletion:
+		return Deletion{copyRecord(as[C.nestform_MemberList](&from.anon0), entries)}
 	case C.nestform_Value_list:
 		list := as[C.nestform_ValueList](&from.anon0)
 		values := view(&list.data, list.size)

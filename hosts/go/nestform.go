@@ -105,6 +105,8 @@ func markChecked(inputs map[string]Input, path []byte, value any) {
 		for name, member := range value {
 			markInside(name, member)
 		}
+	case Deletion:
+		markChecked(inputs, path, value.Row)
 	case []any:
 		for row, item := range value {
 			markInside(strconv.Itoa(row), item)
@@ -114,6 +116,11 @@ func markChecked(inputs map[string]Input, path []byte, value any) {
 
 // A Record has a value for each field of a Group, and no others.
 type Record map[string]any
+
+// A Deletion stands in a list for a row whose DeleteMark is checked. Row has nil for each value that
+// couldn't be read, and may lack required ones even if the form has no errors. The only errors that
+// it keeps are clashes, too_many_rows and those of its own Key.
+type Deletion struct{ Row Record }
 
 // An Entry is one name and value, as they were sent. In a row that's skipped or past its list's
 // MaxRows, a described entry has the list's Path. In a blank OptionalGroup, it has the group's.

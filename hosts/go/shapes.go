@@ -62,6 +62,13 @@ type List struct {
 	// SkipBlank leaves out each row that has only white space and unchecked checkboxes. Such a row
 	// has no errors, and counts for neither Required nor MaxRows.
 	SkipBlank bool
+
+	// DeleteMark names a Checkbox of the row's own Group, which can't be required. A row in which it's
+	// checked is a Deletion, which counts for MaxRows but not for Required.
+	DeleteMark string
+	// Key names another of the row's own single values, such as its id, whose errors a Deletion
+	// keeps. It needs a DeleteMark.
+	Key string
 }
 
 const defaultMaxRows = 1000
@@ -102,10 +109,23 @@ func (s OptionalGroup) describe(depth int) (any, error) {
 }
 
 func (s List) describe(depth int) (any, error) {
+	if s.Key != "" && s.DeleteMark == "" {
+		return nil, fmt.Errorf("%w: the key %q has no delete mark", ErrDescription, s.Key)
+	}
+	if err := checkUTF8(s.DeleteMark, s.Key); err != nil {
+		return nil, err
+	}
 	row, err := describe(s.Of, depth+1)
 	rules := object{"is_required": s.Required, "max_rows": cmp.Or(s.MaxRows, defaultMaxRows)}
 	if s.SkipBlank {
 		rules["skips_blank"] = true
+	}
+	if s.DeleteMark != "" {
+		mark := object{"name": s.DeleteMark}
+		if s.Key != "" {
+			mark["key"] = s.Key
+		}
+		rules["mark"] = mark
 	}
 	return object{"list": []any{row, rules}}, err
 }

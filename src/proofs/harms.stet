@@ -15,7 +15,8 @@ proof fn described_inputs_are_placed(shape: Shape, part: Part, input: Input) {
     :single(kind, _) => {
       prove has_path(part.placed(input, part.refusal(input, kind)), input.at)
     }
-    :record(fields) | :optional_record(fields) => described_fields_are_placed(fields, part, input)
+    :record(fields) | :optional_record(fields) =>
+      described_fields_are_placed(fields, part, none, input)
     :list(row, rules) => {
       split = part.counted_rows(row, rules)
       if split.find_where(inside => inside.has(input)) is some(i) {
@@ -36,10 +37,15 @@ proof fn described_inputs_are_placed(shape: Shape, part: Part, input: Input) {
   }
 }
 
-proof fn described_fields_are_placed(fields: [Field], part: Part, input: Input) {
+proof fn described_fields_are_placed(
+  fields: [Field],
+  part: Part,
+  deleted_by: DeleteMark?,
+  input: Input,
+) {
   require part.depth >= 0 and part.inputs.has(input)
   require description.is_field(fields, input.steps[min(part.depth, input.steps.size)..])
-  claim has_path(record_findings(fields, part), input.at)
+  claim has_path(record_findings(fields, part, deleted_by), input.at)
 
   if part.step(input) is some(step) {
     rest = input.steps[part.depth + 1..]
@@ -62,7 +68,7 @@ proof fn no_row_is_lost(part: Part, row: Shape, input: Input) {
 
 proof fn rows_have_their_findings(row: Shape, rules: ListRules, part: Part, count: Int, i: Int) {
   require 0 <= i < count
-  claim every finding in findings(row, part.row(row, rules, i)) {
+  claim every finding in row_findings(row, rules, part.row(row, rules, i)) {
     rows_findings(row, rules, part, count).has(finding)
   }
 
@@ -79,7 +85,9 @@ proof fn findings_come_from_rows(
   finding: Finding,
 ) {
   claim if rows_findings(row, rules, part, count).has(finding) {
-    any i in 0..count { findings(row, part.row(row, rules, i)).has(finding) }
+    any i in 0..count {
+      row_findings(row, rules, part.row(row, rules, i)).has(finding)
+    }
   }
 
   decreases max(count, 0)
@@ -96,7 +104,8 @@ proof fn only_inputs_are_placed(shape: Shape, part: Part, at: Int, path: [u8]) {
   match shape {
     :single(_, _) => {}
     :optional_record(_) if all_blank(part.inputs) => {}
-    :record(fields) | :optional_record(fields) => only_fields_are_placed(fields, part, at, path)
+    :record(fields) | :optional_record(fields) =>
+      only_fields_are_placed(fields, part, none, at, path)
     :list(row, rules) => {
       split = part.counted_rows(row, rules)
       if split.size > rules.max_rows {
@@ -106,7 +115,7 @@ proof fn only_inputs_are_placed(shape: Shape, part: Part, at: Int, path: [u8]) {
       count = part.kept_count(row, rules)
       findings_come_from_rows(row, rules, part, count, :path(at, path))
       prove every i in 0..count {
-        if findings(row, part.row(row, rules, i)).has(:path(at, path)) {
+        if row_findings(row, rules, part.row(row, rules, i)).has(:path(at, path)) {
           any input in part.inputs { input.at == at }
         }
       } by {
@@ -126,8 +135,14 @@ proof fn only_inputs_are_left_out(part: Part, extra_rows: [[Input]], at: Int, pa
   }
 }
 
-proof fn only_fields_are_placed(fields: [Field], part: Part, at: Int, path: [u8]) {
-  require record_findings(fields, part).has(:path(at, path))
+proof fn only_fields_are_placed(
+  fields: [Field],
+  part: Part,
+  deleted_by: DeleteMark?,
+  at: Int,
+  path: [u8],
+) {
+  require record_findings(fields, part, deleted_by).has(:path(at, path))
   claim any input in part.inputs { input.at == at }
 
   prove every i in 0..fields.size {
@@ -158,13 +173,13 @@ proof fn values_are_kept(input: Input, path: [u8], value: Value, shape: Shape, p
   match (shape, value) {
     (:single(kind, is_required), _) => single_is_kept(input, path, kind, is_required, part)
     (:record(fields) | :optional_record(fields), :record(members)) =>
-      members_are_kept(input, path, members, fields, part)
+      members_are_kept(input, path, members, fields, part, none)
     (:list(row, rules), :list(items)) => {
       prove part.counted_rows(row, rules).size <= rules.max_rows
       prove every other in part.inputs { part.list_misfit(other, row).size == 0 }
       findings_come_from_rows(row, rules, part, items.size, :path(input.at, path))
       prove every i in 0..items.size {
-        if findings(row, part.row(row, rules, i)).has(:path(input.at, path)) {
+        if row_findings(row, rules, part.row(row, rules, i)).has(:path(input.at, path)) {
           is_kept(input, path, items[i], row, bracketed(part.path, signed_decimal(i)))
         }
       } by {
@@ -182,11 +197,12 @@ proof fn members_are_kept(
   members: [Member],
   fields: [Field],
   part: Part,
+  deleted_by: DeleteMark?,
 ) {
   require are_members_of(members, fields, part)
-  require is_faultless(record_findings(fields, part), part, input)
-  require record_findings(fields, part).has(:path(input.at, path))
-  claim is_kept_in(input, path, members, fields, part.path)
+  require is_faultless(record_findings(fields, part, deleted_by), part, input)
+  require record_findings(fields, part, deleted_by).has(:path(input.at, path))
+  claim is_kept_in(input, path, members, fields, part.path, deleted_by)
 
   prove every i in 0..fields.size {
     if findings(fields[i].shape, part.field(fields[i].name)).has(:path(input.at, path)) {
@@ -216,10 +232,12 @@ proof fn good_parts_have_no_errors(shape: Shape, part: Part) {
       prove if is_required { is_filled(part.single_value(kind)) }
     }
     :optional_record(_) if all_blank(part.inputs) => {}
-    :record(fields) | :optional_record(fields) => good_records_have_no_errors(fields, part)
+    :record(fields) | :optional_record(fields) => good_records_have_no_errors(fields, part, none)
     :list(row, rules) => {
       count = part.kept_count(row, rules)
-      prove every i in 0..count { has_no_errors(findings(row, part.row(row, rules, i))) } by {
+      prove every i in 0..count {
+        has_no_errors(row_findings(row, rules, part.row(row, rules, i)))
+      } by {
         good_parts_have_no_errors(row, part.row(row, rules, i))
       }
 
@@ -230,9 +248,9 @@ proof fn good_parts_have_no_errors(shape: Shape, part: Part) {
   }
 }
 
-proof fn good_records_have_no_errors(fields: [Field], part: Part) {
-  require is_good_record(fields, part) and no_clashes(part.inputs)
-  claim has_no_errors(record_findings(fields, part))
+proof fn good_records_have_no_errors(fields: [Field], part: Part, deleted_by: DeleteMark?) {
+  require is_good_record(fields, part, deleted_by) and no_clashes(part.inputs)
+  claim has_no_errors(record_findings(fields, part, deleted_by))
 
   prove every field in fields { has_no_errors(findings(field.shape, part.field(field.name))) } by {
     good_parts_have_no_errors(field.shape, part.field(field.name))
