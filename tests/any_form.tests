@@ -6,7 +6,7 @@ import json
 import random { Rng }
 import ../nestform
 import ../src/body { BadBody }
-import ../src/description { Field, Kind, ListRules, RowLimit, Shape }
+import ../src/description { DeleteMark, Field, Kind, ListRules, RowLimit, Shape }
 import ../src/form { Form }
 import ../src/values { Problem, Value }
 
@@ -31,8 +31,17 @@ data Submission { form: Shape, all: List<Sent> }
 // Where a name leads. A row's step is its rank, so that every spelling of it is the same.
 type Step = field(Text) | row(rank: Int, max_rows: RowLimit)
 
-// `skippable` has the size of each start of the address that's left out if it's blank.
-data Target { address: List<Step>, shape: Shape, misfit: Problem?, skippable: List<Int> }
+// `skippable` has the size of each start of the address that's left out if it's blank, and
+// `markable` has the rows on the way whose lists have delete marks.
+data Target {
+  address: List<Step>,
+  shape: Shape,
+  misfit: Problem?,
+  skippable: List<Int>,
+  markable: List<MarkedRow>,
+}
+
+data MarkedRow { address: List<Step>, mark: DeleteMark }
 
 const first_unnumbered_rank = 100
 
@@ -43,7 +52,7 @@ fn spell(steps: [Text]) -> Text { steps[0] + steps[1..].map(step => "[{step}]").
 // Follows the name at `at`, and returns none if it isn't described.
 fn Submission.target(self, at: Size) -> Target? {
   var shape = @form, address = List<Step>(), misfit: Problem? = none, stopped: Shape? = none
-  var skippable = List<Int>()
+  var skippable = List<Int>(), markable = List<MarkedRow>()
   steps = @all[at].steps
   if not @all[at].stray.is_empty() { return none }
   for i, step in steps {
@@ -66,6 +75,7 @@ fn Submission.target(self, at: Size) -> Target? {
         if misfit is none {
           address.push(:row(rank(step) else first_unnumbered_rank + at, rules.max_rows))
           if rules.skips_blank { skippable.push(address.size) }
+          if rules.mark is some(mark) { markable.push(MarkedRow { address, mark }) }
         }
 
         shape = row
@@ -80,7 +90,7 @@ fn Submission.target(self, at: Size) -> Target? {
   }
 
   if misfit is none and shape is not :single(_, _) { misfit = :not_a_group }
-  Target { address, shape: stopped else shape, misfit, skippable }
+  Target { address, shape: stopped else shape, misfit, skippable, markable }
 }
 
 // Returns a name's steps, with one spelling for each row of a described list.
@@ -103,10 +113,11 @@ data Model {
   targets: List<Target?>,
   names: List<List<Text>>,
   blanks: List<List<Step>> = [],
+  deletions: List<MarkedRow> = [],
 }
 
 fn Submission.model(self) -> Model {
-  model = Model {
+  var model = Model {
     all: @all,
     targets: List.filled_by(@all.size, at => @target(at)),
     names: @all.map(sent => if sent.stray.is_empty() {
@@ -119,7 +130,26 @@ fn Submission.model(self) -> Model {
   targets = model.targets.filter_map(target => target)
   skippable = targets.flat_map(to => to.skippable.map(size => copy to.address[..size]))
   blanks = skippable.filter(address => model.under(address).all(at => model.is_blank(at)))
-  Model { ..model, blanks }
+  model.blanks = blanks
+  deletions = targets.flat_map(to => to.markable).filter(row => model.is_ticked(row))
+  Model { ..model, deletions }
+}
+
+fn Model.is_ticked(self, row: MarkedRow) -> Bool {
+  sent = @at(row.address + [Step.field(row.mark.name)])
+  @unread_at(row.address) is none
+    and sent.all(at => @refusal(at) is none)
+    and sent.any(at => @all[at].typed is :good)
+}
+
+fn Model.is_deleted(self, address: [Step]) -> Bool { @deletions.any(row => row.address == address) }
+
+// Whether an error is let through by every deletion that it's in.
+fn Model.remains(self, address: [Step], problem: Problem) -> Bool {
+  problem is :clash | :too_many_rows or @deletions.all(row => {
+    is_key = row.mark.key is some(key) and address == row.address + [Step.field(key)]
+    is_key or not address.starts_with(row.address)
+  })
 }
 
 fn Model.is_clashing(self, at: Size) -> Bool {
@@ -252,13 +282,19 @@ fn Model.expand(self, shape: Shape, address: [Step], edit expected: Expected) {
       kept = sent.filter(inner => @unread_at(inner) is none)
       expected.values.push("{@path(address)} has {kept.size}")
       is_unfilled = @under(address).all(at => {
-        @targets[at] is some(to) and @is_skipped(to.address.first_items(address.size + 1))
+        inner = (@targets[at] else return false).address.first_items(address.size + 1)
+        inner.size > address.size and (@is_skipped(inner) or @is_deleted(inner))
       })
 
-      if rules.is_required and is_unfilled { expected.absent.push(@error_at(address, :required)) }
+      if rules.is_required and is_unfilled and @remains(address, :required) {
+        expected.absent.push(@error_at(address, :required))
+      }
 
       if sent.size > rules.max_rows { expected.absent.push(@error_at(address, :too_many_rows)) }
-      for inner in kept { @expand(row, inner, edit expected) }
+      for inner in kept {
+        if @is_deleted(inner) { expected.values.push("{@path(inner)} is deleted") }
+        @expand(row, inner, edit expected)
+      }
     }
     :single(kind, is_required) => {
       sent = @at(address)
@@ -266,7 +302,7 @@ fn Model.expand(self, shape: Shape, address: [Step], edit expected: Expected) {
       filled = sent.first_where(at => @is_filled(at, kind))
       shown = if is_refused { "" } else { @shown(filled, kind) }
       expected.values.push("{@path(address)}={shown}")
-      if is_required and not is_refused and filled is none {
+      if is_required and not is_refused and filled is none and @remains(address, :required) {
         if sent.last() is some(at) {
           expected.blanks.push(at)
         } else {
@@ -363,7 +399,11 @@ fn expect_agreement(submission: Submission) -> Form? {
   var expected = Expected {}, errors = List<Text>()
   model.expand(submission.form, [], edit expected)
   for at in 0..entries.size {
-    if model.refusal(at) is some(problem) { errors.push("entry {at} {problem.name}") }
+    address = model.targets[at]?.address else []
+    if model.refusal(at) is some(problem) and model.remains(address, problem) {
+      errors.push("entry {at} {problem.name}")
+    }
+
     if expected.blanks.has(at) { errors.push("entry {at} required") }
   }
 
@@ -467,24 +507,54 @@ fn with_options(edit rng: Rng, shape: Shape) -> Shape {
       :record(inner) if rng.below(2) == 0 => Field { ..field, shape: :optional_record(inner) }
       other => Field { ..field, shape: other }
     }))
-    :list(row, rules) =>
-      :list(with_options(edit rng, row), ListRules { ..rules, skips_blank: rng.below(2) == 0 })
+    :list(row, rules) => {
+      inner = with_options(edit rng, row)
+      skipping = ListRules { ..rules, skips_blank: rng.below(2) == 0 }
+      if inner is :record(fields) and rng.below(3) > 0 {
+        with_mark(edit rng, fields, skipping)
+      } else {
+        :list(inner, skipping)
+      }
+    }
   }
 }
 
-// Many of its entries are blank, so that whole rows often are.
+// Adds a mark among a row's fields, and mostly makes one of its single values the key.
+fn with_mark(edit rng: Rng, fields: [Field], rules: ListRules) -> Shape {
+  singles = fields.filter(field => field.shape is :single(_, _))
+  mark = DeleteMark { name: "x", key: singles.get(rng.below(2))?.name }
+  var marked = copy fields
+  marked.insert(rng.below(fields.size + 1), Field { name: "x", shape: :single(:checkbox, false) })
+  :list(:record(marked), ListRules { ..rules, mark })
+}
+
+// Many of its entries are blank, so that whole rows often are. A list of groups is always among
+// its fields, since a delete mark needs one.
 fn submission_with_options(seed: Int) -> Submission {
   var rng = random.new(seed)
-  var form = with_options(edit rng, random_record(edit rng, 3))
+  rules = ListRules { is_required: rng.below(2) == 0, max_rows: Int.max_value() }
+  var form = with_options(edit rng, :record([
+    Field { name: "a", shape: :list(random_record(edit rng, 2), rules) },
+    Field { name: "7", shape: random_shape(edit rng, 3) },
+  ]))
+
   if rng.below(2) == 0 { form = with_limits(edit rng, form) }
 
   odds = pick(edit rng, [6, 20, 1000])
-  all = List.filled_by(rng.below(13), _ => {
+  all = List.filled_by(rng.below(16), _ => {
     sent = random_entry(edit rng, form, odds)
     Sent { ..sent, typed: pick(edit rng, [sent.typed, sent.typed, :blank, :blank, :off]) }
   })
 
-  Submission { form, all }
+  // Few of those entries are marks, so some more are ticked.
+  marked = Submission { form, all }.model().targets
+  ticks = List.filled_by(all.size, at => (marked[at]?.markable else []).map(row => Sent {
+    steps: all[at].steps[..row.address.size] + [row.mark.name],
+    stray: "",
+    typed: :good,
+  }))
+
+  Submission { form, all: all + ticks.join([]).filter(_ => rng.below(4) == 0) }
 }
 
 fn is_over_limit(form: Form) -> Bool { form.errors.any(error => error.problem is :too_many_rows) }
@@ -509,6 +579,12 @@ test "the random options are met, and nest" {
   expect models.count(model => model.blanks.size > 0) > 100
   expect models.count(model => model.blanks.any(address => address.size > 3)) > 10
   expect models.count(model => model.blanks.any(address => address.last() is some(:field(_)))) > 20
+  expect models.count(model => model.deletions.size > 0) > 100
+  expect models.any(model => model.deletions.any(inner => {
+    inner.mark.key is not none
+      and model.is_deleted(inner.address.first_items(2))
+      and inner.address.size > 2
+  }))
 }
 
 test "limits change a form just if it says that a list has too many rows" (seed: Int) {

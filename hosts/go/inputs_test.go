@@ -40,6 +40,25 @@ func randomShape(random *rand.Rand, levels int) Shape {
 	return List{Of: randomShape(random, levels-1), MaxRows: random.IntN(3)}
 }
 
+// withOptions turns each option on in about half of the places that allow it.
+func withOptions(random *rand.Rand, shape Shape, isRow bool) Shape {
+	switch shape := shape.(type) {
+	case Group:
+		group := Group{"a": withOptions(random, shape["a"], false), "0": withOptions(random, shape["0"], false)}
+		if !isRow && random.IntN(2) == 0 {
+			return OptionalGroup(group)
+		}
+		return group
+	case List:
+		shape.Of, shape.SkipBlank = withOptions(random, shape.Of, true), random.IntN(2) == 0
+		if row, isGroup := shape.Of.(Group); isGroup && row["a"] == (Checkbox{}) {
+			shape.DeleteMark = "a"
+		}
+		return shape
+	}
+	return shape
+}
+
 // randomSteps returns the bracketed steps to one of a shape's values, and sometimes stops short.
 func randomSteps(random *rand.Rand, shape Shape) string {
 	if random.IntN(40) == 0 {
@@ -58,6 +77,9 @@ func randomSteps(random *rand.Rand, shape Shape) string {
 func valueAt(record Record, path string) any {
 	var value any = record
 	for step := range strings.SplitSeq(strings.ReplaceAll(path, "]", ""), "[") {
+		if deletion, isDeleted := value.(Deletion); isDeleted {
+			value = deletion.Row
+		}
 		if rows, isList := value.([]any); isList {
 			row, _ := strconv.Atoi(step)
 			value = rows[row]
@@ -71,13 +93,17 @@ func valueAt(record Record, path string) any {
 func TestAnInputIsCheckedJustIfTheRecordHasTrue(t *testing.T) {
 	random := rand.New(rand.NewPCG(7, 8))
 	words := []string{"on", "YES", "+1", "off", "0", "", "maybe"}
-	hiddenTicks := 0
-	for range 5000 {
+	hiddenTicks, deletions := 0, 0
+	for round := range 10_000 {
 		shape, body := randomShape(random, 3), ""
 		for range random.IntN(8) {
 			body += "f" + randomSteps(random, shape) + "=" + words[random.IntN(len(words))] + "&"
 		}
+		if round >= 5000 {
+			shape = withOptions(random, shape, false)
+		}
 		form, _ := mustNew(t, Group{"f": shape}).Decode(urlEncoded, []byte(body))
+		deletions += strings.Count(fmt.Sprintf("%#v", form.Record), "Deletion")
 
 		ticks := 0
 		for path, input := range form.Inputs() {
@@ -94,7 +120,7 @@ func TestAnInputIsCheckedJustIfTheRecordHasTrue(t *testing.T) {
 		// No tick lacks an input. None of the words is "true", so only a checked box prints that.
 		expectEqual(t, ticks, strings.Count(fmt.Sprint(form.Record), "true"))
 	}
-	if hiddenTicks < 50 {
-		t.Errorf("only %d checked boxes had the text off", hiddenTicks)
+	if hiddenTicks < 100 || deletions < 50 {
+		t.Errorf("only %d checked boxes had the text off, and %d rows were deleted", hiddenTicks, deletions)
 	}
 }
