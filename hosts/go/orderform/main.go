@@ -25,11 +25,23 @@ var orderFields = nestform.Group{
 		"street": nestform.Text{Required: true},
 		"city":   nestform.Text{Required: true},
 	},
-	"lines": nestform.List{Required: true, Of: nestform.Group{
-		"item":     nestform.Text{Required: true},
-		"quantity": nestform.Integer{Required: true},
-		"gift":     nestform.Checkbox{},
-	}},
+	"billing": nestform.OptionalGroup{
+		"street": nestform.Text{Required: true},
+		"city":   nestform.Text{Required: true},
+	},
+	"lines": nestform.List{
+		Required:   true,
+		SkipBlank:  true,
+		DeleteMark: "_destroy",
+		Key:        "id",
+		Of: nestform.Group{
+			"id":       nestform.Integer{}, // Only a line that's been saved has one.
+			"item":     nestform.Text{Required: true},
+			"quantity": nestform.Integer{Required: true},
+			"gift":     nestform.Checkbox{},
+			"_destroy": nestform.Checkbox{},
+		},
+	},
 }
 
 //go:embed page.html
@@ -55,7 +67,7 @@ func newHandler() (http.Handler, error) {
 	}
 	mux := http.NewServeMux()
 	mux.HandleFunc("GET /{$}", func(w http.ResponseWriter, r *http.Request) {
-		show(w, http.StatusOK, view{Lines: []any{nestform.Record{}, nestform.Record{}}})
+		show(w, http.StatusOK, view{lines: 1})
 	})
 	mux.HandleFunc("POST /{$}", func(w http.ResponseWriter, r *http.Request) { submit(decoder, w, r) })
 	return mux, nil
@@ -79,7 +91,7 @@ func submit(decoder *nestform.Decoder, w http.ResponseWriter, r *http.Request) {
 		json.NewEncoder(w).Encode(form.Record)
 	case errors.Is(err, nestform.ErrInvalid):
 		lines := form.Record["lines"].([]any)
-		show(w, http.StatusUnprocessableEntity, view{lines, form.Errors, form.Inputs()})
+		show(w, http.StatusUnprocessableEntity, view{len(lines), form.Errors, form.Inputs()})
 	case errors.Is(err, nestform.ErrUnsupportedType):
 		http.Error(w, err.Error(), http.StatusUnsupportedMediaType)
 	case errors.Is(err, nestform.ErrMalformed):
@@ -92,7 +104,7 @@ func submit(decoder *nestform.Decoder, w http.ResponseWriter, r *http.Request) {
 
 // A view is what page.html draws.
 type view struct {
-	Lines  []any
+	lines  int
 	Errors []nestform.Error
 	inputs map[string]nestform.Input
 }
@@ -101,6 +113,9 @@ type field struct {
 	Label, Name string
 	nestform.Input
 }
+
+// LineCount includes a spare line, which is skipped if it's left blank.
+func (v view) LineCount() int { return v.lines + 1 }
 
 func (v view) Field(label, path string) field { return field{label, path, v.inputs[path]} }
 

@@ -2,7 +2,10 @@ package main
 
 import (
 	"fmt"
+	"html"
 	"net/http/httptest"
+	"net/url"
+	"regexp"
 	"strings"
 	"testing"
 )
@@ -12,7 +15,7 @@ const (
 	customer   = "customer=Ann&address[street]=1+Quay&address[city]=Oslo"
 )
 
-func expectAnswer(t *testing.T, method, contentType, body string, status int, parts ...string) {
+func expectAnswer(t *testing.T, method, contentType, body string, status int, parts ...string) string {
 	t.Helper()
 	handler, err := newHandler()
 	if err != nil {
@@ -30,6 +33,21 @@ func expectAnswer(t *testing.T, method, contentType, body string, status int, pa
 			t.Errorf("%s isn't in\n%s", part, answer.Body)
 		}
 	}
+	return answer.Body.String()
+}
+
+var inputTag = regexp.MustCompile(`<input (?:type="\w+" )?name="([^"]+)"(?: value="([^"]*)"|( checked))`)
+
+// submission returns what a browser would send for a page.
+func submission(page string) url.Values {
+	values := url.Values{}
+	for _, match := range inputTag.FindAllStringSubmatch(page, -1) {
+		values.Add(match[1], html.UnescapeString(match[2]))
+		if match[3] != "" {
+			values.Set(match[1], "on")
+		}
+	}
+	return values
 }
 
 func TestTheBlankPageHasTwoLines(t *testing.T) {
@@ -39,7 +57,8 @@ func TestTheBlankPageHasTwoLines(t *testing.T) {
 func TestAGoodOrderBecomesARecord(t *testing.T) {
 	body := customer + "&is_paid=1&lines[5][item]=Mug&lines[5][quantity]=2"
 	expectAnswer(t, "POST", urlEncoded, body, 200, `{"address":{"city":"Oslo","street":"1 Quay"},`+
-		`"customer":"Ann","lines":[{"gift":false,"item":"Mug","quantity":2}]}`)
+		`"billing":null,"customer":"Ann",`+
+		`"lines":[{"_destroy":false,"gift":false,"id":null,"item":"Mug","quantity":2}]}`)
 }
 
 func TestABadOrderIsShownAgainWithItsGapsClosed(t *testing.T) {
@@ -52,6 +71,34 @@ func TestABadOrderIsShownAgainWithItsGapsClosed(t *testing.T) {
 		`name="lines[1][item]" value=""> <strong>is required</strong>`,
 		`name="lines[1][quantity]" value="&lt;two&gt;"> <strong>must be a number</strong>`,
 		`name="lines[1][gift]">`)
+}
+
+func TestABlankPageComesBackWithASpareLine(t *testing.T) {
+	blank := submission(expectAnswer(t, "GET", "", "", 200)).Encode()
+	page := expectAnswer(t, "POST", urlEncoded, blank, 422,
+		"<li>lines is required</li>", `name="lines[0][item]" value=""></label>`)
+	if strings.Contains(page, "<li>billing") || strings.Contains(page, "lines[1]") {
+		t.Errorf("the parts that were left blank weren't skipped in\n%s", page)
+	}
+}
+
+func TestAnEditSurvivesBeingDrawnAgain(t *testing.T) {
+	body := customer + "&billing[street]=&billing[city]=Bergen" +
+		"&lines[0][id]=41&lines[0][item]=Pen&lines[0][quantity]=none&lines[0][_destroy]=on" +
+		"&lines[1][id]=&lines[1][item]=&lines[1][quantity]=" +
+		"&lines[2][id]=42&lines[2][item]=Mug&lines[2][quantity]=2"
+	page := expectAnswer(t, "POST", urlEncoded, body, 422,
+		"<ul><li>billing[street] is required</li></ul>",
+		`name="lines[0][quantity]" value="none"></label>`,
+		`name="lines[0][_destroy]" checked>`,
+		`name="lines[1][id]" value="42">`,
+		`name="lines[2][item]" value=""></label>`)
+
+	mended := submission(page)
+	mended.Set("billing[city]", "")
+	expectAnswer(t, "POST", urlEncoded, mended.Encode(), 200, `"billing":null`, `"lines":[`+
+		`{"Row":{"_destroy":true,"gift":false,"id":41,"item":"Pen","quantity":null}},`+
+		`{"_destroy":false,"gift":false,"id":42,"item":"Mug","quantity":2}]`)
 }
 
 func TestAnOrderWithTooManyLinesSaysSo(t *testing.T) {

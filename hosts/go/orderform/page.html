@@ -1,5 +1,7 @@
 {{define "errors"}}{{range .Errors}} <strong>{{.Message}}</strong>{{end}}{{end -}}
 {{define "text"}}<label>{{.Label}} <input name="{{.Name}}" value="{{.Text}}">{{template "errors" .}}</label>{{end -}}
+{{define "checkbox"}}<label>{{.Label}} <input type="checkbox" name="{{.Name}}"{{if .Checked}} checked{{end}}>{{template "errors" .}}</label>{{end -}}
+{{define "hidden"}}<input type="hidden" name="{{.Name}}" value="{{.Text}}">{{end -}}
 <!doctype html>
 <html lang="en">
 <title>Order</title>
@@ -12,14 +14,18 @@
   {{template "text" .Field "Customer" "customer"}}
   {{template "text" .Field "Street" "address[street]"}}
   {{template "text" .Field "City" "address[city]"}}
-  {{- range $row, $line := .Lines}}
   <fieldset>
+    <legend>Billing address, if it's different</legend>
+    {{template "text" .Field "Street" "billing[street]"}}
+    {{template "text" .Field "City" "billing[city]"}}
+  </fieldset>
+  {{- range $row := .LineCount}}
+  <fieldset>
+    {{template "hidden" $.LineField "" $row "id"}}
     {{template "text" $.LineField "Item" $row "item"}}
     {{template "text" $.LineField "Quantity" $row "quantity"}}
-    {{with $.LineField "Gift" $row "gift" -}}
-    <label>{{.Label}} <input type="checkbox" name="{{.Name}}"{{if $line.gift}} checked{{end}}>{{template "errors" .}}</label>
-    {{- end}}
-    <button type="button" onclick="this.parentNode.remove()">Delete this line</button>
+    {{template "checkbox" $.LineField "Gift" $row "gift"}}
+    {{template "checkbox" $.LineField "Delete this line" $row "_destroy"}}
   </fieldset>
   {{- end}}
   <p><button>Order</button> <a href="/">Start again</a></p>
