@@ -55,6 +55,7 @@ to start from, and `go test ./...` in hosts/go runs the Go tests.
 | `Checkbox` | `gift=on`, or nothing | `bool` |
 | `File` | a multipart file | `*Upload` |
 | `Group{…}` | `address[city]=…` | `Record`, which is a `map[string]any` |
+| `OptionalGroup{…}` | the same | `Record`, or `nil` if it's blank |
 | `List{Of: …}` | `lines[7][item]=…`, and for single values also `tags[]=…` or `tags=…` | `[]any` |
 
 Any shape but a group can be `Required`. A single value that's blank, wasn't sent or has an error is
@@ -74,6 +75,76 @@ left empty looks like a deleted one, and is dropped with no error, even if its f
 **To ask "which days?", use a list of choices,** such as `List{Of: Choice{Options: days}}`, and give
 each box the name `days[]` and its day as its value. A list of checkboxes closes its gaps like any
 list, so `days[0]=on&days[2]=on` gives two checked rows, and doesn't say which they were.
+
+## Blank rows, optional groups and deletions
+Each of these is off unless you ask for it, and they combine and nest. A row or a group is *blank* if
+its described inputs, at any depth, have only white space and unchecked checkboxes. A file, a `0` in a
+number, or a hidden input or a menu that always sends a value keeps it from being blank.
+
+- **`SkipBlank`** leaves a list's blank rows out. They leave no gap, have no errors and don't count
+  toward `MaxRows`. Their entries come back with the list's path.
+- **An `OptionalGroup`** is `nil`, with no errors, if it's blank or wasn't sent. Its entries then
+  have the group's path. Otherwise it's checked like any group. A list's row can't be one.
+- **`DeleteMark`** names a checkbox of a list's rows, which can't be required. A row in which it's
+  checked is a `Deletion`, and not a `Record`. It keeps its place and its paths, so it's drawn again
+  like any row, and it counts toward `MaxRows`. Its `Row` has `nil` for each value that couldn't be
+  read. Its only errors are clashes, `too_many_rows` and those of its `Key`, if you name one.
+
+A required list needs a row that's neither skipped nor deleted. This handler saves an order's lines,
+and deletes by key:
+
+```go
+var editFields = nestform.Group{
+	"billing": nestform.OptionalGroup{"city": nestform.Text{Required: true}},
+	"lines": nestform.List{
+		SkipBlank:  true,
+		DeleteMark: "_destroy",
+		Key:        "id",
+		Of: nestform.Group{
+			"id":       nestform.Integer{},
+			"item":     nestform.Text{Required: true},
+			"_destroy": nestform.Checkbox{},
+		},
+	},
+}
+
+func editOrder(decoder *nestform.Decoder, order *Order, w http.ResponseWriter, r *http.Request) {
+	body, err := io.ReadAll(http.MaxBytesReader(w, r.Body, 1<<20))
+	if err != nil {
+		http.Error(w, err.Error(), http.StatusBadRequest)
+		return
+	}
+	form, err := decoder.Decode(r.Header.Get("Content-Type"), body)
+	if err != nil {
+		// With ErrInvalid, draw the page again from form, as hosts/go/orderform does.
+		http.Error(w, err.Error(), http.StatusBadRequest)
+		return
+	}
+
+	billing, _ := form.Record["billing"].(nestform.Record) // It's nil if it was left blank.
+	order.SetBilling(billing)
+	for _, line := range form.Record["lines"].([]any) {
+		switch line := line.(type) {
+		case nestform.Deletion:
+			// A line with no id was never saved, so there's nothing to delete.
+			if id, isSaved := line.Row["id"].(int64); isSaved {
+				order.DeleteLine(id)
+			}
+		case nestform.Record:
+			if id, isSaved := line["id"].(int64); isSaved {
+				order.UpdateLine(id, line["item"].(string))
+			} else {
+				order.AddLine(line["item"].(string))
+			}
+		}
+	}
+	w.WriteHeader(http.StatusNoContent)
+}
+```
+
+**A key is whatever the client sent,** so look it up only among the rows that this person may change,
+as a method of their own order would. Don't act on anything else in a `Deletion`. It isn't checked,
+and that includes the keys of any deletions inside it.
 
 ## Limits
 **A list keeps at most 1,000 rows.** To change that, set `MaxRows` to any positive number, as in
