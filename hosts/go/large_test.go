@@ -132,3 +132,51 @@ func TestLargeNumberOfPartParameters(t *testing.T) {
 	_, err := mustNew(t, order).Decode(multipartType, []byte(body))
 	expectEqual(t, errors.Is(err, ErrMalformed), true)
 }
+
+func expectLarge(t *testing.T, shape Shape, body string, faults int) any {
+	t.Helper()
+	form, err := mustNew(t, Group{"a": shape}).Decode(urlEncoded, []byte(body))
+	if form == nil {
+		t.Fatal(err)
+	}
+	expectEqual(t, len(form.Errors), faults)
+	return form.Record["a"]
+}
+
+func TestLargeNumberOfSkippedAndDeletedRows(t *testing.T) {
+	body, count := fill(func(i int) string {
+		return fmt.Sprintf("a[%d0][item]=&a[%d1][_destroy]=1&a[%d1][qty]=x&a[%d2][qty]=1&", i, i, i, i)
+	})
+	lines := editedLines
+	lines.MaxRows = math.MaxInt
+	rows := expectLarge(t, lines, body, count).([]any) // Each ordinary row lacks its item.
+	expectEqual(t, len(rows), 2*count)
+	expectEqual(t, rows[2*count-2], Deletion{line(nil, nil, nil, true)})
+}
+
+// Each level asks whether it's blank, and only the last entry says that it isn't.
+func TestLargeBlankInsideManyOptionalGroups(t *testing.T) {
+	const levels = 120
+	var shape Shape = List{Of: Text{}, SkipBlank: true}
+	for range levels {
+		shape = OptionalGroup{"a": shape}
+	}
+	name := "a" + strings.Repeat("[a]", levels) + "[]="
+	body, _ := fill(func(int) string { return name + "&" })
+	value := expectLarge(t, shape, name+strings.Repeat("+", largeBytes)+"&"+body+name+"x", 0)
+	for range levels {
+		value = value.(Record)["a"]
+	}
+	expectEqual(t, value, []any{"x"})
+}
+
+func TestLargeNumberOfErrorsInsideManyDeletions(t *testing.T) {
+	var shape Shape = List{Of: Integer{}, MaxRows: math.MaxInt}
+	name, marks := "a", ""
+	for range 60 {
+		shape = List{Of: Group{"a": shape, "x": Checkbox{}}, DeleteMark: "x", SkipBlank: true}
+		name, marks = name+"[0][a]", marks+name+"[0][x]=1&"
+	}
+	body, _ := fill(func(int) string { return name + "[]=no&" })
+	expectLarge(t, shape, marks+body, 0)
+}
