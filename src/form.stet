@@ -154,7 +154,7 @@ fn Walk.members(
   inputs: [Input],
   depth: Size,
   place: Place,
-  deleted_by: read DeleteMark? = none,
+  deleted_by: DeleteMark? = none,
 ) -> List<Member> {
   claim (old @errors).is_prefix_of(@errors) and members_fit(result, fields)
   claim if is_clean(old self, self, inputs) { members_complete(result, fields, deleted_by) }
@@ -198,14 +198,24 @@ fn Walk.members(
 // since they were all added before the walk began.
 fn Walk.excuse(edit self, first_error: Size, before: ProofOnly<[Finding]>) {
   proved require before.is_prefix_of(@found) and first_error <= @errors.size
-  proved require first_error == before.filter(finding => finding is not :path(_, _)).size
+  proved require first_error == errors_in(before).size
   claim (old @errors)[..first_error].is_prefix_of(@errors)
   claim @found == before + excused((old @found)[before.size..])
+
+  spec found = @found[before.size..]
+  prove @found == before + found
+  prove every at in 0..@paths.size {
+    path_of(before + excused(found), at) == path_of(@found, at)
+  } by {
+    excusing_keeps_paths(before, found, at)
+  }
+
+  proof excusing_keeps_limits(@errors, first_error, before, found)
 
   var errors = @errors.split_off(first_error)
   errors.retain(error => error.problem is :too_many_rows)
   @errors.append(errors)
-  @found = proof_only(before + excused(@found[before.size..]))
+  @found = proof_only(before + excused(found))
 }
 
 fn Walk.items(
@@ -283,11 +293,14 @@ fn Walk.item(
   claim is_item_of(result, row, rules, part)
   claim @found == old @found + row_findings(row, rules, part)
 
-  if row is :record(fields) and is_deletion(row, rules, inputs, depth) {
-    return :deletion(@members(fields, inputs, depth, place, rules.mark))
+  item: Value = if row is :record(fields) and is_deletion(row, rules, inputs, depth) {
+    :deletion(@members(fields, inputs, depth, place, rules.mark))
+  } else {
+    @value(row, inputs, depth, place)
   }
 
-  @value(row, inputs, depth, place)
+  proof row_has_its_mark(item, row, rules, part)
+  item
 }
 
 // Whether a row's mark reads as true. One with an error doesn't.
@@ -297,7 +310,11 @@ fn is_deletion(row: Shape, rules: ListRules, inputs: [Input], depth: Size) -> Bo
   mark = rules.mark else return false
   sent = inputs.filter(input => input.steps.get(depth) == mark.name[..])
   var is_checked = false
-  for input in sent {
+  spec part = Part { inputs, depth, name: [], path: [] }.field(mark.name)
+  for done, input in sent {
+    invariant every other in sent[..done] { part.refusal(other, :checkbox) is none }
+    invariant last_filled(sent[..done], :checkbox) == :checkbox(is_checked)
+
     read = read_input(:checkbox, input, depth + 1, sent.size) catch _ { return false }
     if not read.is_blank() { is_checked = true }
   }

@@ -85,6 +85,11 @@ spec fn all_blank(inputs: [Input]) -> Bool {
 
 // Returns the rows that aren't skipped. Only these have a position, and count toward the limit.
 spec fn Part.counted_rows(self, row: Shape, rules: ListRules) -> [[Input]] {
+  claim result.size <= @inputs.size
+  claim every inside in result {
+    inside.size > 0 and every input in inside { @inputs.has(input) }
+  }
+
   sent_rows = @row_inputs(row)
   if rules.skips_blank { sent_rows.filter(inputs => not all_blank(inputs)) } else { sent_rows }
 }
@@ -129,6 +134,8 @@ spec fn is_item_of(item: Value, row: Shape, rules: ListRules, part: Part) -> Boo
 
 // Whether the inputs of a row give its own mark the value true.
 spec fn is_marked(row: Shape, rules: ListRules, inputs: [Input], depth: Int) -> Bool {
+  opaque
+
   part = Part { inputs, depth, name: [], path: [] }
   row is :record(_)
     and rules.mark is some(mark)

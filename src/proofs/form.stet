@@ -64,3 +64,67 @@ proof fn no_input_makes_two_rows(part: Part, inputs: [Input], row: Shape) {
     no_input_makes_two_rows(part, inputs[..inputs.size - 1], row)
   }
 }
+
+proof fn excusing_keeps_paths(before: [Finding], found: [Finding], at: Int) {
+  claim path_of(before + excused(found), at) == path_of(before + found, at)
+  decreases found.size
+
+  if found.last() is some(last) {
+    earlier = found[..found.size - 1]
+    excusing_keeps_paths(before, earlier, at)
+    prove before + found == (before + earlier) + [last]
+    prove excused(found) == excused(earlier) + excused([last])
+  }
+}
+
+spec fn errors_in(found: [Finding]) -> [Finding] {
+  found.filter(finding => finding is not :path(_, _))
+}
+
+proof fn filters_swap(found: [Finding]) {
+  claim errors_in(excused(found)) == excused(errors_in(found))
+  decreases found.size
+
+  if found.size > 0 { filters_swap(found[..found.size - 1]) }
+}
+
+proof fn retaining_is_excusing(errors: [InputError]) {
+  claim errors.filter(error => error.problem is :too_many_rows).map(error => as_finding(error))
+    == excused(errors.map(error => as_finding(error)))
+  decreases errors.size
+
+  if errors.size > 0 { retaining_is_excusing(errors[..errors.size - 1]) }
+}
+
+proof fn excusing_keeps_limits(
+  errors: [InputError],
+  first: Int,
+  before: [Finding],
+  found: [Finding],
+) {
+  require errors.map(error => as_finding(error)) == errors_in(before + found)
+  require first == errors_in(before).size and first <= errors.size
+
+  spec kept = errors[..first] + errors[first..].filter(error => error.problem is :too_many_rows)
+  claim kept.map(error => as_finding(error)) == errors_in(before + excused(found))
+
+  prove errors_in(before + found) == errors_in(before) + errors_in(found)
+  prove errors[..first].map(error => as_finding(error)) == errors_in(before)
+  prove errors[first..].map(error => as_finding(error)) == errors_in(found)
+  retaining_is_excusing(errors[first..])
+  filters_swap(found)
+  prove errors_in(before + excused(found)) == errors_in(before) + errors_in(excused(found))
+}
+
+proof fn row_has_its_mark(item: Value, row: Shape, rules: ListRules, part: Part) {
+  require is_item_of(item, row, rules, part)
+  claim if row is :record(fields) and item is :record(members) | :deletion(members) {
+    values.is_marked_as(item is :deletion(_), members, fields, rules.mark)
+  }
+
+  if rules.mark is some(mark) {
+    unnamed = Part { inputs: part.inputs, depth: part.depth, name: [], path: [] }
+    prove part.field(mark.name).single_value(:checkbox)
+      == unnamed.field(mark.name).single_value(:checkbox)
+  }
+}

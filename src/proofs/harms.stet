@@ -21,11 +21,21 @@ proof fn described_inputs_are_placed(shape: Shape, part: Part, input: Input) {
       split = part.counted_rows(row, rules)
       if split.find_where(inside => inside.has(input)) is some(i) {
         if i < rules.max_rows {
-          described_inputs_are_placed(row, part.row(row, rules, i), input)
+          inner = part.row(row, rules, i)
+          described_inputs_are_placed(row, inner, input)
+          if row is :record(fields) {
+            described_fields_are_placed(fields, inner, rules.mark, input)
+          }
+
+          prove has_path(row_findings(row, rules, inner), input.at)
           rows_have_their_findings(row, rules, part, part.kept_count(row, rules), i)
         } else {
           prove has_path(part.left_out(split[rules.max_rows..]), input.at)
         }
+      } else if part.row_inputs(row).first_where(inside => inside.has(input)) is some(inside) {
+        prove rules.skips_blank and all_blank(inside)
+        prove has_path(part.unread(inside), input.at)
+        prove has_path(part.skipped(part.row_inputs(row)), input.at)
       } else {
         prove part.row_number(input) is none and not part.is_next_value(input, row) by {
           no_row_is_lost(part, row, input)
@@ -51,7 +61,7 @@ proof fn described_fields_are_placed(
     rest = input.steps[part.depth + 1..]
     prove every i in 0..fields.size {
       if fields[i].name == step and description.is_described(fields[i].shape, rest) {
-        has_path(findings(fields[i].shape, part.field(fields[i].name)), input.at)
+        has_path(field_findings(fields[i], part, deleted_by), input.at)
       }
     } by {
       described_inputs_are_placed(fields[i].shape, part.field(fields[i].name), input)
@@ -97,9 +107,14 @@ proof fn findings_come_from_rows(
   }
 }
 
+// Whether a part has the entry at `at`, and `path` leads into it.
+spec fn is_placed_in(part: Part, at: Int, path: [u8]) -> Bool {
+  part.path.is_prefix_of(path) and any input in part.inputs { input.at == at }
+}
+
 proof fn only_inputs_are_placed(shape: Shape, part: Part, at: Int, path: [u8]) {
   require findings(shape, part).has(:path(at, path))
-  claim any input in part.inputs { input.at == at }
+  claim is_placed_in(part, at, path)
 
   match shape {
     :single(_, _) => {}
@@ -107,6 +122,11 @@ proof fn only_inputs_are_placed(shape: Shape, part: Part, at: Int, path: [u8]) {
     :record(fields) | :optional_record(fields) =>
       only_fields_are_placed(fields, part, none, at, path)
     :list(row, rules) => {
+      only_blanks_are_skipped(part, part.row_inputs(row), at, path)
+      prove if part.inputs.flat_map(input => part.list_misfit(input, row)).has(:path(at, path)) {
+        is_placed_in(part, at, path)
+      }
+
       split = part.counted_rows(row, rules)
       if split.size > rules.max_rows {
         only_inputs_are_left_out(part, split[rules.max_rows..], at, path)
@@ -116,12 +136,31 @@ proof fn only_inputs_are_placed(shape: Shape, part: Part, at: Int, path: [u8]) {
       findings_come_from_rows(row, rules, part, count, :path(at, path))
       prove every i in 0..count {
         if row_findings(row, rules, part.row(row, rules, i)).has(:path(at, path)) {
-          any input in part.inputs { input.at == at }
+          is_placed_in(part, at, path)
         }
       } by {
-        only_inputs_are_placed(row, part.row(row, rules, i), at, path)
+        inner = part.row(row, rules, i)
+        if row is :record(fields) and is_marked(row, rules, inner.inputs, inner.depth) {
+          only_fields_are_placed(fields, inner, rules.mark, at, path)
+        } else {
+          only_inputs_are_placed(row, inner, at, path)
+        }
+      }
+
+      prove if rows_findings(row, rules, part, count).has(:path(at, path)) {
+        is_placed_in(part, at, path)
       }
     }
+  }
+}
+
+proof fn only_blanks_are_skipped(part: Part, sent_rows: [[Input]], at: Int, path: [u8]) {
+  require every inputs in sent_rows {
+    every input in inputs { part.inputs.has(input) }
+  }
+
+  claim if part.skipped(sent_rows).has(:path(at, path)) {
+    path == part.path and any input in part.inputs { input.at == at and input.is_blank }
   }
 }
 
@@ -130,9 +169,7 @@ proof fn only_inputs_are_left_out(part: Part, extra_rows: [[Input]], at: Int, pa
     every input in inputs { part.inputs.has(input) }
   }
 
-  claim if part.left_out(extra_rows).has(:path(at, path)) {
-    any input in part.inputs { input.at == at }
-  }
+  claim if part.left_out(extra_rows).has(:path(at, path)) { is_placed_in(part, at, path) }
 }
 
 proof fn only_fields_are_placed(
@@ -143,11 +180,11 @@ proof fn only_fields_are_placed(
   path: [u8],
 ) {
   require record_findings(fields, part, deleted_by).has(:path(at, path))
-  claim any input in part.inputs { input.at == at }
+  claim is_placed_in(part, at, path)
 
   prove every i in 0..fields.size {
-    if findings(fields[i].shape, part.field(fields[i].name)).has(:path(at, path)) {
-      any input in part.inputs { input.at == at }
+    if field_findings(fields[i], part, deleted_by).has(:path(at, path)) {
+      is_placed_in(part, at, path)
     }
   } by {
     only_inputs_are_placed(fields[i].shape, part.field(fields[i].name), at, path)
@@ -177,14 +214,22 @@ proof fn values_are_kept(input: Input, path: [u8], value: Value, shape: Shape, p
     (:list(row, rules), :list(items)) => {
       prove part.counted_rows(row, rules).size <= rules.max_rows
       prove every other in part.inputs { part.list_misfit(other, row).size == 0 }
+      only_blanks_are_skipped(part, part.row_inputs(row), input.at, path)
       findings_come_from_rows(row, rules, part, items.size, :path(input.at, path))
       prove every i in 0..items.size {
         if row_findings(row, rules, part.row(row, rules, i)).has(:path(input.at, path)) {
-          is_kept(input, path, items[i], row, bracketed(part.path, signed_decimal(i)))
+          is_kept_in_row(input, path, items[i], row, rules, bracketed(part.path, signed_decimal(i)))
         }
       } by {
         rows_have_their_findings(row, rules, part, items.size, i)
-        values_are_kept(input, path, items[i], row, part.row(row, rules, i))
+        inner = part.row(row, rules, i)
+        prove is_faultless(row_findings(row, rules, inner), inner, input)
+        prove is_item_of(items[i], row, rules, inner)
+        if items[i] is :deletion(members) and row is :record(fields) {
+          members_are_kept(input, path, members, fields, inner, rules.mark)
+        } else {
+          values_are_kept(input, path, items[i], row, inner)
+        }
       }
     }
     else => {}
@@ -205,11 +250,20 @@ proof fn members_are_kept(
   claim is_kept_in(input, path, members, fields, part.path, deleted_by)
 
   prove every i in 0..fields.size {
-    if findings(fields[i].shape, part.field(fields[i].name)).has(:path(input.at, path)) {
-      is_kept(input, path, members[i].value, fields[i].shape, part.field(fields[i].name).path)
+    if field_findings(fields[i], part, deleted_by).has(:path(input.at, path)) {
+      inner = part.field(fields[i].name).path
+      if values.is_excused(fields[i], deleted_by) {
+        inner.is_prefix_of(path)
+      } else {
+        is_kept(input, path, members[i].value, fields[i].shape, inner)
+      }
     }
   } by {
-    values_are_kept(input, path, members[i].value, fields[i].shape, part.field(fields[i].name))
+    if values.is_excused(fields[i], deleted_by) {
+      only_inputs_are_placed(fields[i].shape, part.field(fields[i].name), input.at, path)
+    } else {
+      values_are_kept(input, path, members[i].value, fields[i].shape, part.field(fields[i].name))
+    }
   }
 }
 
@@ -238,7 +292,12 @@ proof fn good_parts_have_no_errors(shape: Shape, part: Part) {
       prove every i in 0..count {
         has_no_errors(row_findings(row, rules, part.row(row, rules, i)))
       } by {
-        good_parts_have_no_errors(row, part.row(row, rules, i))
+        inner = part.row(row, rules, i)
+        if row is :record(fields) and is_marked(row, rules, inner.inputs, inner.depth) {
+          good_records_have_no_errors(fields, inner, rules.mark)
+        } else {
+          good_parts_have_no_errors(row, inner)
+        }
       }
 
       prove every finding in rows_findings(row, rules, part, count) { finding is :path(_, _) } by {
@@ -252,7 +311,57 @@ proof fn good_records_have_no_errors(fields: [Field], part: Part, deleted_by: De
   require is_good_record(fields, part, deleted_by) and no_clashes(part.inputs)
   claim has_no_errors(record_findings(fields, part, deleted_by))
 
-  prove every field in fields { has_no_errors(findings(field.shape, part.field(field.name))) } by {
-    good_parts_have_no_errors(field.shape, part.field(field.name))
+  prove every field in fields { has_no_errors(field_findings(field, part, deleted_by)) } by {
+    if values.is_excused(field, deleted_by) {
+      limits_are_not_reported(field.shape, part.field(field.name))
+    } else {
+      good_parts_have_no_errors(field.shape, part.field(field.name))
+    }
+  }
+}
+
+spec fn is_over_limit(finding: Finding) -> Bool {
+  finding is :error(_, :too_many_rows) | :absent(_, _, :too_many_rows)
+}
+
+spec fn reports_no_limit(found: [Finding]) -> Bool {
+  every finding in found { not is_over_limit(finding) }
+}
+
+proof fn limits_are_not_reported(shape: Shape, part: Part) {
+  require is_within_limits(shape, part)
+  claim reports_no_limit(findings(shape, part))
+
+  match shape {
+    :single(kind, _) => {
+      prove every input in part.inputs { part.refusal(input, kind) is not some(:too_many_rows) }
+    }
+    :optional_record(_) if all_blank(part.inputs) => {}
+    :record(fields) | :optional_record(fields) => field_limits_are_not_reported(fields, part, none)
+    :list(row, rules) => {
+      count = part.kept_count(row, rules)
+      prove every i in 0..count {
+        reports_no_limit(row_findings(row, rules, part.row(row, rules, i)))
+      } by {
+        inner = part.row(row, rules, i)
+        limits_are_not_reported(row, inner)
+        if row is :record(fields) { field_limits_are_not_reported(fields, inner, rules.mark) }
+      }
+
+      prove every finding in rows_findings(row, rules, part, count) {
+        not is_over_limit(finding)
+      } by {
+        findings_come_from_rows(row, rules, part, count, finding)
+      }
+    }
+  }
+}
+
+proof fn field_limits_are_not_reported(fields: [Field], part: Part, deleted_by: DeleteMark?) {
+  require every field in fields { is_within_limits(field.shape, part.field(field.name)) }
+  claim reports_no_limit(record_findings(fields, part, deleted_by))
+
+  prove every field in fields { reports_no_limit(field_findings(field, part, deleted_by)) } by {
+    limits_are_not_reported(field.shape, part.field(field.name))
   }
 }
