@@ -203,7 +203,6 @@ fn Walk.excuse(edit self, first_error: Size, before: ProofOnly<[Finding]>) {
   claim @found == before + excused((old @found)[before.size..])
 
   spec found = @found[before.size..]
-  prove @found == before + found
   prove every at in 0..@paths.size {
     path_of(before + excused(found), at) == path_of(@found, at)
   } by {
@@ -273,6 +272,11 @@ fn Walk.items(
     invariant @found == before_rows + rows_findings(row, rules, part, position)
     invariant every i in 0..position { is_item_of(items[i], row, rules, part.row(row, rules, i)) }
 
+    // So the row that satisfied a required list is an ordinary one in the record.
+    invariant every i in 0..position {
+      items[i] is not :deletion(_) or is_marked(row, rules, sent_rows[i], depth + 1)
+    }
+
     items.push(@item(row, rules, inside, depth + 1, place.row(position, inside[0], depth)))
   }
 
@@ -333,9 +337,7 @@ fn Walk.skip_blank(
   claim sent_rows == (old sent_rows).filter(inputs => not all_blank(inputs))
   claim @found == old @found + part.skipped(old sent_rows)
 
-  for done, inputs in sent_rows {
-    invariant @found == old @found + part.skipped(sent_rows[..done])
-
+  for inputs in sent_rows {
     if is_blank(inputs) { @set_paths(inputs, list, part) }
   }
 
@@ -465,11 +467,7 @@ fn Walk.set_paths(edit self, inputs: [Input], place: Place, part: ProofOnly<Part
   proved require part.path == place.path.bytes
   claim @errors == old @errors and @found == old @found + part.unread(inputs)
 
-  for done, input in inputs {
-    invariant @found == old @found + part.unread(inputs[..done])
-
-    @set_path(input, place)
-  }
+  for input in inputs { @set_path(input, place) }
 }
 
 fn Walk.set_path(edit self, input: Input, place: Place) {

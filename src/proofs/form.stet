@@ -72,8 +72,6 @@ proof fn excusing_keeps_paths(before: [Finding], found: [Finding], at: Int) {
   if found.last() is some(last) {
     earlier = found[..found.size - 1]
     excusing_keeps_paths(before, earlier, at)
-    prove before + found == (before + earlier) + [last]
-    prove excused(found) == excused(earlier) + excused([last])
   }
 }
 
@@ -108,12 +106,8 @@ proof fn excusing_keeps_limits(
   spec kept = errors[..first] + errors[first..].filter(error => error.problem is :too_many_rows)
   claim kept.map(error => as_finding(error)) == errors_in(before + excused(found))
 
-  prove errors_in(before + found) == errors_in(before) + errors_in(found)
-  prove errors[..first].map(error => as_finding(error)) == errors_in(before)
-  prove errors[first..].map(error => as_finding(error)) == errors_in(found)
   retaining_is_excusing(errors[first..])
   filters_swap(found)
-  prove errors_in(before + excused(found)) == errors_in(before) + errors_in(excused(found))
 }
 
 proof fn row_has_its_mark(item: Value, row: Shape, rules: ListRules, part: Part) {
