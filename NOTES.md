@@ -2,8 +2,8 @@
 
 ## Open questions
 - Should a deletion that's inside another deletion keep the errors of its key? I took "its own key"
-  to mean that the outer one keeps only its own. So in a form with no errors, an inner deletion's key
-  may be nil because it couldn't be read. An outermost deletion's never is.
+  to mean that the outer one keeps only its own. So in a form with no errors, an inner deletion's
+  key may be nil because it couldn't be read. An outermost deletion's never is.
 
 ## Rules that must always hold
 1. A field that I didn't describe never reaches my record, and never makes a row.
@@ -23,8 +23,8 @@
 10. A row or group is left out as blank only if all of it is blank, so nothing that a person filled
     in vanishes that way.
 11. A row is a deletion just if its own mark reads as true.
-12. A description with no skipped rows, optional groups or delete marks pays nothing for them. Its
-    answers and its speed are what they'd be without those options.
+12. A description that skips no rows, and has no optional group or delete mark, gives the answers
+    that it would if those options didn't exist, as fast.
 
 ## Other rules
 - A clash is an error even if its name isn't described, as in `x=1&x[y]=2`, and then it has no path.
@@ -46,15 +46,16 @@
 - A row clashes under any spelling, as in `lines[7]=1&lines[007][n]=2`. Only a described list has
   rows, so anywhere else `7` and `007` are different names.
 - Rows with no number follow the numbered ones, in the order that they were sent.
-- A row exists if any of its described inputs was sent, even blank. So a row that has only unchecked
-  checkboxes or empty file inputs needs a hidden, described input to be kept.
-- A list's limit counts the rows that exist and aren't skipped, whatever their numbers. An entry that
+- A row exists if any of its described inputs was sent, even blank, unless its list skips blank
+  rows. So a row that has only unchecked checkboxes or empty file inputs needs a hidden, described
+  input to be kept.
+- A list's limit counts the rows that exist, deletions too, whatever their numbers. An entry that
   makes no row, such as `lines[new][n]`, isn't counted, and has its own error even if the list is
   over its limit.
 - `too_many_rows` has the name, the path and the place among the errors that the list's `required`
   would have. So it follows the entries' errors, and comes before those for what its rows lack.
-- In `Inputs()`, the entries that are past a list's limit or in its skipped rows are under the list's
-  path, with its errors. Those of a blank optional group are under the group's.
+- In `Inputs()`, the entries that are past a list's limit or in its skipped rows are under the
+  list's path, with its errors. Those of a blank optional group are under the group's.
 - A list of checkboxes closes its gaps like any list, so `days[0]=on&days[2]=on` gives two checked
   rows.
 - A required list needs one row that isn't skipped or a deletion. If it doesn't skip blank rows, a
@@ -82,11 +83,13 @@
 - A value that isn't UTF-8 is an error of its input. A name that isn't UTF-8, a stray `%` in a
   URL-encoded body, broken multipart syntax or a part with an empty name fails the whole body.
 - So does a part's name that parsers read differently: one that starts with `=?`, or has `\\`,
-  U+FFFD, or both `\"` and `;`. Go's multipart writer sends a backslash as `\\`, and a quote as `\"`.
+  U+FFFD, or both `\"` and `;`. Go's multipart writer sends a backslash as `\\`, and a quote as
+  `\"`.
 - So does a part whose text is in doubt: it's in base64 or the like, it says it's Latin-1 but reads
   as UTF-8, or it or a `_charset_` field names another charset. Plain ASCII may still be labeled
   windows-1252.
-- A URL-encoded body is read as UTF-8, whatever its `charset` says, and only `&` separates its pairs.
+- A URL-encoded body is read as UTF-8, whatever its `charset` says, and only `&` separates its
+  pairs.
 - A description is refused if it nests deeper than the JSON reader allows, about 125 groups. So is
   one that holds itself, as a comment with a list of comments would.
 - A description is refused if a field's name or a choice's option isn't UTF-8.

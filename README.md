@@ -62,24 +62,24 @@ Any shape but a group can be `Required`. A single value that's blank, wasn't sen
 `nil`, except that a checkbox that's blank or wasn't sent is `false`.
 
 `Decode` returns the record, every entry as it was sent, and the errors. If there are any errors, it
-also returns `ErrInvalid`. Each entry and error has a `Name`, as the page sent it, and a `Path`, with
-rows counted from 0 as they are in the record. To draw the form again, loop over the record's rows,
-and look each path up in `form.Inputs()`. Draw a checkbox from its input's `Checked`, which is true
-just if the record has `true` there, since its `Text` may be that of a hidden input beside it. An
-error has an English `Message`, and a `Code` for your own wording. The codes are the `Problem` table
-in src/values.stet. NOTES.md has the finer rules.
+also returns `ErrInvalid`. Each entry and error has a `Name`, as the page sent it, and a `Path`,
+with rows counted from 0 as they are in the record. To draw the form again, loop over the record's
+rows, and look each path up in `form.Inputs()`. Draw a checkbox from its input's `Checked`, which is
+true just if the record has `true` there, since its `Text` may be that of a hidden input beside it.
+An error has an English `Message`, and a `Code` for your own wording. The codes are the `Problem`
+table in src/values.stet. NOTES.md has the finer rules.
 
 **Give a row a hidden, described input if it has only checkboxes or files.** Otherwise a row that's
-left empty looks like a deleted one, and is dropped with no error, even if its fields are required.
+left empty was never sent, and is dropped with no error, even if its fields are required.
 
 **To ask "which days?", use a list of choices,** such as `List{Of: Choice{Options: days}}`, and give
 each box the name `days[]` and its day as its value. A list of checkboxes closes its gaps like any
 list, so `days[0]=on&days[2]=on` gives two checked rows, and doesn't say which they were.
 
 ## Blank rows, optional groups and deletions
-Each of these is off unless you ask for it, and they combine and nest. A row or a group is *blank* if
-its described inputs, at any depth, have only white space and unchecked checkboxes. A file, a `0` in a
-number, or a hidden input or a menu that always sends a value keeps it from being blank.
+Each of these is off unless you ask for it, and they combine and nest. A row or a group is *blank*
+if its described inputs, at any depth, have only white space and unchecked checkboxes. A file, a `0`
+in a number, or a hidden input or a menu that always sends a value keeps it from being blank.
 
 - **`SkipBlank`** leaves a list's blank rows out. They leave no gap, have no errors and don't count
   toward `MaxRows`. Their entries come back with the list's path.
@@ -142,9 +142,9 @@ func editOrder(decoder *nestform.Decoder, order *Order, w http.ResponseWriter, r
 }
 ```
 
-**A key is whatever the client sent,** so look it up only among the rows that this person may change,
-as a method of their own order would. Don't act on anything else in a `Deletion`. It isn't checked,
-and that includes the keys of any deletions inside it.
+**A key is whatever the client sent,** so look it up only among the rows that this person may
+change, as a method of their own order would. Don't act on anything else in a `Deletion`. It isn't
+checked, and that includes the keys of any deletions inside it.
 
 ## Limits
 **A list keeps at most 1,000 rows.** To change that, set `MaxRows` to any positive number, as in
@@ -171,15 +171,24 @@ more, since every entry is returned, and the cost grows with the description too
 | A group of 2,000 fields | 10 MB, `a&a&…` | 100 s and 2.3 GB |
 | A list of choices with 40,000 options | 1 MB, `t=x&t=x&…` | 0.3 s and 130 MB |
 
+Skipped rows, optional groups and deletions change that little. On eight bodies of 10 MB, some
+nested 120 deep, they took at most about a quarter more time than the same forms did without them,
+and about the same memory or less.
+
 ## What's proved
 These hold for every description and every list of entries, once the body has been split into those.
 They stop where the Stet library returns, before Go copies its answer.
 - The record has exactly the described fields, at every depth, and each value is empty or has its
-  described type.
+  described type. A deletion has its row's fields.
 - Each value is read from the entry that names it. Text that isn't blank is unchanged, a number is
   exact, and a checkbox that wasn't sent is false.
 - A list has one row for each different row number, however long, in numeric order. Then it has one
   for each value that has no number. An entry that isn't described gives no value and makes no row.
+- A list that skips blank rows leaves out just those whose described entries are all blank, before
+  its rows are counted. An optional group is empty just if all of its described entries are blank.
+  Those entries have the list's or the group's path, and no errors.
+- A row is a deletion just if its own mark reads as true. It's read like any row, and keeps only its
+  clashes, `too_many_rows` and the errors of its own key.
 - No list has more rows than its limit. One that was sent more keeps the first of them, and has one
   `too_many_rows`. The described entries of its other rows have its path, and no error but a clash.
 - If a name is used as both a single value and a group, each entry involved gets that error and no
@@ -187,33 +196,39 @@ They stop where the Stet library returns, before Go copies its answer.
   bracket matches no field and clashes with nothing.
 - The errors are exactly those that the rules call for, each with its code and its entry, or with
   the name and path of the input that's missing.
-- An entry has a path just if it's described. Within the limits, that's the path of what it was sent
-  for, with rows counted as they are in the record. In a form with no errors, it leads to the
-  entry's own value, or to a checkbox that another entry checked.
-- A form with no errors has every required value, in each row that it has. A form with no clash,
-  whose described entries are all valid, whose lists are within their limits and which lacks nothing
-  required, has no errors.
+- An entry has a path just if it's described. Unless its row or group was left out, that's the path
+  of what it was sent for, with rows counted as they are in the record.
+- In a form with no errors, an entry's path leads to its own value, or to a checkbox that another
+  entry checked. The only exceptions are a blank entry that was left out, and one in a deletion. The
+  key of an outermost deletion is no exception.
+- In a form with no errors, every row and group that's there, outside deletions, has all of its
+  required values, and a required list has a row that isn't a deletion.
+- A form with no clash, whose described entries are all valid, whose lists are within their limits
+  and which lacks nothing required, has no errors. That asks nothing of what's left out as blank,
+  and of a deletion only a good key and lists that are within their limits.
 - The entries come back unchanged and in order.
 
 The claims are on `decode` in src/form.stet, and in src/harms.stet. The rules that they refer to are
-in src/meaning.stet, and for single values at the end of src/values.stet. They leave it to Stet's
-libraries to say what white space and a date are.
+in src/meaning.stet, for single values at the end of src/values.stet, and for what a name leads to
+in src/description.stet. They leave it to Stet's libraries to say what white space and a date are.
 
 ## What's only tested
 - Splitting a body into entries, which is also compared with what Go's own writers sent.
-- Passing a description from Go to the library unchanged, and refusing a bad one.
+- Passing a description from Go to the library unchanged, and refusing a bad one, such as one whose
+  mark isn't a checkbox of its row.
 - The default limit, and that limits change nothing in a form that's within them.
 - The order of the errors.
 - The exports in nestform.stet, which pass the description and the entries to `decode`.
-- That `Checked` agrees with the record, on random nested forms.
+- That `Checked` agrees with the record, on random nested forms, also inside deletions.
+- The order page, and the handler above.
 - That numbers of every size reach Go exactly, with the places that were described.
 - That memory levels off as one decoder decodes form after form. That test only runs on Linux.
 - The Go package, with concurrent callers and with hostile bodies of 10 to 20 MB. The times and
   memory above were measured by hand.
 
 The Stet library is also compared with two slow models. tests/model.tests tries every pair of names
-on one form. tests/any_form.tests draws random descriptions, with nested lists, groups, files and
-limits, and sends them in both encodings.
+on one form. tests/any_form.tests draws random descriptions, with nested lists, groups, files,
+limits and the three options, and sends them in both encodings.
 
 The proofs are about calls that return. Indexes and sums are checked at run time. If such a check
 failed, `Decode` would return an error, and the server would keep running.

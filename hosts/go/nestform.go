@@ -135,7 +135,7 @@ type Entry struct {
 type Error struct {
 	Name    string // The input's name on the page that was sent.
 	Path    string // Its name on a page that's drawn from the Record, or "" if it isn't described.
-	Entry   int    // Its position in Entries, or -1 if it wasn't sent or is a list with too many rows.
+	Entry   int    // Its position in Entries, or -1 if it wasn't sent or is a list with too many rows or too few.
 	Code    string // Such as "not_a_number".
 	Message string // Such as "must be a number".
 }
