@@ -1,9 +1,11 @@
 # Notes
 
 ## Open questions
-- Should a deletion that's inside another deletion keep the errors of its key? I took "its own key"
-  to mean that the outer one keeps only its own. So in a form with no errors, an inner deletion's
-  key may be nil because it couldn't be read. An outermost deletion's never is.
+- Should a checkbox whose default is `on` be checked if it wasn't sent? Any other value would take
+  its default, but I kept rule 7. A browser sends nothing for a box that a person unchecks, so the
+  default would undo their choice. The box takes its default only if it's sent as white space.
+- Does an entry that reads as its default count as blank even if it's repeated? I took it that it
+  does, as white space does. So a row with only `qty=1&qty=1` is skipped, and has no `repeated`.
 
 ## Rules that must always hold
 1. A field that I didn't describe never reaches my record, and never makes a row.
@@ -15,7 +17,7 @@
 5. Each error points at the input that caused it, even after rows were renumbered.
 6. I get back every entry as it was sent, in order, also past a list's limit, so nobody has to type
    anything twice.
-7. A checkbox that wasn't sent is unchecked.
+7. A checkbox that wasn't sent is unchecked, whatever its default.
 8. No list in my record has more rows than its limit, and rows are never left out for the limit
    without an error.
 9. A form whose lists are all within their limits has the same record, entries and errors as it
@@ -25,6 +27,10 @@
 11. A row is a deletion just if its own mark reads as true.
 12. A description that skips no rows, and has no optional group or delete mark, gives the answers
     that it would if those options didn't exist, as fast.
+13. A default never replaces a value that a person typed, or hides an error in one.
+14. A default never makes a row, or brings an optional group into the record.
+15. A description with no defaults gives the answers that it would if defaults didn't exist, as
+    fast.
 
 ## Other rules
 - A clash is an error even if its name isn't described, as in `x=1&x[y]=2`, and then it has no path.
@@ -39,6 +45,9 @@
   in any case. Other words are errors. A required checkbox has to be checked.
 - An input with only white space is blank. Numbers, dates and checkboxes may have it around them,
   text keeps it, and a choice has to match exactly.
+- A checkbox that's sent more than once takes its default only if every copy is white space. A
+  default that unchecks it doesn't meet `required`.
+- The values in a deletion take their defaults, as in any row.
 - A number has an optional sign and a `.` for its point, with no exponent or separators. Zeros past
   its places are fine, so `7.0` is an integer. Its units have to fit in 64 bits.
 - A row number has only digits, and `7` and `007` are the same row. Anything else in its place is
@@ -65,13 +74,15 @@
 - A group that isn't optional is always in the record, so its required fields are required even if
   none of it was sent.
 - An entry is blank if it names a single value, isn't a file or in a clash, and has only white space
-  or a word that unchecks its checkbox. It may repeat. `lines[0][item][x]=`, `lines[0]=` and
-  `billing[phones][new]=` name no single value, so they aren't blank, and they keep their errors.
+  or a word that unchecks its checkbox, or reads as the same value as its default. It may repeat.
+  `lines[0][item][x]=`, `lines[0]=` and `billing[phones][new]=` name no single value, so they aren't
+  blank, and they keep their errors.
 - A row or group is blank if all of its described entries are, at any depth, whatever the limits.
   Names in it that aren't described may still clash with each other, and that's still an error.
 - A mark with an error deletes nothing, and a row past its list's limit is never a deletion.
 - A deletion keeps only a clash, `too_many_rows` and the errors of its own key, at any depth, in
-  their usual order. That includes `required`, if the key is required.
+  their usual order. That includes `required`, if the key is required. It doesn't keep those of the
+  keys of deletions inside it.
 - A multipart file input that was left empty counts as not sent. It isn't among the entries, and
   makes no row.
 - A part whose file name is empty is a text if it has any content.
@@ -92,4 +103,4 @@
   pairs.
 - A description is refused if it nests deeper than the JSON reader allows, about 125 groups. So is
   one that holds itself, as a comment with a list of comments would.
-- A description is refused if a field's name or a choice's option isn't UTF-8.
+- A description is refused if a field's name, a choice's option or a default isn't UTF-8.
