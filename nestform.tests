@@ -1,4 +1,4 @@
-const fields = `[{"name": "age", "shape": {"single": ["integer", true]}}]`
+const fields = `[{"name": "age", "shape": {"single": ["integer", true, ""]}}]`
 const url_encoded = "application/x-www-form-urlencoded"
 
 test "both encodings give the same form" {

@@ -1,7 +1,9 @@
 // Describes the fields that a form is expected to have.
 
 import json { Json }
+import unicode
 import ./rows
+import ./values
 
 pub data Field is Json { name: FieldName, shape: Shape }
 
@@ -9,8 +11,9 @@ pub type FieldName = Text
   where not it.is_empty() and not it.has('[') and not it.has(']'),
     "must be one or more characters, with no brackets"
 
+// A default is the text that a page would send. An empty one means that there's none.
 pub type Shape =
-  | single(kind: Kind, is_required: Bool)
+  | single(kind: Kind, is_required: Bool, default: Text)
   | record(List<Field>)
   | optional_record(List<Field>)  // It's left out if it's blank.
   | list(row: Shape, rules: ListRules)
@@ -57,7 +60,7 @@ fn check_fields(fields: [Field]) {
 
 fn check_shape(shape: Shape) {
   match shape {
-    :single(_, _) => {}
+    :single(kind, _, default) => if not default.is_empty() { check_default(kind, default) }
     :record(fields) | :optional_record(fields) => check_fields(fields)
     :list(:optional_record(_), _) => fail BadDescription { why: "a list's row can't be optional" }
     :list(row, rules) => {
@@ -67,15 +70,28 @@ fn check_shape(shape: Shape) {
   }
 }
 
+fn check_default(kind: Kind, default: Str) {
+  if unicode.trim(default).is_empty() {
+    fail BadDescription { why: "a default can't be only white space" }
+  }
+
+  _ = values.read_text(kind, default) catch problem {
+    fail BadDescription { why: "the default {json.quote(default)} {problem.message}" }
+  }
+}
+
 fn check_mark(row: Shape, mark: DeleteMark) {
-  if row is not :record(_) or row.inside(mark.name) is not some(:single(:checkbox, false)) {
+  if row is not :record(_) or row.inside(mark.name) is not some(:single(:checkbox, false, "")) {
     fail BadDescription {
-      why: "the delete mark {mark.name} must be a checkbox of the row that isn't required",
+      why: "the delete mark {mark.name} must be a checkbox of the row, not required and with no default",
     }
   }
 
-  if mark.key is some(key) and (key == mark.name or row.inside(key) is not some(:single(_, _))) {
-    fail BadDescription { why: "the key {key} must be another single value of the row" }
+  if mark.key is some(key)
+      and (key == mark.name or row.inside(key) is not some(:single(_, _, ""))) {
+    fail BadDescription {
+      why: "the key {key} must be another single value of the row, with no default",
+    }
   }
 }
 
@@ -92,7 +108,7 @@ fn Shape.describes(self, steps: [Str]) -> Bool {
   claim result == is_described(self, steps)
 
   match self {
-    :single(_, _) => true
+    :single(_, _, _) => true
     :record(fields) | :optional_record(fields) => has_field(fields, steps)
     :list(row, _) => steps.is_empty() or row.describes(steps[1..])
   }
@@ -106,7 +122,7 @@ pub spec fn is_field(fields: [Field], steps: [Str]) -> Bool {
 
 pub spec fn is_described(shape: Shape, steps: [Str]) -> Bool {
   match shape {
-    :single(_, _) => true
+    :single(_, _, _) => true
     :record(fields) | :optional_record(fields) => is_field(fields, steps)
     :list(row, _) => steps.size == 0 or is_described(row, steps[1..])
   }
@@ -117,7 +133,7 @@ pub fn Shape.omits_blanks(self) -> Bool {
   claim result == has_blank_option(self)
 
   match self {
-    :single(_, _) => false
+    :single(_, _, _) => false
     :record(fields) => fields.any(field => field.shape.omits_blanks())
     :optional_record(_) => true
     :list(row, rules) => rules.skips_blank or row.omits_blanks()
@@ -126,7 +142,7 @@ pub fn Shape.omits_blanks(self) -> Bool {
 
 pub spec fn has_blank_option(shape: Shape) -> Bool {
   match shape {
-    :single(_, _) => false
+    :single(_, _, _) => false
     :record(fields) => any field in fields { has_blank_option(field.shape) }
     :optional_record(_) => true
     :list(row, rules) => rules.skips_blank or has_blank_option(row)
@@ -137,8 +153,8 @@ pub spec fn has_blank_option(shape: Shape) -> Bool {
 pub fn Shape.kind_at(self, steps: [Str]) -> read Kind? {
   claim result == named_kind(self, steps)
 
-  if self is :single(kind, _) and steps.is_empty() { return kind }
-  if self is :list(:single(kind, _), _) and steps is [] | [""] { return kind }
+  if self is :single(kind, _, _) and steps.is_empty() { return kind }
+  if self is :list(:single(kind, _, _), _) and steps is [] | [""] { return kind }
   [step, ..] = steps else return none
   if self is :list(_, _) and not rows.is_row_number(step) { return none }
   (try @inside(step)).kind_at(steps[1..])
@@ -148,11 +164,12 @@ pub spec fn named_kind(shape: Shape, steps: [Str]) -> Kind? {
   decreases steps.size
 
   match shape {
-    :single(kind, _) => if steps.size == 0 { kind } else { none }
+    :single(kind, _, _) => if steps.size == 0 { kind } else { none }
     :record(_) | :optional_record(_) => named_kind(try shape.inside(try steps.first()), steps[1..])
     :list(row, _) => if steps.size > 0 and rows.number_in(steps[0]) is not none {
       named_kind(row, steps[1..])
-    } else if row is :single(kind, _) and (steps.size == 0 or steps.size == 1 and steps[0] == "") {
+    } else if row is :single(kind, _, _)
+        and (steps.size == 0 or steps.size == 1 and steps[0] == "") {
       kind
     } else {
       none
@@ -163,7 +180,7 @@ pub spec fn named_kind(shape: Shape, steps: [Str]) -> Kind? {
 // Returns the shape of what a step leads to, which is a record's field or any row of a list.
 pub fn Shape.inside(self, step: Str) -> read Shape? {
   claim match self {
-    :single(_, _) => result is none
+    :single(_, _, _) => result is none
     :record(fields) | :optional_record(fields) => if result is some(shape) {
       any field in fields { field.name == step and field.shape == shape }
     } else {
@@ -173,7 +190,7 @@ pub fn Shape.inside(self, step: Str) -> read Shape? {
   }
 
   match self {
-    :single(_, _) => none
+    :single(_, _, _) => none
     :record(fields) | :optional_record(fields) =>
       fields.first_where(field => field.name == step)?.shape
     :list(row, _) => row

@@ -1,16 +1,16 @@
 const order = """
   [
-    \{"name": "customer", "shape": \{"single": ["text", true]}},
+    \{"name": "customer", "shape": \{"single": ["text", true, ""]}},
     \{"name": "lines", "shape": \{"list": [\{"record": [
-      \{"name": "price", "shape": \{"single": [\{"decimal": 2}, false]}}
+      \{"name": "price", "shape": \{"single": [\{"decimal": 2}, false, ""]}}
     ]}, \{"is_required": true, "max_rows": 50}]}}
   ]
   """
 
 test "a description is read from JSON" {
-  line = Shape.record([Field { name: "price", shape: :single(:decimal(2), false) }])
+  line = Shape.record([Field { name: "price", shape: :single(:decimal(2), false, "") }])
   expect parse(order) == [
-    Field { name: "customer", shape: :single(:text, true) },
+    Field { name: "customer", shape: :single(:text, true, "") },
     Field { name: "lines", shape: :list(line, ListRules { is_required: true, max_rows: 50 }) },
   ]
 }
@@ -55,4 +55,14 @@ test "a name has a kind if it leads just to a single value" {
   expect form.kind_at(["lines", "7", "price"]) == :decimal(2)
   expect form.kind_at(["customer", "first"]) is none and form.kind_at(["lines", "7"]) is none
   expect form.kind_at(["lines", each("", "new"), "price"]) is none
+}
+
+test "a default has to be readable, so a file can't have one" {
+  priced = order.replace(`false, ""`, `false, " 9.5"`)
+  expect parse(priced) succeeds
+  expect parse(priced.replace(`{"decimal": 2}`, `"file"`)) fails BadDescription { .. }
+  expect parse(priced.replace("9.5", "")) fails BadDescription { .. }
+  expect parse(priced.replace(" 9.5", "0.001")) fails BadDescription {
+    why: `the default "0.001" has too many decimal places`,
+  }
 }

@@ -136,7 +136,7 @@ fn Walk.value(edit self, shape: Shape, inputs: [Input], depth: Size, place: Plac
   claim @found == old @found + findings(shape, part)
 
   match shape {
-    :single(kind, is_required) => @single(kind, is_required, inputs, depth, place)
+    :single(kind, is_required, default) => @single(kind, is_required, default, inputs, depth, place)
     :optional_record(_) if is_blank(inputs) => {
       @set_paths(inputs, place, proof_only(part))
       :empty
@@ -398,23 +398,27 @@ fn Input.is_numbered(self, depth: Size) -> Bool {
 // Only a single value may go without a number, as `tags` and `tags[]` do. With a group, an
 // unchecked checkbox would leave no way to tell where one row ends and the next begins.
 fn Input.is_unnumbered(self, depth: Size, row: Shape) -> Bool {
-  row is :single(_, _) and (@steps.size <= depth or @steps[depth..] is [""])
+  row is :single(_, _, _) and (@steps.size <= depth or @steps[depth..] is [""])
 }
 
 fn Walk.single(
   edit self,
   kind: Kind,
   is_required: Bool,
+  default: Str,
   inputs: [Input],
   depth: Size,
   place: Place,
 ) -> Value {
-  claim (old @errors).is_prefix_of(@errors) and fits(result, :single(kind, is_required))
-  claim if is_clean(old self, self, inputs) { is_complete(result, :single(kind, is_required)) }
+  claim (old @errors).is_prefix_of(@errors) and fits(result, :single(kind, is_required, default))
+  claim if is_clean(old self, self, inputs) {
+    is_complete(result, :single(kind, is_required, default))
+  }
+
   claim if kind is :checkbox and inputs.is_empty() { result is :checkbox(false) }
   spec part = part_at(inputs, depth, place)
-  claim result == part.single_value(kind)
-  claim @found == old @found + single_findings(kind, is_required, part)
+  claim result == part.single_value(kind, default)
+  claim @found == old @found + single_findings(kind, is_required, default, part)
 
   var value = values.blank(kind), is_rejected = false
   for done, input in inputs {
@@ -437,12 +441,22 @@ fn Walk.single(
   }
 
   if is_rejected { return :empty }
+  if not default.is_empty() and takes_default(kind, inputs) {
+    value = values.read_text(kind, default) catch _ { panic("the default was checked by parse") }
+  }
+
   if is_required and value.is_blank() {
     input: Source = if inputs.last() is some(last) { :entry(last.at) } else { :absent(place) }
     @add_error(input, :required)
   }
 
   value
+}
+
+// A browser sends nothing for a checkbox that a person unchecks, so a default mustn't check it.
+fn takes_default(kind: Kind, inputs: [Input]) -> Bool {
+  if inputs.is_empty() { return kind is not :checkbox }
+  inputs.all(input => values.is_white_space(input.content))
 }
 
 // Reads one of the `count` inputs that were sent for a single value.

@@ -1,6 +1,6 @@
 fn field(name: Str, shape: Shape) -> Field { Field { name, shape } }
-fn optional(kind: Kind) -> Shape { :single(kind, false) }
-fn required(kind: Kind) -> Shape { :single(kind, true) }
+fn optional(kind: Kind, default: Str = "") -> Shape { :single(kind, false, default) }
+fn required(kind: Kind, default: Str = "") -> Shape { :single(kind, true, default) }
 
 fn list(row: Shape, is_required: Bool = false, max_rows: Int = 1000) -> Shape {
   :list(row, ListRules { is_required, max_rows })
@@ -372,4 +372,34 @@ test "a list of deletions isn't called missing if it has another error of its ow
   expect submit(fields, "l[0][x]=1").faults() == ["l l required"]
   expect submit(fields, "l[0][x]=1&l[1][x]=1").faults() == ["l l too_many_rows"]
   expect submit(fields, "l[0][x]=1&l[new][x]=1").faults() == ["l[new][x] l not_a_row"]
+}
+
+test "a value that's absent or only white space takes its default, which meets required" {
+  form = submit([field("a", required(:text, " x"))], each("", "a", "a=+", "a=%C2%A0%0A", "b=1"))
+  expect form.shown() == "(a= x)" and form.errors.is_empty()
+}
+
+test "a default changes nothing about a value that was typed, or has an error" {
+  sent = each("a=0", "a=7", "a=x", "a=%FF", "a=&a=", "a=1&a=1", "a[b]=", "a=&a[b]=")
+  expect submit([field("a", required(:integer, "1"))], sent)
+    == submit([field("a", required(:integer))], sent)
+}
+
+test "a checkbox takes its default only if it's sent, and all as white space" {
+  fields = [field("a", optional(:checkbox, "on"))]
+  expect submit(fields, each("", "a=off", "a=&a=0", "a=0&a=")).shown() == "(a=false)"
+  expect submit(fields, each("a=", "a=+&a=", "a=0&a=1")).shown() == "(a=true)"
+  expect submit(fields, "a=&a=maybe").shown() == "(a=_)"
+}
+
+test "a required checkbox has to be checked, whatever its default" {
+  expect submit([field("a", required(:checkbox, "on"))], "a=").errors.is_empty()
+  expect submit([field("a", required(:checkbox, "on"))], "").faults() == ["a a required"]
+  expect submit([field("a", required(:checkbox, "off"))], "a=").faults() == ["a a required"]
+}
+
+test "a deletion takes its defaults, but not for what couldn't be read" {
+  fields = [field("l", deleting([field("n", required(:integer, "1"))]))]
+  expect submit(fields, "l[0][x]=1&l[1][x]=1&l[1][n]=bad").shown()
+    == "(l=[deleted(n=1 id=_ x=true) deleted(n=_ id=_ x=true)])"
 }

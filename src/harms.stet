@@ -36,7 +36,7 @@ pub proof fn no_value_is_lost(fields: [Field], entries: List<Entry>, at: Int) {
 // `value` itself.
 spec fn is_kept(input: Input, path: [u8], value: Value, shape: Shape, here: [u8]) -> Bool {
   match shape {
-    :single(kind, _) => here == path
+    :single(kind, _, _) => here == path
       and content_problem(input, kind) is none
       and (value == reading(input, kind) or kind is :checkbox and value is :checkbox(true))
     :record(fields) =>
@@ -104,7 +104,7 @@ pub proof fn good_forms_are_accepted(fields: [Field], entries: List<Entry>) {
 // list was sent too many rows. A skipped row or a blank optional record needs nothing.
 spec fn is_good(shape: Shape, part: Part) -> Bool {
   match shape {
-    :single(kind, is_required) => (part.inputs.size <= 1 or kind is :checkbox)
+    :single(kind, is_required, _) => (part.inputs.size <= 1 or kind is :checkbox)
       and (every input in part.inputs {
         part.step(input) is none and content_problem(input, kind) is none
       })
@@ -143,7 +143,7 @@ spec fn is_good_record(fields: [Field], part: Part, deleted_by: DeleteMark?) -> 
 
 spec fn is_within_limits(shape: Shape, part: Part) -> Bool {
   match shape {
-    :single(_, _) => true
+    :single(_, _, _) => true
     :optional_record(_) if all_blank(part.inputs) => true
     :record(fields) | :optional_record(fields) => every field in fields {
       is_within_limits(field.shape, part.field(field.name))

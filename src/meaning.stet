@@ -58,7 +58,7 @@ spec fn Part.row_number(self, input: Input) -> Int? { rows.number_in(try @step(i
 
 // Whether an input is a list's next single value, as `tags` and `tags[]` are.
 spec fn Part.is_next_value(self, input: Input, row: Shape) -> Bool {
-  row is :single(_, _)
+  row is :single(_, _, _)
     and (input.steps.size <= @depth or input.steps.size == @depth + 1 and @step(input) == "")
 }
 
@@ -101,7 +101,7 @@ spec fn Part.kept_count(self, row: Shape, rules: ListRules) -> Int {
 // Whether a value is the one that a part's inputs give, all the way down.
 spec fn is_value_of(value: Value, shape: Shape, part: Part) -> Bool {
   match shape {
-    :single(kind, _) => value == part.single_value(kind)
+    :single(kind, _, default) => value == part.single_value(kind, default)
     :record(fields) => value is :record(members) and are_members_of(members, fields, part)
     :optional_record(fields) => if all_blank(part.inputs) {
       value is :empty
@@ -139,10 +139,28 @@ spec fn is_marked(row: Shape, rules: ListRules, inputs: [Input], depth: Int) -> 
   part = Part { inputs, depth, name: [], path: [] }
   row is :record(_)
     and rules.mark is some(mark)
-    and part.field(mark.name).single_value(:checkbox) is :checkbox(true)
+    and part.field(mark.name).sent_value(:checkbox) is :checkbox(true)
 }
 
-spec fn Part.single_value(self, kind: Kind) -> Value {
+spec fn Part.single_value(self, kind: Kind, default: Str) -> Value {
+  if default.size > 0
+      and @is_left_empty(kind)
+      and values.meant_by_text(kind, default) returns value {
+    value
+  } else {
+    @sent_value(kind)
+  }
+}
+
+// Whether a value has no error, and nothing but white space. A checkbox that wasn't sent isn't
+// empty, but unchecked.
+spec fn Part.is_left_empty(self, kind: Kind) -> Bool {
+  not @is_refused(kind)
+    and (@inputs.size > 0 or kind is not :checkbox)
+    and every input in @inputs { values.has_only_white_space(input.content) }
+}
+
+spec fn Part.sent_value(self, kind: Kind) -> Value {
   if @is_refused(kind) { :empty } else { last_filled(@inputs, kind) }
 }
 
@@ -191,7 +209,7 @@ spec fn clash_findings(sent: [Input]) -> [Finding] {
 
 spec fn findings(shape: Shape, part: Part) -> [Finding] {
   match shape {
-    :single(kind, is_required) => single_findings(kind, is_required, part)
+    :single(kind, is_required, default) => single_findings(kind, is_required, default, part)
     :record(fields) => record_findings(fields, part, none)
     :optional_record(fields) => if all_blank(part.inputs) {
       part.unread(part.inputs)
@@ -270,9 +288,9 @@ spec fn row_findings(row: Shape, rules: ListRules, part: Part) -> [Finding] {
 }
 
 // A required value that's blank is the fault of its last input, or else it's absent.
-spec fn single_findings(kind: Kind, is_required: Bool, part: Part) -> [Finding] {
+spec fn single_findings(kind: Kind, is_required: Bool, default: Str, part: Part) -> [Finding] {
   each_input = part.inputs.flat_map(input => part.placed(input, part.refusal(input, kind)))
-  if not is_required or part.is_refused(kind) or is_filled(part.single_value(kind)) {
+  if not is_required or part.is_refused(kind) or is_filled(part.single_value(kind, default)) {
     return each_input
   }
 

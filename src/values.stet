@@ -28,7 +28,7 @@ pub data Member { name: Text, value: Value }
 // value or an optional record may be empty.
 pub spec fn fits(value: Value, shape: Shape) -> Bool {
   match shape {
-    :single(kind, _) => value is :empty or has_kind(value, kind)
+    :single(kind, _, _) => value is :empty or has_kind(value, kind)
     :record(fields) => value is :record(members) and members_fit(members, fields)
     :optional_record(fields) =>
       value is :empty or value is :record(members) and members_fit(members, fields)
@@ -57,7 +57,7 @@ pub spec fn is_marked_as(
   mark: DeleteMark?,
 ) -> Bool {
   members.size == fields.size and every i in 0..fields.size {
-    if mark?.name == fields[i].name and fields[i].shape is :single(:checkbox, _) {
+    if mark?.name == fields[i].name and fields[i].shape is :single(:checkbox, _, _) {
       (members[i].value is :checkbox(true)) == is_on
     }
   }
@@ -85,8 +85,8 @@ pub spec fn has_kind(value: Value, kind: Kind) -> Bool {
 // Whether all that's required is there, and each checkbox is either checked or unchecked.
 pub spec fn is_complete(value: Value, shape: Shape) -> Bool {
   match shape {
-    :single(:checkbox, is_required) => value is :checkbox(is_on) and (is_on or not is_required)
-    :single(kind, is_required) => has_kind(value, kind) or not is_required
+    :single(:checkbox, is_required, _) => value is :checkbox(is_on) and (is_on or not is_required)
+    :single(kind, is_required, _) => has_kind(value, kind) or not is_required
     :record(fields) => value is :record(members) and members_complete(members, fields, none)
     :optional_record(fields) =>
       value is :empty or value is :record(members) and members_complete(members, fields, none)
@@ -146,6 +146,13 @@ pub fn blank(kind: Kind) -> Value {
 
 pub fn Value.is_blank(self) -> Bool { self is :empty | :checkbox(false) }
 
+pub fn is_white_space(content: Content) -> Bool {
+  claim result == has_only_white_space(content)
+
+  :text(bytes) = content else return false
+  unicode.trim(bytes.utf8() else return false).is_empty()
+}
+
 // Whether content has only white space, or a word that unchecks its checkbox.
 pub fn is_blank_content(kind: Kind, content: Content) -> Bool {
   claim result == means_nothing(kind, content)
@@ -166,7 +173,15 @@ pub fn read_value(kind: Kind, content: Content, at: Size) -> Value fails Problem
     return :file(at)
   }
 
-  text = bytes.utf8() else fail :not_utf8
+  read_text(kind, bytes.utf8() else fail :not_utf8)
+}
+
+// Reads what was typed, or a default.
+pub fn read_text(kind: Kind, text: Str) -> Value fails Problem {
+  claim if succeeds { result is :empty or has_kind(result, kind) }
+  claim if succeeds { result == meant_by_text(kind, text) }
+  claim if fails problem { meant_by_text(kind, text) fails problem }
+
   trimmed = unicode.trim(text)
   if trimmed.is_empty() { return blank(kind) }
 
@@ -223,6 +238,10 @@ pub spec fn meant_value(kind: Kind, content: Content, at: Size) -> Value fails P
   }
 }
 
+pub spec fn has_only_white_space(content: Content) -> Bool {
+  content is :text(bytes) and bytes.utf8() is some(text) and unicode.trim(text).size == 0
+}
+
 pub spec fn means_nothing(kind: Kind, content: Content) -> Bool {
   content is :text(bytes) and bytes.utf8() is some(text) and {
     word = unicode.trim(text).lower_ascii()
@@ -230,7 +249,7 @@ pub spec fn means_nothing(kind: Kind, content: Content) -> Bool {
   }
 }
 
-spec fn meant_by_text(kind: Kind, text: Str) -> Value fails Problem {
+pub spec fn meant_by_text(kind: Kind, text: Str) -> Value fails Problem {
   trimmed = unicode.trim(text)
   word = trimmed.lower_ascii()
   match kind {

@@ -57,7 +57,7 @@ fn Submission.target(self, at: Size) -> Target? {
   if not @all[at].stray.is_empty() { return none }
   for i, step in steps {
     match copy shape {
-      :single(_, _) => {
+      :single(_, _, _) => {
         misfit = misfit else :not_single
         break
       }
@@ -67,7 +67,7 @@ fn Submission.target(self, at: Size) -> Target? {
         if misfit is none and shape is :optional_record(_) { skippable.push(address.size) }
       }
       :list(row, rules) => {
-        is_next = step.is_empty() and i == steps.size - 1 and row is :single(_, _)
+        is_next = step.is_empty() and i == steps.size - 1 and row is :single(_, _, _)
         if misfit is none and rank(step) is none and not is_next {
           (misfit, stopped) = (some(Problem.not_a_row), some(shape))
         }
@@ -83,13 +83,13 @@ fn Submission.target(self, at: Size) -> Target? {
     }
   }
 
-  if misfit is none and copy shape is :list(:single(kind, is_required), rules) {
+  if misfit is none and copy shape is :list(:single(kind, is_required, default), rules) {
     address.push(:row(first_unnumbered_rank + at, rules.max_rows))
     if rules.skips_blank { skippable.push(address.size) }
-    shape = :single(kind, is_required)
+    shape = :single(kind, is_required, default)
   }
 
-  if misfit is none and shape is not :single(_, _) { misfit = :not_a_group }
+  if misfit is none and shape is not :single(_, _, _) { misfit = :not_a_group }
   Target { address, shape: stopped else shape, misfit, skippable, markable }
 }
 
@@ -240,7 +240,7 @@ fn typed_text(typed: Typed, kind: Kind, at: Size) -> Text {
 }
 
 fn kind_of(target: Target?) -> Kind {
-  if target?.shape is some(:single(kind, _)) { kind } else { :text }
+  if target?.shape is some(:single(kind, _, _)) { kind } else { :text }
 }
 
 table content_problem(typed: Typed, kind: Kind) -> Problem? {
@@ -296,7 +296,7 @@ fn Model.expand(self, shape: Shape, address: [Step], edit expected: Expected) {
         @expand(row, inner, edit expected)
       }
     }
-    :single(kind, is_required) => {
+    :single(kind, is_required, default) => {
       sent = @at(address)
       is_refused = sent.any(at => @refusal(at) is not none)
       filled = sent.first_where(at => @is_filled(at, kind))
@@ -435,7 +435,7 @@ fn random_shape(edit rng: Rng, levels: Int) -> Shape {
   is_required = rng.below(4) == 0
   kinds = [Kind.text, :integer, :decimal(2), :date, :choice(["0", "1"]), :checkbox, :file]
   match rng.below(if levels > 0 { 4 } else { 1 }) {
-    0 => :single(pick(edit rng, kinds), is_required)
+    0 => :single(pick(edit rng, kinds), is_required, "")
     1 => random_record(edit rng, levels - 1)
     else => :list(random_shape(edit rng, levels - 1), ListRules {
       is_required,
@@ -447,7 +447,7 @@ fn random_shape(edit rng: Rng, levels: Int) -> Shape {
 // Gives each list a limit that's small enough for a few entries to pass it.
 fn with_limits(edit rng: Rng, shape: Shape) -> Shape {
   match shape {
-    :single(_, _) => shape
+    :single(_, _, _) => shape
     :record(fields) => :record(fields_with_limits(edit rng, fields))
     :optional_record(fields) => :optional_record(fields_with_limits(edit rng, fields))
     :list(row, rules) =>
@@ -462,7 +462,7 @@ fn fields_with_limits(edit rng: Rng, fields: [Field]) -> List<Field> {
 // Follows the description to a single value, and makes a mistake once in every `odds` chances.
 fn random_entry(edit rng: Rng, form: Shape, odds: Int) -> Sent {
   var steps = List<Text>(), shape = form
-  while shape is not :single(_, _) {
+  while shape is not :single(_, _, _) {
     if not steps.is_empty() and rng.below(odds) == 0 { break }
     match copy shape {
       :record(fields) | :optional_record(fields) => {
@@ -471,11 +471,11 @@ fn random_entry(edit rng: Rng, form: Shape, odds: Int) -> Sent {
         shape = field.shape
       }
       :list(row, _) => {
-        is_next = row is :single(_, _) and rng.below(3) == 0
+        is_next = row is :single(_, _, _) and rng.below(3) == 0
         steps.push(if is_next { "" } else { pick(edit rng, row_ranks).0 })
         shape = row
       }
-      :single(_, _) => {}
+      :single(_, _, _) => {}
     }
   }
 
@@ -483,7 +483,7 @@ fn random_entry(edit rng: Rng, form: Shape, odds: Int) -> Sent {
   if rng.below(odds) == 0 { steps[rng.below(steps.size)] = pick(edit rng, odd_steps) }
   if rng.below(odds) == 0 { steps.push(pick(edit rng, odd_steps)) }
   stray = if rng.below(2 * odds) == 0 { pick(edit rng, ["[", "]", "[a", "[a]b"]) } else { "" }
-  usual: Typed = if shape is :single(:file, _) { :upload } else { :good }
+  usual: Typed = if shape is :single(:file, _, _) { :upload } else { :good }
   Sent { steps, stray, typed: if rng.below(odds) < 2 { pick(edit rng, Typed.all) } else { usual } }
 }
 
@@ -502,7 +502,7 @@ fn limited_submission(seed: Int) -> Submission {
 // Turns each option on in about half of the places that allow it.
 fn with_options(edit rng: Rng, shape: Shape) -> Shape {
   match shape {
-    :single(_, _) | :optional_record(_) => shape
+    :single(_, _, _) | :optional_record(_) => shape
     :record(fields) => :record(fields.map(field => match with_options(edit rng, field.shape) {
       :record(inner) if rng.below(2) == 0 => Field { ..field, shape: :optional_record(inner) }
       other => Field { ..field, shape: other }
@@ -521,10 +521,14 @@ fn with_options(edit rng: Rng, shape: Shape) -> Shape {
 
 // Adds a mark among a row's fields, and mostly makes one of its single values the key.
 fn with_mark(edit rng: Rng, fields: [Field], rules: ListRules) -> Shape {
-  singles = fields.filter(field => field.shape is :single(_, _))
+  singles = fields.filter(field => field.shape is :single(_, _, _))
   mark = DeleteMark { name: "x", key: singles.get(rng.below(2))?.name }
   var marked = copy fields
-  marked.insert(rng.below(fields.size + 1), Field { name: "x", shape: :single(:checkbox, false) })
+  marked.insert(rng.below(fields.size + 1), Field {
+    name: "x",
+    shape: :single(:checkbox, false, ""),
+  })
+
   :list(:record(marked), ListRules { ..rules, mark })
 }
 

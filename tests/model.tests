@@ -5,12 +5,12 @@ import ../nestform
 import ../src/form { Form }
 import ../src/values { Value }
 
-const fields = `[{"name": "age", "shape": {"single": ["integer", false]}},`
-  + `{"name": "ids", "shape": {"list": [{"single": ["integer", false]},`
+const fields = `[{"name": "age", "shape": {"single": ["integer", false, ""]}},`
+  + `{"name": "ids", "shape": {"list": [{"single": ["integer", false, ""]},`
   + `{"is_required": false, "max_rows": 1000}]}},`
   + `{"name": "rows", "shape": {"list": [{"record": [`
-  + `{"name": "n", "shape": {"single": ["integer", true]}},`
-  + `{"name": "gift", "shape": {"single": ["checkbox", false]}}]},`
+  + `{"name": "n", "shape": {"single": ["integer", true, ""]}},`
+  + `{"name": "gift", "shape": {"single": ["checkbox", false, ""]}}]},`
   + `{"is_required": true, "max_rows": 1000}]}}]`
 
 // There are only a few of each, so that entries often meet.

@@ -11,6 +11,9 @@ import (
 
 // A Shape describes what a field holds. Each type below says which Go type its value has in the
 // record. A single value that's blank, wasn't sent or has an error is nil.
+//
+// Any single value but a File may have a Default, which it takes instead if it wasn't sent or has
+// only white space. It's written as the text that a page would send, and "" means none.
 type Shape interface {
 	// describe returns the shape in the JSON form that src/description.stet reads. depth counts
 	// the groups and lists that it's in.
@@ -18,28 +21,43 @@ type Shape interface {
 }
 
 // Text is a string, exactly as it was typed.
-type Text struct{ Required bool }
+type Text struct {
+	Required bool
+	Default  string
+}
 
 // Integer is an int64.
-type Integer struct{ Required bool }
+type Integer struct {
+	Required bool
+	Default  string
+}
 
 // Decimal is an Amount with 0 to 18 places. It's never rounded.
 type Decimal struct {
 	Places   int
 	Required bool
+	Default  string
 }
 
 // Date is a time.Time, at midnight UTC.
-type Date struct{ Required bool }
+type Date struct {
+	Required bool
+	Default  string
+}
 
 // Choice is a string that's one of Options. Each has to be UTF-8.
 type Choice struct {
 	Options  []string
 	Required bool
+	Default  string
 }
 
-// Checkbox is a bool, which is false if it wasn't sent. A required one has to be checked.
-type Checkbox struct{ Required bool }
+// Checkbox is a bool, which is false if it wasn't sent, whatever its Default. A required one has to
+// be checked.
+type Checkbox struct {
+	Required bool
+	Default  string
+}
 
 // File is an *Upload.
 type File struct{ Required bool }
@@ -67,7 +85,7 @@ type List struct {
 	// checked is a Deletion, which counts for MaxRows but not for Required.
 	DeleteMark string
 	// Key names another of the row's own single values, such as its id, whose errors a Deletion
-	// keeps. It needs a DeleteMark.
+	// keeps. It needs a DeleteMark. Neither can have a Default.
 	Key string
 }
 
@@ -79,23 +97,26 @@ type object = map[string]any
 // The library's JSON reader has a lower limit, so this refuses nothing that it would accept.
 const maxDepth = 256
 
-func single(kind any, required bool) (any, error) {
-	return object{"single": []any{kind, required}}, nil
+func single(kind any, required bool, defaultText string) (any, error) {
+	return object{"single": []any{kind, required, defaultText}}, checkUTF8(defaultText)
 }
 
-func (s Text) describe(int) (any, error)     { return single("text", s.Required) }
-func (s Integer) describe(int) (any, error)  { return single("integer", s.Required) }
-func (s Decimal) describe(int) (any, error)  { return single(object{"decimal": s.Places}, s.Required) }
-func (s Date) describe(int) (any, error)     { return single("date", s.Required) }
-func (s Checkbox) describe(int) (any, error) { return single("checkbox", s.Required) }
-func (s File) describe(int) (any, error)     { return single("file", s.Required) }
+func (s Text) describe(int) (any, error)     { return single("text", s.Required, s.Default) }
+func (s Integer) describe(int) (any, error)  { return single("integer", s.Required, s.Default) }
+func (s Date) describe(int) (any, error)     { return single("date", s.Required, s.Default) }
+func (s Checkbox) describe(int) (any, error) { return single("checkbox", s.Required, s.Default) }
+func (s File) describe(int) (any, error)     { return single("file", s.Required, "") }
+
+func (s Decimal) describe(int) (any, error) {
+	return single(object{"decimal": s.Places}, s.Required, s.Default)
+}
 
 func (s Choice) describe(int) (any, error) {
 	if err := checkUTF8(s.Options...); err != nil {
 		return nil, err
 	}
 	options := append([]string{}, s.Options...) // A nil slice would be written as null.
-	return single(object{"choice": options}, s.Required)
+	return single(object{"choice": options}, s.Required, s.Default)
 }
 
 func (s Group) describe(depth int) (any, error) {

@@ -118,7 +118,7 @@ proof fn row_has_its_mark(item: Value, row: Shape, rules: ListRules, part: Part)
 
   if rules.mark is some(mark) {
     unnamed = Part { inputs: part.inputs, depth: part.depth, name: [], path: [] }
-    prove part.field(mark.name).single_value(:checkbox)
-      == unnamed.field(mark.name).single_value(:checkbox)
+    prove part.field(mark.name).sent_value(:checkbox)
+      == unnamed.field(mark.name).sent_value(:checkbox)
   }
 }

@@ -12,7 +12,7 @@ proof fn described_inputs_are_placed(shape: Shape, part: Part, input: Input) {
   claim has_path(findings(shape, part), input.at)
 
   match shape {
-    :single(kind, _) => {
+    :single(kind, _, _) => {
       prove has_path(part.placed(input, part.refusal(input, kind)), input.at)
     }
     :record(fields) | :optional_record(fields) =>
@@ -117,7 +117,7 @@ proof fn only_inputs_are_placed(shape: Shape, part: Part, at: Int, path: [u8]) {
   claim is_placed_in(part, at, path)
 
   match shape {
-    :single(_, _) => {}
+    :single(_, _, _) => {}
     :optional_record(_) if all_blank(part.inputs) => {}
     :record(fields) | :optional_record(fields) =>
       only_fields_are_placed(fields, part, none, at, path)
@@ -208,7 +208,8 @@ proof fn values_are_kept(input: Input, path: [u8], value: Value, shape: Shape, p
   claim is_kept(input, path, value, shape, part.path)
 
   match (shape, value) {
-    (:single(kind, is_required), _) => single_is_kept(input, path, kind, is_required, part)
+    (:single(kind, is_required, default), _) =>
+      single_is_kept(input, path, kind, is_required, default, part)
     (:record(fields) | :optional_record(fields), :record(members)) =>
       members_are_kept(input, path, members, fields, part, none)
     (:list(row, rules), :list(items)) => {
@@ -267,10 +268,23 @@ proof fn members_are_kept(
   }
 }
 
-proof fn single_is_kept(input: Input, path: [u8], kind: Kind, is_required: Bool, part: Part) {
-  require is_faultless(single_findings(kind, is_required, part), part, input)
-  require single_findings(kind, is_required, part).has(:path(input.at, path))
-  claim is_kept(input, path, part.single_value(kind), :single(kind, is_required), part.path)
+proof fn single_is_kept(
+  input: Input,
+  path: [u8],
+  kind: Kind,
+  is_required: Bool,
+  default: Text,
+  part: Part,
+) {
+  require is_faultless(single_findings(kind, is_required, default, part), part, input)
+  require single_findings(kind, is_required, default, part).has(:path(input.at, path))
+  claim is_kept(
+    input,
+    path,
+    part.single_value(kind, default),
+    :single(kind, is_required, default),
+    part.path,
+  )
 
   prove every other in part.inputs { part.refusal(other, kind) is none }
 
@@ -282,8 +296,8 @@ proof fn good_parts_have_no_errors(shape: Shape, part: Part) {
   claim has_no_errors(findings(shape, part))
 
   match shape {
-    :single(kind, is_required) => {
-      prove if is_required { is_filled(part.single_value(kind)) }
+    :single(kind, is_required, default) => {
+      prove if is_required { is_filled(part.single_value(kind, default)) }
     }
     :optional_record(_) if all_blank(part.inputs) => {}
     :record(fields) | :optional_record(fields) => good_records_have_no_errors(fields, part, none)
@@ -333,7 +347,7 @@ proof fn limits_are_not_reported(shape: Shape, part: Part) {
   claim reports_no_limit(findings(shape, part))
 
   match shape {
-    :single(kind, _) => {
+    :single(kind, _, _) => {
       prove every input in part.inputs { part.refusal(input, kind) is not some(:too_many_rows) }
     }
     :optional_record(_) if all_blank(part.inputs) => {}
