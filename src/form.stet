@@ -95,8 +95,9 @@ pub fn decode(fields: [Field], take entries: List<Entry>) -> Form {
         is_clashing: is_clashing[at],
         is_blank: omits_blanks
           and not is_clashing[at]
-          and form.kind_at(steps[at]) is some(kind)
-          and values.is_blank_content(kind, entry.content),
+          and form.single_at(steps[at]) is some(:single(kind, _, default))
+          and (values.is_blank_content(kind, entry.content)
+            or values.is_default(kind, default, entry.content)),
       })
     }
   }

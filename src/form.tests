@@ -403,3 +403,38 @@ test "a deletion takes its defaults, but not for what couldn't be read" {
   expect submit(fields, "l[0][x]=1&l[1][x]=1&l[1][n]=bad").shown()
     == "(l=[deleted(n=1 id=_ x=true) deleted(n=_ id=_ x=true)])"
 }
+
+fn preset_lines() -> List<Field> {
+  line = Shape.record([
+    field("n", required(:integer, "1")),
+    field("gift", optional(:checkbox, "on")),
+    field("tags", list(optional(:text, "new"), max_rows: 1)),
+  ])
+
+  [field("l", skipping(line))]
+}
+
+test "a row is skipped if it has only its defaults, whatever its repeats and limits" {
+  sent = each(
+    "l[3][n]=+01.0",
+    "l[3][n]=1&l[3][n]=1",
+    "l[3][gift]=0&l[3][gift]=YES",
+    "l[3][tags]=new&l[3][tags]=new",
+  )
+
+  form = submit(preset_lines(), sent)
+  expect form.shown() == "(l=[])" and form.errors.is_empty()
+  expect form.paths.all(path => path == "l")
+}
+
+test "a default's text isn't blank in a clash, in another field or in the wrong shape" {
+  sent = each("l[3][n]=1&l[3][n][x]=1", "l[3][tags][]=1", "l[3][n][x]=1", "l[3][tags][x]=new")
+  expect submit(preset_lines(), "l[3][gift]=&{sent}").paths[0] == "l[0][gift]"
+}
+
+test "a file isn't blank, even if it holds the default" {
+  header = `Content-Disposition: form-data; name="l[3][n]"; filename="1"`
+  parts = "--B\r\n{header}\r\n\r\n1\r\n--B--\r\n"
+  form = decode(preset_lines(), body.read_entries("multipart/form-data; boundary=B", parts))
+  expect form.faults() == ["l[3][n] l[0][n] unexpected_file"]
+}

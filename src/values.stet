@@ -162,6 +162,21 @@ pub fn is_blank_content(kind: Kind, content: Content) -> Bool {
   trimmed.is_empty() or kind is :checkbox and is_checked(trimmed.lower_ascii()) == false
 }
 
+// Whether there's a default, and content reads as the same value.
+pub fn is_default(kind: Kind, default: Str, content: Content) -> Bool {
+  claim result == means_default(kind, default, content)
+
+  if default.is_empty() { return false }
+  :text(bytes) = content else return false
+  if bytes == default.bytes { return true }
+
+  // These have only one spelling. Reading them would copy the default or search the options for
+  // each entry, even past a list's limit.
+  if kind is :text | :choice(_) { return false }
+  text = bytes.utf8() else return false
+  (read_text(kind, text) == read_text(kind, default)) catch _ { false }
+}
+
 // Reads the content of the entry at position `at`.
 pub fn read_value(kind: Kind, content: Content, at: Size) -> Value fails Problem {
   claim if succeeds { result is :empty or has_kind(result, kind) }
@@ -247,6 +262,16 @@ pub spec fn means_nothing(kind: Kind, content: Content) -> Bool {
     word = unicode.trim(text).lower_ascii()
     word == "" or kind is :checkbox and word is "off" | "0" | "false" | "no"
   }
+}
+
+pub spec fn means_default(kind: Kind, default: Str, content: Content) -> Bool {
+  default.size > 0
+    and content is :text(bytes)
+    and bytes.utf8() is some(text)
+    and (text == default
+      or meant_by_text(kind, text) returns value
+        and meant_by_text(kind, default) returns preset
+        and value == preset)
 }
 
 pub spec fn meant_by_text(kind: Kind, text: Str) -> Value fails Problem {

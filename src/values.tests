@@ -65,3 +65,18 @@ test "files and text can't stand in for each other" {
   expect read_value(each(Kind.text, :integer, :checkbox), upload, 3) fails :unexpected_file
   expect typed(:file, "a.txt") fails :not_a_file
 }
+
+test "content is its default just if both read as the same value" {
+  texts: List<Text> = [
+    "", " ", "1", "01", " 1", "1.0", "1.5", "0", "ON", "2027-01-31", "2027-01-31 ",
+  ]
+  kind = each(Kind.text, :integer, :decimal(2), :date, :choice(["1", "01"]), :checkbox)
+  for default in texts[2..] {
+    value = typed(kind, default) catch _ { continue }
+    for text in texts {
+      is_same = (typed(kind, text) == value) catch _ { false }
+      expect is_default(kind, default, :text(text.bytes)) == is_same
+      expect not is_default(kind, "", :text(text.bytes))
+    }
+  }
+}

@@ -74,3 +74,36 @@ func TestABadDefaultIsRefused(t *testing.T) {
 	row := Group{"x": Checkbox{}, "id": Integer{}, "gift": Checkbox{Default: "0"}}
 	mustNew(t, Group{"a": List{Of: row, DeleteMark: "x", Key: "id"}})
 }
+
+func TestARowWithOnlyItsDefaultsIsSkipped(t *testing.T) {
+	body := "lines[0][item]=Pen&lines[0][qty]=+&lines[4][item]=&lines[4][qty]=01&lines[4][unit]=each"
+	form := expectField(t, "lines", presetLines, body, oneLine("Pen", int64(1), "each"))
+	expectPaths(t, form, "lines[0][item]", "lines[0][qty]", "lines", "lines", "lines")
+	expectEqual(t, form.Entries[3].Text, "01")
+	expectEqual(t, form.Inputs()["lines[0][qty]"], Input{Text: " "})
+	expectEqual(t, form.Inputs()["lines[0][unit]"], Input{})
+}
+
+func TestDefaultsDoNotFillARequiredList(t *testing.T) {
+	const body = "lines[0][qty]=1&lines[0][unit]=each"
+	expectField(t, "lines", presetLines, body, []any{}, "required lines -1")
+	expectField(t, "lines", presetLines, "", []any{}, "required lines -1")
+
+	lines := presetLines
+	lines.SkipBlank = false
+	expectField(t, "lines", lines, body, oneLine(nil, int64(1), "each"), "required lines[0][item] -1")
+}
+
+func TestARowIsKeptIfADefaultWasChanged(t *testing.T) {
+	expectField(t, "lines", presetLines, "lines[0][qty]=1&lines[0][unit]=box",
+		oneLine(nil, int64(1), "box"), "required lines[0][item] -1")
+}
+
+func TestADefaultBringsNoOptionalGroupIn(t *testing.T) {
+	billing := OptionalGroup{"city": Text{Required: true}, "country": Text{Default: "Norway"}}
+	expectField(t, "billing", billing, "", nil)
+	expectField(t, "billing", billing, "billing[city]=&billing[country]=Norway", nil)
+	expectField(t, "billing", billing, "billing[city]=Oslo", Record{"city": "Oslo", "country": "Norway"})
+	expectField(t, "billing", billing, "billing[country]=norway", Record{"city": nil, "country": "norway"},
+		"required billing[city] -1")
+}

@@ -180,3 +180,25 @@ func TestLargeNumberOfErrorsInsideManyDeletions(t *testing.T) {
 	body, _ := fill(func(int) string { return name + "[]=no&" })
 	expectLarge(t, shape, marks+body, 0)
 }
+
+// Each entry is compared with its default, and only the last one differs.
+func TestLargeNumberOfDefaults(t *testing.T) {
+	var options []string
+	for i := range 40_000 {
+		options = append(options, fmt.Sprint(1_000_000+i))
+	}
+	for text, row := range map[string]Shape{
+		"1039999":  Choice{Options: options, Default: "1039999"},
+		"01039999": Integer{Default: "1039999"},
+	} {
+		body, _ := fill(func(int) string { return "a[]=" + text + "&" })
+		rows := expectLarge(t, List{Of: row, SkipBlank: true}, body+"a[]=1000001", 0)
+		expectEqual(t, fmt.Sprint(rows), "[1000001]")
+	}
+}
+
+func TestLargeDefaultAmongManyEntries(t *testing.T) {
+	list := List{Of: Text{Default: strings.Repeat("x", 1<<20)}, SkipBlank: true}
+	body, _ := fill(func(i int) string { return fmt.Sprintf("a[%d]=x&", i) })
+	expectEqual(t, len(expectLarge(t, list, body, 1).([]any)), 1000)
+}

@@ -66,8 +66,9 @@ type File struct{ Required bool }
 // have brackets.
 type Group map[string]Shape
 
-// OptionalGroup is nil, with no errors, if none of it was sent, or only white space and unchecked
-// checkboxes. Otherwise it's a Record, which is checked as a Group is. It can't be a list's row.
+// OptionalGroup is nil, with no errors, if none of it was sent, or only white space, unchecked
+// checkboxes and values that equal their defaults. Otherwise it's a Record, which is checked as a
+// Group is. It can't be a list's row.
 type OptionalGroup Group
 
 // List is a []any with an item for each row. A required one needs at least one row. If it's
@@ -77,8 +78,8 @@ type List struct {
 	Required bool
 	MaxRows  int // Left at 0, it means 1,000. It can't be negative.
 
-	// SkipBlank leaves out each row that has only white space and unchecked checkboxes. Such a row
-	// has no errors, and counts for neither Required nor MaxRows.
+	// SkipBlank leaves out each row that has only white space, unchecked checkboxes and values that
+	// equal their defaults. Such a row has no errors, and counts for neither Required nor MaxRows.
 	SkipBlank bool
 
 	// DeleteMark names a Checkbox of the row's own Group, which can't be required. A row in which it's
