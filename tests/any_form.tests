@@ -24,8 +24,9 @@ const row_ranks: List<(Text, Int)> = [
 
 type Typed = good | blank | off | word | upload
 
-// A stray ending, such as "[b", follows the steps.
-data Sent { steps: List<Text>, stray: Text, typed: Typed }
+// A stray ending, such as "[b", follows the steps. A good entry that's preset has the value that
+// all defaults of its kind have.
+data Sent { steps: List<Text>, stray: Text, typed: Typed, is_preset: Bool = false }
 data Submission { form: Shape, all: List<Sent> }
 
 // Where a name leads. A row's step is its rank, so that every spelling of it is the same.
@@ -159,7 +160,12 @@ fn Model.is_clashing(self, at: Size) -> Bool {
 fn Model.is_blank(self, at: Size) -> Bool {
   target = @targets[at] else return false
   is_unchecked = @all[at].typed is :off and kind_of(target) is :checkbox
-  target.misfit is none and not @is_clashing(at) and (@all[at].typed is :blank or is_unchecked)
+  is_default = target.shape is :single(kind, _, default)
+    and default != ""
+    and @text(at) == typed_text(:good, kind, preset_number)
+  target.misfit is none
+    and not @is_clashing(at)
+    and (@all[at].typed is :blank or is_unchecked or is_default)
 }
 
 fn Model.is_skipped(self, address: [Step]) -> Bool {
@@ -239,6 +245,26 @@ fn typed_text(typed: Typed, kind: Kind, at: Size) -> Text {
   }
 }
 
+const preset_number = 99
+
+// Where it can be, a default is spelled differently from the entries that have its value.
+table default_text(kind: Kind) -> Str {
+  :text                   => "99"
+  :integer or :decimal(_) => "+099.0"
+  :date                   => " 2099-01-31"
+  :choice(_)              => "1"
+  :checkbox               => "Yes"
+  :file                   => ""
+}
+
+fn Model.number(self, at: Size) -> Size {
+  if @all[at].is_preset { preset_number } else { at }
+}
+
+fn Model.text(self, at: Size) -> Text {
+  typed_text(@all[at].typed, kind_of(@targets[at]), @number(at))
+}
+
 fn kind_of(target: Target?) -> Kind {
   if target?.shape is some(:single(kind, _, _)) { kind } else { :text }
 }
@@ -300,9 +326,20 @@ fn Model.expand(self, shape: Shape, address: [Step], edit expected: Expected) {
       sent = @at(address)
       is_refused = sent.any(at => @refusal(at) is not none)
       filled = sent.first_where(at => @is_filled(at, kind))
-      shown = if is_refused { "" } else { @shown(filled, kind) }
+      takes_default = default != ""
+        and sent.all(at => @all[at].typed is :blank)
+        and not (kind is :checkbox and sent.is_empty())
+      shown = if is_refused {
+        ""
+      } else if takes_default {
+        shown_default(kind)
+      } else {
+        @shown(filled, kind)
+      }
+
       expected.values.push("{@path(address)}={shown}")
-      if is_required and not is_refused and filled is none and @remains(address, :required) {
+      is_missing = not is_refused and filled is none and not takes_default
+      if is_required and is_missing and @remains(address, :required) {
         if sent.last() is some(at) {
           expected.blanks.push(at)
         } else {
@@ -326,8 +363,16 @@ fn Model.shown(self, filled: Int?, kind: Kind) -> Text {
   at = filled else return ""
   match kind {
     :file => "file {at}"
-    :decimal(_) => "{at * 100} hundredths"
-    else => typed_text(@all[at].typed, kind, at)
+    :decimal(_) => "{@number(at) * 100} hundredths"
+    else => @text(at)
+  }
+}
+
+fn shown_default(kind: Kind) -> Text {
+  match kind {
+    :checkbox => "true"
+    :decimal(_) => "{preset_number * 100} hundredths"
+    else => typed_text(:good, kind, preset_number)
   }
 }
 
@@ -351,8 +396,7 @@ fn flatten(path: [Text], value: Value) -> List<Text> {
 fn Model.entries(self) -> List<(Text, Text, Bool)> {
   List.filled_by(@all.size, at => {
     sent = @all[at]
-    text = typed_text(sent.typed, kind_of(@targets[at]), at)
-    (spell(sent.steps) + sent.stray, text, sent.typed is :upload)
+    (spell(sent.steps) + sent.stray, @text(at), sent.typed is :upload)
   })
 }
 
@@ -561,6 +605,34 @@ fn submission_with_options(seed: Int) -> Submission {
   Submission { form, all: all + ticks.join([]).filter(_ => rng.below(4) == 0) }
 }
 
+// Gives a default to most of the single values that may have one.
+fn with_defaults(edit rng: Rng, shape: Shape, mark: DeleteMark? = none) -> Shape {
+  match shape {
+    :single(kind, is_required, _) =>
+      :single(kind, is_required, if rng.below(4) > 0 { default_text(kind) } else { "" })
+    :record(fields) => :record(fields_with_defaults(edit rng, fields, mark))
+    :optional_record(fields) => :optional_record(fields_with_defaults(edit rng, fields, none))
+    :list(row, rules) => :list(with_defaults(edit rng, row, rules.mark), rules)
+  }
+}
+
+fn fields_with_defaults(edit rng: Rng, fields: [Field], mark: DeleteMark?) -> List<Field> {
+  fields.map(field => if mark?.name == field.name or mark?.key == field.name {
+    field
+  } else {
+    Field { ..field, shape: with_defaults(edit rng, field.shape) }
+  })
+}
+
+fn submission_with_defaults(seed: Int) -> Submission {
+  var rng = random.new(~seed)
+  plain = submission_with_options(seed)
+  Submission {
+    form: with_defaults(edit rng, plain.form),
+    all: plain.all.map(sent => Sent { ..sent, is_preset: rng.below(2) == 0 }),
+  }
+}
+
 fn is_over_limit(form: Form) -> Bool { form.errors.any(error => error.problem is :too_many_rows) }
 
 test "the decoder agrees with the model on any form" (seed: Int) {
@@ -589,6 +661,25 @@ test "the random options are met, and nest" {
       and model.is_deleted(inner.address.first_items(2))
       and inner.address.size > 2
   }))
+}
+
+test "the decoder agrees with the model on any form with defaults" (seed: Int) {
+  _ = expect_agreement(submission_with_defaults(seed))
+}
+
+test "the random defaults are taken, and make rows and groups blank" {
+  var filled_count = 0, blanked_count = 0
+  for seed in 0..1000 {
+    (preset, plain) = (submission_with_defaults(seed), submission_with_options(seed))
+    decoded = expect_agreement(preset) else continue
+    if preset.model().blanks != plain.model().blanks {
+      blanked_count += 1
+    } else if submit(plain.form, preset.model().entries()) != decoded {
+      filled_count += 1
+    }
+  }
+
+  expect filled_count > 100 and blanked_count > 100
 }
 
 test "limits change a form just if it says that a list has too many rows" (seed: Int) {
