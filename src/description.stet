@@ -11,12 +11,15 @@ pub type FieldName = Text
   where not it.is_empty() and not it.has('[') and not it.has(']'),
     "must be one or more characters, with no brackets"
 
-// A default is the text that a page would send. An empty one means that there's none.
 pub type Shape =
-  | single(kind: Kind, is_required: Bool, default: Text)
+  | single(kind: Kind, is_required: Bool, default: DefaultText)
   | record(List<Field>)
   | optional_record(List<Field>)  // It's left out if it's blank.
   | list(row: Shape, rules: ListRules)
+
+// A default is the text that a page would send. An empty one means that there's none.
+pub type DefaultText = Text
+  where it.is_empty() or not unicode.trim(it).is_empty(), "a default can't be only white space"
 
 pub data ListRules {
   is_required: Bool,
@@ -71,10 +74,6 @@ fn check_shape(shape: Shape) {
 }
 
 fn check_default(kind: Kind, default: Str) {
-  if unicode.trim(default).is_empty() {
-    fail BadDescription { why: "a default can't be only white space" }
-  }
-
   _ = values.read_text(kind, default) catch problem {
     fail BadDescription { why: "the default {json.quote(default)} {problem.message}" }
   }

@@ -6,7 +6,7 @@
 part meaning, harms, proofs/form, proofs/harms
 
 import ./body { Content, Entry }
-import ./description { DeleteMark, Field, Kind, ListRules, Shape }
+import ./description { DefaultText, DeleteMark, Field, Kind, ListRules, Shape }
 import ./names
 import ./rows
 import ./values { Member, Problem, Value, fits, is_complete, members_complete, members_fit }
@@ -406,7 +406,7 @@ fn Walk.single(
   edit self,
   kind: Kind,
   is_required: Bool,
-  default: Str,
+  default: DefaultText,
   inputs: [Input],
   depth: Size,
   place: Place,

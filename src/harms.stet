@@ -32,13 +32,15 @@ pub proof fn no_value_is_lost(fields: [Field], entries: List<Entry>, at: Int) {
   }
 }
 
-// Whether the value that `path` leads to is the one that `input` was read as. `here` is the path of
-// `value` itself.
+// Whether the value that `path` leads to is the one that `input` was read as, or the default in
+// place of its white space. `here` is the path of `value` itself.
 spec fn is_kept(input: Input, path: [u8], value: Value, shape: Shape, here: [u8]) -> Bool {
   match shape {
-    :single(kind, _, _) => here == path
+    :single(kind, _, default) => here == path
       and content_problem(input, kind) is none
-      and (value == reading(input, kind) or kind is :checkbox and value is :checkbox(true))
+      and (value == reading(input, kind)
+        or kind is :checkbox and value is :checkbox(true)
+        or values.has_only_white_space(input.content) and default_value(kind, default) == value)
     :record(fields) =>
       value is :record(members) and is_kept_in(input, path, members, fields, here, none)
     :optional_record(fields) => input.is_blank and here == path
@@ -85,6 +87,33 @@ spec fn is_kept_in(
   }
 }
 
+spec fn default_value(kind: Kind, default: Str) -> Value? {
+  if default.size > 0 and values.meant_by_text(kind, default) returns value { value } else { none }
+}
+
+// If anything was typed for a value, or one of its entries is refused, it has the value and the
+// errors that it would with no default.
+pub proof fn defaults_leave_typing_alone(kind: Kind, is_required: Bool, default: Str, part: Part) {
+  require part.is_refused(kind)
+    or any input in part.inputs { not values.has_only_white_space(input.content) }
+  claim part.single_value(kind, default) == part.single_value(kind, "")
+  claim single_findings(kind, is_required, default, part)
+    == single_findings(kind, is_required, "", part)
+}
+
+// An entry that's blank for being its default could have been read, and would have had that value.
+pub proof fn only_defaults_count_as_blank(
+  kind: Kind,
+  default: DefaultText,
+  content: Content,
+  at: Size,
+) {
+  claim if values.is_default(kind, default, content)
+      and default_value(kind, default) is some(preset) {
+    values.meant_value(kind, content, at) returns value and value == preset
+  }
+}
+
 // A form that's filled in properly is never refused.
 pub proof fn good_forms_are_accepted(fields: [Field], entries: List<Entry>) {
   spec sent = sent_inputs(fields, entries, entries.map(entry => names.split_steps(entry.name)))
@@ -104,11 +133,15 @@ pub proof fn good_forms_are_accepted(fields: [Field], entries: List<Entry>) {
 // list was sent too many rows. A skipped row or a blank optional record needs nothing.
 spec fn is_good(shape: Shape, part: Part) -> Bool {
   match shape {
-    :single(kind, is_required, _) => (part.inputs.size <= 1 or kind is :checkbox)
+    :single(kind, is_required, default) => (part.inputs.size <= 1 or kind is :checkbox)
       and (every input in part.inputs {
         part.step(input) is none and content_problem(input, kind) is none
       })
-      and (not is_required or any input in part.inputs { is_filled(reading(input, kind)) })
+      and (not is_required
+        or any input in part.inputs { is_filled(reading(input, kind)) }
+        or part.is_left_empty(kind)
+          and default_value(kind, default) is some(value)
+          and is_filled(value))
     :record(fields) => is_good_record(fields, part, none)
     :optional_record(fields) => all_blank(part.inputs) or is_good_record(fields, part, none)
     :list(row, rules) => (not rules.is_required or any inputs in part.counted_rows(row, rules) {

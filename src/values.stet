@@ -5,7 +5,7 @@ part proofs/values
 import time
 import unicode
 import ./body { Content }
-import ./description { DeleteMark, Field, Kind, Places, Shape }
+import ./description { DefaultText, DeleteMark, Field, Kind, Places, Shape }
 
 pub type Value =
   | empty  // It was left blank or wasn't sent, or it's a single value with an error.
@@ -57,7 +57,7 @@ pub spec fn is_marked_as(
   mark: DeleteMark?,
 ) -> Bool {
   members.size == fields.size and every i in 0..fields.size {
-    if mark?.name == fields[i].name and fields[i].shape is :single(:checkbox, _, _) {
+    if mark?.name == fields[i].name and fields[i].shape is :single(:checkbox, _, "") {
       (members[i].value is :checkbox(true)) == is_on
     }
   }
@@ -163,7 +163,7 @@ pub fn is_blank_content(kind: Kind, content: Content) -> Bool {
 }
 
 // Whether there's a default, and content reads as the same value.
-pub fn is_default(kind: Kind, default: Str, content: Content) -> Bool {
+pub fn is_default(kind: Kind, default: DefaultText, content: Content) -> Bool {
   claim result == means_default(kind, default, content)
 
   if default.is_empty() { return false }

@@ -273,7 +273,7 @@ proof fn single_is_kept(
   path: [u8],
   kind: Kind,
   is_required: Bool,
-  default: Text,
+  default: DefaultText,
   part: Part,
 ) {
   require is_faultless(single_findings(kind, is_required, default, part), part, input)
