@@ -59,7 +59,8 @@ to start from, and `go test ./...` in hosts/go runs the Go tests.
 | `List{Of: …}` | `lines[7][item]=…`, and for single values also `tags[]=…` or `tags=…` | `[]any` |
 
 Any shape but a group can be `Required`. A single value that's blank, wasn't sent or has an error is
-`nil`, except that a checkbox that's blank or wasn't sent is `false`.
+`nil`, except that a checkbox that's blank or wasn't sent is `false`. One that's blank or
+wasn't sent can have a [default](#defaults) instead.
 
 `Decode` returns the record, every entry as it was sent, and the errors. If there are any errors, it
 also returns `ErrInvalid`. Each entry and error has a `Name`, as the page sent it, and a `Path`,
@@ -78,8 +79,9 @@ list, so `days[0]=on&days[2]=on` gives two checked rows, and doesn't say which t
 
 ## Blank rows, optional groups and deletions
 Each of these is off unless you ask for it, and they combine and nest. A row or a group is *blank*
-if its described inputs, at any depth, have only white space and unchecked checkboxes. A file, a `0`
-in a number, or a hidden input or a menu that always sends a value keeps it from being blank.
+if its described inputs, at any depth, have only white space, unchecked checkboxes and their
+[defaults](#defaults). A file keeps it from being blank. So does a `0` in a number, or a hidden
+input or a menu that always sends a value, unless that value is its default.
 
 - **`SkipBlank`** leaves a list's blank rows out. They leave no gap, have no errors and don't count
   toward `MaxRows`. Their entries come back with the list's path.
@@ -146,6 +148,51 @@ func editOrder(decoder *nestform.Decoder, order *Order, w http.ResponseWriter, r
 change, as a method of their own order would. Don't act on anything else in a `Deletion`. It isn't
 checked, and that includes the keys of any deletions inside it.
 
+## Defaults
+Any single value but a `File` can have a `Default`. Write it as the text that a page would send, and
+it's read by the field's usual rules.
+
+```go
+decoder, err := nestform.New(nestform.Group{
+	"lines": nestform.List{SkipBlank: true, Of: nestform.Group{
+		"item": nestform.Text{Required: true},
+		"qty":  nestform.Integer{Required: true, Default: "1"},
+		"unit": nestform.Choice{Options: []string{"each", "box"}, Default: "each"},
+	}},
+})
+if err != nil {
+	log.Fatal(err)
+}
+
+// The first line has no quantity. The second is a spare one, with its unit preselected.
+body := "lines[0][item]=Pen&lines[0][qty]=&lines[0][unit]=box" +
+	"&lines[1][item]=&lines[1][qty]=&lines[1][unit]=each"
+form, err := decoder.Decode("application/x-www-form-urlencoded", []byte(body))
+if err != nil {
+	log.Fatal(err)
+}
+fmt.Println(form.Record)
+
+// Output:
+// map[lines:[map[item:Pen qty:1 unit:box]]]
+```
+
+- A value that wasn't sent, or has only white space, takes its default. That meets `Required` as a
+  typed value would. A value with any other error is still `nil`.
+- An entry that reads as the same value as its default, as `01` does for an integer's `1`, counts as
+  blank for `SkipBlank` and an `OptionalGroup`. So a list of single values that skips blank rows
+  drops each one that equals the default.
+- A default never makes a row, or brings an optional group into the record.
+- Entries and an input's `Text` are still what was sent, so it's up to your page to show a default.
+
+An empty default means none. `New` refuses one that's only white space, can't be read, or belongs to
+a `DeleteMark` or a `Key`.
+
+**A checkbox that wasn't sent is `false`, whatever its default,** since a browser sends nothing for
+a box that a person unchecks. `Default: "on"` is for a box that starts checked, so that it doesn't
+keep a spare row. The box takes that default if it's sent as only white space, so give any hidden
+input beside it the value `off`, and not an empty one.
+
 ## Limits
 **A list keeps at most 1,000 rows.** To change that, set `MaxRows` to any positive number, as in
 `List{Of: Text{}, MaxRows: 50_000}`. A list that's sent more keeps its first `MaxRows` rows, which
@@ -173,15 +220,20 @@ more, since every entry is returned, and the cost grows with the description too
 
 Skipped rows, optional groups and deletions change that little. On eight bodies of 10 MB, some
 nested 120 deep, they took at most about a quarter more time than the same forms did without them,
-and about the same memory or less.
+and about the same memory or less. Each value that takes a default has its own copy of it, so a long
+default in a list costs its size for each row.
 
 ## What's proved
-These hold for every description and every list of entries, once the body has been split into those.
-They stop where the Stet library returns, before Go copies its answer.
+These hold for every description that `New` accepts and every list of entries, once the body has
+been split into those. They stop where the Stet library returns, before Go copies its answer.
 - The record has exactly the described fields, at every depth, and each value is empty or has its
   described type. A deletion has its row's fields.
 - Each value is read from the entry that names it. Text that isn't blank is unchanged, a number is
-  exact, and a checkbox that wasn't sent is false.
+  exact, and a checkbox that wasn't sent is false, whatever its default.
+- Any other value takes its default if it wasn't sent, or has only white space and no error. One
+  that was typed, or has an error, is read with the same value and errors as if it had no default.
+- Beside white space and unchecked checkboxes, an entry is blank just if it names a single value,
+  isn't in a clash, and its text reads as the same value as its default. A default makes no row.
 - A list has one row for each different row number, however long, in numeric order. Then it has one
   for each value that has no number. An entry that isn't described gives no value and makes no row.
 - A list that skips blank rows leaves out just those whose described entries are all blank, before
@@ -198,9 +250,9 @@ They stop where the Stet library returns, before Go copies its answer.
   the name and path of the input that's missing.
 - An entry has a path just if it's described. Unless its row or group was left out, that's the path
   of what it was sent for, with rows counted as they are in the record.
-- In a form with no errors, an entry's path leads to its own value, or to a checkbox that another
-  entry checked. The only exceptions are a blank entry that was left out, and one in a deletion. The
-  key of an outermost deletion is no exception.
+- In a form with no errors, an entry's path leads to its own value, to its default if it has only
+  white space, or to a checkbox that another entry checked. The only exceptions are a blank entry
+  that was left out, and one in a deletion. The key of an outermost deletion is no exception.
 - In a form with no errors, every row and group that's there, outside deletions, has all of its
   required values, and a required list has a row that isn't a deletion.
 - A form with no clash, whose described entries are all valid, whose lists are within their limits
@@ -215,12 +267,12 @@ in src/description.stet. They leave it to Stet's libraries to say what white spa
 ## What's only tested
 - Splitting a body into entries, which is also compared with what Go's own writers sent.
 - Passing a description from Go to the library unchanged, and refusing a bad one, such as one whose
-  mark isn't a checkbox of its row.
+  mark isn't a checkbox of its row, or whose default can't be read.
 - The default limit, and that limits change nothing in a form that's within them.
 - The order of the errors.
 - The exports in nestform.stet, which pass the description and the entries to `decode`.
 - That `Checked` agrees with the record, on random nested forms, also inside deletions.
-- The order page, and the handler above.
+- The order page, and the examples above.
 - That numbers of every size reach Go exactly, with the places that were described.
 - That memory levels off as one decoder decodes form after form. That test only runs on Linux.
 - The Go package, with concurrent callers and with hostile bodies of 10 to 20 MB. The times and
@@ -228,7 +280,7 @@ in src/description.stet. They leave it to Stet's libraries to say what white spa
 
 The Stet library is also compared with two slow models. tests/model.tests tries every pair of names
 on one form. tests/any_form.tests draws random descriptions, with nested lists, groups, files,
-limits and the three options, and sends them in both encodings.
+limits, the three options and defaults, and sends them in both encodings.
 
 The proofs are about calls that return. Indexes and sums are checked at run time. If such a check
 failed, `Decode` would return an error, and the server would keep running.

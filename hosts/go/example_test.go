@@ -37,3 +37,29 @@ func Example() {
 	// lines[1][quantity] was two
 	// map[customer:Ann lines:[map[gift:true quantity:1] map[gift:false quantity:<nil>]]]
 }
+
+// This is the example of defaults in README.md.
+func Example_defaults() {
+	decoder, err := nestform.New(nestform.Group{
+		"lines": nestform.List{SkipBlank: true, Of: nestform.Group{
+			"item": nestform.Text{Required: true},
+			"qty":  nestform.Integer{Required: true, Default: "1"},
+			"unit": nestform.Choice{Options: []string{"each", "box"}, Default: "each"},
+		}},
+	})
+	if err != nil {
+		log.Fatal(err)
+	}
+
+	// The first line has no quantity. The second is a spare one, with its unit preselected.
+	body := "lines[0][item]=Pen&lines[0][qty]=&lines[0][unit]=box" +
+		"&lines[1][item]=&lines[1][qty]=&lines[1][unit]=each"
+	form, err := decoder.Decode("application/x-www-form-urlencoded", []byte(body))
+	if err != nil {
+		log.Fatal(err)
+	}
+	fmt.Println(form.Record)
+
+	// Output:
+	// map[lines:[map[item:Pen qty:1 unit:box]]]
+}
