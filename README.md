@@ -224,41 +224,59 @@ and about the same memory or less. Each value that takes a default has its own c
 default in a list costs its size for each row.
 
 ## What's proved
-These hold for every description that `New` accepts and every list of entries, once the body has
-been split into those. They stop where the Stet library returns, before Go copies its answer.
-- The record has exactly the described fields, at every depth, and each value is empty or has its
+These hold for every description that `New` accepts, and every call that returns. They start once
+the body has been split into entries, and stop before Go copies the answer. Splitting drops an empty
+multipart file input, so the proofs count it as not sent.
+
+Three things are *left out* of the record: a skipped row, a blank optional group, and a row past its
+list's limit. Nothing in them is checked except for clashes, so the rules for values, limits and
+required fields don't reach inside them.
+
+**Values**
+- The record has exactly the described fields, at every depth, and each value is `nil` or has its
   described type. A deletion has its row's fields.
-- Each value is read from the entry that names it. Text that isn't blank is unchanged, a number is
-  exact, and a checkbox that wasn't sent is false, whatever its default.
-- Any other value takes its default if it wasn't sent, or has only white space and no error. One
-  that was typed, or has an error, is read with the same value and errors as if it had no default.
-- Beside white space and unchecked checkboxes, an entry is blank just if it names a single value,
-  isn't in a clash, and its text reads as the same value as its default. A default makes no row.
-- A list has one row for each different row number, however long, in numeric order. Then it has one
-  for each value that has no number. An entry that isn't described gives no value and makes no row.
-- A list that skips blank rows leaves out just those whose described entries are all blank, before
-  its rows are counted. An optional group is empty just if all of its described entries are blank.
-  Those entries have the list's or the group's path, and no errors.
+- Each value is read from the entry that names it. Text is unchanged unless it's only white space,
+  and a number is exact. An entry that isn't described gives no value.
+- A value takes its default if it wasn't sent, or has only white space and no error. But a checkbox
+  that wasn't sent is false, whatever its default.
+- A value that was typed, or has an error, is read as if it had no default. But one that equals its
+  default counts as blank, so its row or group may be left out, even if it was sent twice.
+
+**Rows and groups**
+- Apart from what's left out, a list has one row for each different row number, however long, in
+  numeric order. Then it has one for each value that has no number. Neither a default nor an entry
+  that isn't described makes a row.
+- An entry is blank just if it names a single value, isn't in a clash, and has only white space, a
+  word that unchecks its checkbox, or text that reads as its default. So a checkbox whose default is
+  `on` is blank whether it's checked or not.
+- A list that skips blank rows skips just those whose described entries are all blank, before its
+  rows are counted. An optional group is `nil` just if all of its described entries are blank.
 - A row is a deletion just if its own mark reads as true. It's read like any row, and keeps only its
-  clashes, `too_many_rows` and the errors of its own key.
+  clashes, `too_many_rows` and the errors of its own key. One that's inside another deletion loses
+  its key's errors too.
 - No list has more rows than its limit. One that was sent more keeps the first of them, and has one
-  `too_many_rows`. The described entries of its other rows have its path, and no error but a clash.
-- If a name is used as both a single value and a group, each entry involved gets that error and no
-  other, in whatever order they came and however a row's number was spelled. A name with a stray
-  bracket matches no field and clashes with nothing.
-- The errors are exactly those that the rules call for, each with its code and its entry, or with
-  the name and path of the input that's missing.
-- An entry has a path just if it's described. Unless its row or group was left out, that's the path
-  of what it was sent for, with rows counted as they are in the record.
-- In a form with no errors, an entry's path leads to its own value, to its default if it has only
-  white space, or to a checkbox that another entry checked. The only exceptions are a blank entry
-  that was left out, and one in a deletion. The key of an outermost deletion is no exception.
+  `too_many_rows`.
+
+**Errors**
+- If a name is used as both a single value and a group, each entry involved gets the error `clash`
+  and no other, in whatever order they came and however a row's number was spelled. A name with a
+  stray bracket matches no field and clashes with nothing.
+- The errors are exactly those that the rules in src/meaning.stet call for, each with its code and
+  its entry, or with the name and path of the input that's missing.
 - In a form with no errors, every row and group that's there, outside deletions, has all of its
-  required values, and a required list has a row that isn't a deletion.
-- A form with no clash, whose described entries are all valid, whose lists are within their limits
-  and which lacks nothing required, has no errors. That asks nothing of what's left out as blank,
-  and of a deletion only a good key and lists that are within their limits.
+  required values, and a required list has a row that isn't a deletion. That row may be blank,
+  unless the list skips blank rows.
+- A form has no errors if it has no clash, its described entries are all valid, its lists are within
+  their limits and it lacks nothing required. A deletion only needs a good key, and lists that are
+  within their limits.
+
+**Entries**
 - The entries come back unchanged and in order.
+- An entry has a path just if it's described. That's the path of what it was sent for, with rows
+  counted as they are in the record. If it was left out, it's the path of the list or the group.
+- In a form with no errors, an entry's path leads to its own value, to its default if it has only
+  white space, or to a checkbox that another entry checked. That doesn't cover a blank entry that
+  was left out. In a deletion, it covers only the key of the outermost one.
 
 The claims are on `decode` in src/form.stet, and in src/harms.stet. The rules that they refer to are
 in src/meaning.stet, for single values at the end of src/values.stet, and for what a name leads to
@@ -282,5 +300,5 @@ The Stet library is also compared with two slow models. tests/model.tests tries 
 on one form. tests/any_form.tests draws random descriptions, with nested lists, groups, files,
 limits, the three options and defaults, and sends them in both encodings.
 
-The proofs are about calls that return. Indexes and sums are checked at run time. If such a check
+It isn't proved that every call returns. Indexes and sums are checked at run time. If such a check
 failed, `Decode` would return an error, and the server would keep running.
