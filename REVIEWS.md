@@ -47,3 +47,49 @@ These follow the rules as they're written, but could hurt someone.
 
 I also tried the gaps that you've already settled, and each acts as NOTES.md says: an empty file
 input, a list of checkboxes, a blank row in a required list, and the key of an inner deletion.
+
+## 2027-01-07, at bf95fed
+I found no new bug. The code hasn't changed since the review above, and its bug is still there.
+
+### What I tried
+I looked where that review didn't, through Go callers that aren't committed.
+- Uploads with odd file names from curl, Node and Python's requests, and about 90 handwritten
+  multipart layouts, with `filename*`, charsets, quoting and stray boundaries.
+- 1.5 million damaged multipart bodies and 500,000 random URL-encoded ones, beside Go's own readers.
+  None stopped the library, and where both accepted a body, their names and contents agreed.
+- 100,000 random descriptions, each with a shuffled body that was built from a known record. Each
+  record, path and error came back exactly, on eight goroutines. A tenth of those, and of the bodies
+  above, also passed under Go's race detector and `cgocheck2`.
+- Rules 12 and 15, against builds from before the options and before defaults. All three gave the
+  same answers for 100,000 random bodies, and took about as long for 3 to 100,000 rows.
+- Descriptions with every depth that's allowed, a million options, 30,000 fields, odd names and nil
+  shapes. A file of over 2 GiB, and 20 bodies of 20 MB or more that might have been quadratic.
+- README.md's release command, and a separate module that uses the package.
+- 15 odd orders on the order page. If one was drawn again, I sent that page back as it was.
+
+### For the owner to decide
+1. **The order page drops lines when it's drawn again.** Send 1,005 good lines. The page says "lines
+   has too many rows", and shows the first 1,000. Pressing Order again then succeeds, without the
+   last five. A line that's sent as `lines[new][item]=Mug` goes the same way, after "must have a row
+   number". README.md warns of the first, but it also offers this handler as the one to start from.
+   Should the page show what it left out?
+2. **A huge row number is copied into the error of each missing field.** With a list whose rows have
+   2,000 required texts, the single entry `l[99…9][f0]=x` of 1 MB took 3 s and 4.1 GB, even with
+   `MaxRows: 1`. README.md's table has 2.3 GB for as many fields and ten times the body. With 100
+   fields, 1 MB took 220 MB, and 10 MB took 2.1 GB. Should the table have this case, or should such
+   an error have a shorter `Name`?
+3. **A default hides a mistake in a page's names.** With a required `qty` whose default is `1`,
+   `l[0][item]=Pen&l[0][qty=50` orders one pen, with no error. Without the default, it gives
+   `required`. NOTES.md says that a name with a stray bracket is ignored. Should it be an error?
+4. **A file's name can change, or fail the whole body.** NOTES.md has such rules only for a part's
+   name. From curl, Node and requests, `a\\b.txt` came back as `a\b.txt`, `50%22.txt` as `50".txt`,
+   and a line break as `%0A`. From Go's writer, a file called `12" pizza; size=L.jpg` gave
+   `ErrMalformed`, so none of the form came back. Clients escape names in different ways, so this
+   may be the best reading. Should NOTES.md say so?
+5. **A default of several lines needs `\r\n`,** since that's what a browser sends for a line break.
+   With `Text{Default: "a\nb"}`, a spare row that sends `a%0D%0Ab` isn't blank, and gets `required`
+   for its other fields. That's the trouble that defaults were meant to end. Should README.md warn
+   of it?
+6. **The package can't be vendored.** In a module that's set up as README.md says, `go mod vendor`
+   succeeds, and then `go build` fails with "lib/nestform.h: No such file or directory". README.md
+   doesn't promise that it works. Should it?
