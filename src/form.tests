@@ -385,16 +385,17 @@ test "a default changes nothing about a value that was typed, or has an error" {
     == submit([field("a", required(:integer))], sent)
 }
 
-test "a checkbox takes its default only if it's sent, and all as white space" {
+test "a checkbox never takes its default" {
   fields = [field("a", optional(:checkbox, "on"))]
-  expect submit(fields, each("", "a=off", "a=&a=0", "a=0&a=")).shown() == "(a=false)"
-  expect submit(fields, each("a=", "a=+&a=", "a=0&a=1")).shown() == "(a=true)"
+  expect submit(fields, each("", "a=", "a=+&a=", "a=off", "a=&a=0", "a=0&a=")).shown()
+    == "(a=false)"
+  expect submit(fields, "a=0&a=1").shown() == "(a=true)"
   expect submit(fields, "a=&a=maybe").shown() == "(a=_)"
 }
 
 test "a required checkbox has to be checked, whatever its default" {
-  expect submit([field("a", required(:checkbox, "on"))], "a=").errors.is_empty()
-  expect submit([field("a", required(:checkbox, "on"))], "").faults() == ["a a required"]
+  expect submit([field("a", required(:checkbox, "on"))], each("", "a=")).faults()
+    == ["a a required"]
   expect submit([field("a", required(:checkbox, "off"))], "a=").faults() == ["a a required"]
 }
 

@@ -50,7 +50,18 @@ func TestADefaultIsReadByItsFieldsRulesAndMakesNoRow(t *testing.T) {
 func TestACheckboxThatWasNotSentIsUncheckedWhateverItsDefault(t *testing.T) {
 	news := Checkbox{Default: "on"}
 	expectEqual(t, expectField(t, "news", news, "", false).Inputs()["news"], Input{})
-	expectEqual(t, expectField(t, "news", news, "news=", true).Inputs()["news"], Input{Checked: true})
+}
+
+func TestAnEmptyHiddenInputGivesNoConsent(t *testing.T) {
+	agree := Checkbox{Required: true, Default: "on"}
+	for _, body := range []string{"agree=", "agree=+"} {
+		form := expectField(t, "agree", agree, body, false, "required agree 0")
+		expectEqual(t, form.Inputs()["agree"].Checked, false)
+	}
+	expectField(t, "agree", agree, "agree=&agree=on", true)
+
+	form := expectField(t, "agree", Checkbox{Default: "on"}, "agree=", false)
+	expectEqual(t, form.Inputs()["agree"], Input{})
 }
 
 func TestABadDefaultIsRefused(t *testing.T) {
