@@ -101,6 +101,13 @@ pub proof fn defaults_leave_typing_alone(kind: Kind, is_required: Bool, default:
     == single_findings(kind, is_required, "", part)
 }
 
+// Nobody agrees to anything without saying so. `decode` claims that this is the value of each box.
+pub proof fn only_a_word_checks_a_box(kind: Kind, default: Str, part: Part) {
+  claim if part.single_value(kind, default) is :checkbox(true) {
+    any input in part.inputs { values.means_checked(input.content) }
+  }
+}
+
 // An entry that's blank for being its default could have been read, and would have had that value.
 pub proof fn only_defaults_count_as_blank(
   kind: Kind,

@@ -264,6 +264,12 @@ pub spec fn means_nothing(kind: Kind, content: Content) -> Bool {
   }
 }
 
+pub spec fn means_checked(content: Content) -> Bool {
+  content is :text(bytes)
+    and bytes.utf8() is some(text)
+    and unicode.trim(text).lower_ascii() is "on" | "1" | "true" | "yes"
+}
+
 pub spec fn means_default(kind: Kind, default: Str, content: Content) -> Bool {
   default.size > 0
     and content is :text(bytes)
