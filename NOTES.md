@@ -1,9 +1,6 @@
 # Notes
 
 ## Open questions
-- Should a checkbox whose default is `on` be checked if it wasn't sent? Any other value would take
-  its default, but I kept rule 7. A browser sends nothing for a box that a person unchecks, so the
-  default would undo their choice. The box takes its default only if it's sent as white space.
 - Does an entry that reads as its default count as blank even if it's repeated? I took it that it
   does, as white space does. So a row with only `qty=1&qty=1` is skipped, and has no `repeated`.
 
@@ -17,7 +14,8 @@
 5. Each error points at the input that caused it, even after rows were renumbered.
 6. I get back every entry as it was sent, in order, also past a list's limit, so nobody has to type
    anything twice.
-7. A checkbox that wasn't sent is unchecked, whatever its default.
+7. A checkbox is true only if it was sent a word that checks it. One that wasn't sent, or has only
+   white space, is unchecked, whatever its default.
 8. No list in my record has more rows than its limit, and rows are never left out for the limit
    without an error.
 9. A form whose lists are all within their limits has the same record, entries and errors as it
@@ -45,8 +43,6 @@
   in any case. Other words are errors. A required checkbox has to be checked.
 - An input with only white space is blank. Numbers, dates and checkboxes may have it around them,
   text keeps it, and a choice has to match exactly.
-- A checkbox that's sent more than once takes its default only if every copy is white space. A
-  default that unchecks it doesn't meet `required`.
 - The values in a deletion take their defaults, as in any row.
 - A number has an optional sign and a `.` for its point, with no exponent or separators. Zeros past
   its places are fine, so `7.0` is an integer. Its units have to fit in 64 bits.

@@ -59,7 +59,7 @@ to start from, and `go test ./...` in hosts/go runs the Go tests.
 | `List{Of: …}` | `lines[7][item]=…`, and for single values also `tags[]=…` or `tags=…` | `[]any` |
 
 Any shape but a group can be `Required`. A single value that's blank, wasn't sent or has an error is
-`nil`, except that a checkbox that's blank or wasn't sent is `false`. One that's blank or
+`nil`, except that a checkbox that's blank or wasn't sent is `false`. Any other that's blank or
 wasn't sent can have a [default](#defaults) instead.
 
 `Decode` returns the record, every entry as it was sent, and the errors. If there are any errors, it
@@ -188,10 +188,9 @@ fmt.Println(form.Record)
 An empty default means none. `New` refuses one that's only white space, can't be read, or belongs to
 a `DeleteMark` or a `Key`.
 
-**A checkbox that wasn't sent is `false`, whatever its default,** since a browser sends nothing for
-a box that a person unchecks. `Default: "on"` is for a box that starts checked, so that it doesn't
-keep a spare row. The box takes that default if it's sent as only white space, so give any hidden
-input beside it the value `off`, and not an empty one.
+**A checkbox never takes its default.** It's `false` if it wasn't sent or has only white space,
+since that's what a page sends for a box that a person unchecks. `Default: "on"` only says that the
+box starts checked, so that it doesn't keep a spare row.
 
 ## Limits
 **A list keeps at most 1,000 rows.** To change that, set `MaxRows` to any positive number, as in
@@ -238,7 +237,7 @@ required fields don't reach inside them.
 - Each value is read from the entry that names it. Text is unchanged unless it's only white space,
   and a number is exact. An entry that isn't described gives no value.
 - A value takes its default if it wasn't sent, or has only white space and no error. But a checkbox
-  that wasn't sent is false, whatever its default.
+  never does. It's true only if it was sent a word that checks it.
 - A value that was typed, or has an error, is read as if it had no default. But one that equals its
   default counts as blank, so its row or group may be left out, even if it was sent twice.
 

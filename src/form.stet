@@ -454,10 +454,10 @@ fn Walk.single(
   value
 }
 
-// A browser sends nothing for a checkbox that a person unchecks, so a default mustn't check it.
+// For a checkbox that a person unchecks, a browser sends nothing, or only the hidden input beside
+// it. So a default mustn't check it.
 fn takes_default(kind: Kind, inputs: [Input]) -> Bool {
-  if inputs.is_empty() { return kind is not :checkbox }
-  inputs.all(input => values.is_white_space(input.content))
+  kind is not :checkbox and inputs.all(input => values.is_white_space(input.content))
 }
 
 // Reads one of the `count` inputs that were sent for a single value.

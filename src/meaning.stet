@@ -153,11 +153,11 @@ spec fn Part.single_value(self, kind: Kind, default: Str) -> Value {
   }
 }
 
-// Whether a value has no error, and nothing but white space. A checkbox that wasn't sent isn't
-// empty, but unchecked.
+// Whether a value has no error, and nothing but white space. A checkbox is never empty, but
+// unchecked.
 spec fn Part.is_left_empty(self, kind: Kind) -> Bool {
   not @is_refused(kind)
-    and (@inputs.size > 0 or kind is not :checkbox)
+    and kind is not :checkbox
     and every input in @inputs { values.has_only_white_space(input.content) }
 }
 

@@ -326,9 +326,8 @@ fn Model.expand(self, shape: Shape, address: [Step], edit expected: Expected) {
       sent = @at(address)
       is_refused = sent.any(at => @refusal(at) is not none)
       filled = sent.first_where(at => @is_filled(at, kind))
-      takes_default = default != ""
-        and sent.all(at => @all[at].typed is :blank)
-        and not (kind is :checkbox and sent.is_empty())
+      takes_default =
+        default != "" and sent.all(at => @all[at].typed is :blank) and kind is not :checkbox
       shown = if is_refused {
         ""
       } else if takes_default {
@@ -370,7 +369,6 @@ fn Model.shown(self, filled: Int?, kind: Kind) -> Text {
 
 fn shown_default(kind: Kind) -> Text {
   match kind {
-    :checkbox => "true"
     :decimal(_) => "{preset_number * 100} hundredths"
     else => typed_text(:good, kind, preset_number)
   }

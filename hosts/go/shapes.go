@@ -52,8 +52,8 @@ type Choice struct {
 	Default  string
 }
 
-// Checkbox is a bool, which is false if it wasn't sent, whatever its Default. A required one has to
-// be checked.
+// Checkbox is a bool, which is true only if it was sent a word that checks it. A required one has to
+// be checked. It never takes its Default, which only says how it starts on the page.
 type Checkbox struct {
 	Required bool
 	Default  string
