@@ -118,3 +118,37 @@ func TestADefaultBringsNoOptionalGroupIn(t *testing.T) {
 	expectField(t, "billing", billing, "billing[country]=norway", Record{"city": nil, "country": "norway"},
 		"required billing[city] -1")
 }
+
+func TestAnOptOutBringsItsGroupIn(t *testing.T) {
+	p := OptionalGroup{"news": Checkbox{Default: "on"}, "lang": Text{Default: "en"}}
+	for _, body := range []string{"p[news]=off&p[lang]=en", "p[news]=&p[lang]=en", "p[news]=off"} {
+		form := expectField(t, "p", p, body, Record{"news": false, "lang": "en"})
+		expectEqual(t, form.Entries[0].Path, "p[news]")
+	}
+	for _, body := range []string{
+		"p[news]=off&p[news]=on&p[lang]=en", "p[news]=on&p[news]=", "p[news]=on", "p[lang]=en", "",
+	} {
+		expectField(t, "p", p, body, nil)
+	}
+	for _, news := range []Checkbox{{Default: "off"}, {}} {
+		p["news"] = news
+		expectField(t, "p", p, "p[news]=off&p[lang]=en", nil)
+	}
+}
+
+func TestAnOptOutKeepsItsRowUnlessAnotherSpellingChecksIt(t *testing.T) {
+	l := List{SkipBlank: true, Of: Group{"item": Text{Required: true}, "wrap": Checkbox{Default: "on"}}}
+	form := expectField(t, "l", l, "l[7][wrap]=off&l[9][wrap]=off&l[007][wrap]=on",
+		[]any{Record{"item": nil, "wrap": false}}, "required l[0][item] -1")
+	expectPaths(t, form, "l", "l[0][wrap]", "l")
+	for _, fault := range form.Errors {
+		expectEqual(t, fault.Name, "l[9][item]")
+	}
+}
+
+func TestBoxesWithNoRowNumberAreNotCopiesOfEachOther(t *testing.T) {
+	g := OptionalGroup{"days": List{SkipBlank: true, Of: Checkbox{Default: "on"}}}
+	expectField(t, "g", g, "g[days][0]=off&g[days][0]=on", nil)
+	expectField(t, "g", g, "g[days][]=off&g[days][]=on", Record{"days": []any{false}})
+	expectField(t, "g", g, "g[days]=off&g[days]=on", Record{"days": []any{false}})
+}
