@@ -108,6 +108,32 @@ pub proof fn only_a_word_checks_a_box(kind: Kind, default: Str, part: Part) {
   }
 }
 
+// If a box starts checked, was sent and reads as unchecked, none of its entries is blank. `decode`
+// claims that only what's all blank is left out as blank, so each row and group around it stays.
+pub proof fn no_opt_out_is_blank(fields: [Field], entries: List<Entry>) {
+  spec sent = sent_inputs(fields, entries, entries.map(entry => names.split_steps(entry.name)))
+  claim keeps_opt_outs(:record(fields), whole_form(fields, sent))
+}
+
+// This looks at every box that was sent, even in a row that's skipped or past its list's limit. It
+// passes over a second field of the same name, which `description.parse` refuses.
+spec fn keeps_opt_outs(shape: Shape, part: Part) -> Bool {
+  match shape {
+    :single(kind, _, default) => if default_value(kind, default) is some(:checkbox(true))
+        and part.sent_value(kind) is :checkbox(false) {
+      every input in part.inputs { not input.is_blank }
+    } else {
+      true
+    }
+    :record(fields) | :optional_record(fields) => every field in fields {
+      shape.inside(field.name) != field.shape or keeps_opt_outs(field.shape, part.field(field.name))
+    }
+    :list(row, _) => every inputs in part.row_inputs(row) {
+      keeps_opt_outs(row, Part { ..part, inputs, depth: part.depth + 1 })
+    }
+  }
+}
+
 // An entry that's blank for being its default could have been read, and would have had that value.
 pub proof fn only_defaults_count_as_blank(
   kind: Kind,

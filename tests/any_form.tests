@@ -161,12 +161,20 @@ fn Model.is_blank(self, at: Size) -> Bool {
   target = @targets[at] else return false
   is_unchecked = @all[at].typed is :off and kind_of(target) is :checkbox
   is_default = target.shape is :single(kind, _, default)
+    and default == default_text(kind)
     and default != ""
     and @text(at) == typed_text(:good, kind, preset_number)
-  target.misfit is none
-    and not @is_clashing(at)
-    and (@all[at].typed is :blank or is_unchecked or is_default)
+  if target.misfit is not none or @is_clashing(at) { return false }
+  if starts_checked(target) {
+    copies = @at(target.address)
+    return copies.all(other => content_problem(@all[other].typed, :checkbox) is none)
+      and copies.any(other => @all[other].typed is :good)
+  }
+
+  @all[at].typed is :blank or is_unchecked or is_default
 }
+
+fn starts_checked(target: Target) -> Bool { target.shape is :single(:checkbox, _, "Yes") }
 
 fn Model.is_skipped(self, address: [Step]) -> Bool {
   @blanks.any(blank => address.starts_with(blank))
@@ -631,6 +639,40 @@ fn submission_with_defaults(seed: Int) -> Submission {
   }
 }
 
+// Makes each single value a checkbox, and most of those that have a default start checked.
+fn with_boxes(edit rng: Rng, shape: Shape) -> Shape {
+  match shape {
+    :single(_, is_required, "") => :single(:checkbox, is_required, "")
+    :single(_, is_required, _) =>
+      :single(:checkbox, is_required, pick(edit rng, ["Yes", "Yes", "0"]))
+    :record(fields) => :record(fields_with_boxes(edit rng, fields))
+    :optional_record(fields) => :optional_record(fields_with_boxes(edit rng, fields))
+    :list(row, rules) => :list(with_boxes(edit rng, row), rules)
+  }
+}
+
+fn fields_with_boxes(edit rng: Rng, fields: [Field]) -> List<Field> {
+  fields.map(field => Field { ..field, shape: with_boxes(edit rng, field.shape) })
+}
+
+// Half of its entries are sent again, checked, and often with other spellings of their numbers.
+fn submission_with_boxes(seed: Int) -> Submission {
+  var rng = random.new(seed +% 1)
+  preset = submission_with_defaults(seed)
+  ticks = preset.all.filter(_ => rng.below(2) == 0).map(sent => Sent {
+    ..sent,
+    steps: sent.steps.map(step => {
+      spellings = row_ranks.filter(((_, n)) => rank(step) == n)
+      if spellings.is_empty() { step } else { pick(edit rng, spellings).0 }
+    }),
+    typed: :good,
+  })
+
+  var all = preset.all + ticks
+  rng.shuffle(edit all)
+  Submission { form: with_boxes(edit rng, preset.form), all }
+}
+
 fn is_over_limit(form: Form) -> Bool { form.errors.any(error => error.problem is :too_many_rows) }
 
 test "the decoder agrees with the model on any form" (seed: Int) {
@@ -678,6 +720,26 @@ test "the random defaults are taken, and make rows and groups blank" {
   }
 
   expect filled_count > 100 and blanked_count > 100
+}
+
+test "the decoder agrees with the model on any form of checkboxes" (seed: Int) {
+  _ = expect_agreement(submission_with_boxes(seed))
+}
+
+test "the random boxes that start checked are unchecked, and are checked again by their copies" {
+  var kept_count = 0, skipped_count = 0
+  for seed in 0..500 {
+    submission = submission_with_boxes(seed)
+    _ = expect_agreement(submission)
+
+    model = submission.model()
+    for at in model.positions(to => starts_checked(to) and to.skippable.size > 1) {
+      if model.all[at].typed is not (:blank | :off) { continue }
+      if model.is_blank(at) { skipped_count += 1 } else { kept_count += 1 }
+    }
+  }
+
+  expect kept_count > 50 and skipped_count > 50
 }
 
 test "limits change a form just if it says that a list has too many rows" (seed: Int) {
