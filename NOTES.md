@@ -21,12 +21,14 @@
 9. A form whose lists are all within their limits has the same record, entries and errors as it
    would with no limits.
 10. A row or group is left out as blank only if all of it is blank, so nothing that a person filled
-    in vanishes that way.
+    in vanishes that way. It never is if a box in it starts checked, was sent, and reads as
+    unchecked.
 11. A row is a deletion just if its own mark reads as true.
 12. A description that skips no rows, and has no optional group or delete mark, gives the answers
     that it would if those options didn't exist, as fast.
 13. A default never replaces a value that a person typed, or hides an error in one.
-14. A default never makes a row, or brings an optional group into the record.
+14. A default never makes a row, or brings an optional group into the record, except that a box
+    whose default checks it does if it was sent and reads as unchecked.
 15. A description with no defaults gives the answers that it would if defaults didn't exist, as
     fast.
 
@@ -73,6 +75,8 @@
   or a word that unchecks its checkbox, or reads as the same value as its default. It may repeat.
   `lines[0][item][x]=`, `lines[0]=` and `billing[phones][new]=` name no single value, so they aren't
   blank, and they keep their errors.
+- But a box whose default checks it is blank just if it reads as checked, taking all of its copies
+  together. `l[7][x]` and `l[007][x]` are copies, and each `days[]` is a box of its own.
 - A row or group is blank if all of its described entries are, at any depth, whatever the limits.
   Names in it that aren't described may still clash with each other, and that's still an error.
 - A mark with an error deletes nothing, and a row past its list's limit is never a deletion.

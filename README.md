@@ -81,7 +81,8 @@ list, so `days[0]=on&days[2]=on` gives two checked rows, and doesn't say which t
 Each of these is off unless you ask for it, and they combine and nest. A row or a group is *blank*
 if its described inputs, at any depth, have only white space, unchecked checkboxes and their
 [defaults](#defaults). A file keeps it from being blank. So does a `0` in a number, or a hidden
-input or a menu that always sends a value, unless that value is its default.
+input or a menu that always sends a value, unless that value is its default. So does a box that
+starts checked, if it's sent unchecked.
 
 - **`SkipBlank`** leaves a list's blank rows out. They leave no gap, have no errors and don't count
   toward `MaxRows`. Their entries come back with the list's path.
@@ -91,6 +92,10 @@ input or a menu that always sends a value, unless that value is its default.
   checked is a `Deletion`, and not a `Record`. It keeps its place and its paths, so it's drawn again
   like any row, and it counts toward `MaxRows`. Its `Row` has `nil` for each value that couldn't be
   read. Its only errors are clashes, `too_many_rows` and those of its `Key`, if you name one.
+
+**Draw a skipped row or a `nil` group afresh, with its defaults.** `form.Inputs()` has nothing under
+its fields' paths, so a page that drew it from there would uncheck a box that starts checked, and
+send that back as the person's choice.
 
 A required list needs a row that's neither skipped nor deleted. This handler saves an order's lines,
 and deletes by key:
@@ -182,7 +187,8 @@ fmt.Println(form.Record)
 - An entry that reads as the same value as its default, as `01` does for an integer's `1`, counts as
   blank for `SkipBlank` and an `OptionalGroup`. So a list of single values that skips blank rows
   drops each one that equals the default.
-- A default never makes a row, or brings an optional group into the record.
+- A default never makes a row, or brings an optional group into the record, apart from a box that
+  starts checked and is sent unchecked.
 - Entries and an input's `Text` are still what was sent, so it's up to your page to show a default.
 
 An empty default means none. `New` refuses one that's only white space, can't be read, or belongs to
@@ -190,7 +196,13 @@ a `DeleteMark` or a `Key`.
 
 **A checkbox never takes its default.** It's `false` if it wasn't sent or has only white space,
 since that's what a page sends for a box that a person unchecks. `Default: "on"` only says that the
-box starts checked, so that it doesn't keep a spare row.
+box starts checked. Such a box is blank just if it reads as checked, taking all of its copies
+together. If it was sent and reads as unchecked, the person changed it, so it keeps its row or
+group, at any depth.
+
+**A box that starts checked needs a hidden input,** with the same name and an empty value or `off`.
+Without one, a browser sends nothing when it's unchecked, and a box that wasn't sent keeps no row or
+group. In a list of boxes, give the pair a row number, since each `days[]` is a box of its own.
 
 ## Limits
 **A list keeps at most 1,000 rows.** To change that, set `MaxRows` to any positive number, as in
@@ -246,8 +258,10 @@ required fields don't reach inside them.
   numeric order. Then it has one for each value that has no number. Neither a default nor an entry
   that isn't described makes a row.
 - An entry is blank just if it names a single value, isn't in a clash, and has only white space, a
-  word that unchecks its checkbox, or text that reads as its default. So a checkbox whose default is
-  `on` is blank whether it's checked or not.
+  word that unchecks its checkbox, or text that reads as its default. But for a box whose default
+  checks it, white space or an unchecking word is blank only if another copy checks that box.
+- A row or group is never left out as blank if a box in it, at any depth, starts checked, was sent,
+  and reads as unchecked.
 - A list that skips blank rows skips just those whose described entries are all blank, before its
   rows are counted. An optional group is `nil` just if all of its described entries are blank.
 - A row is a deletion just if its own mark reads as true. It's read like any row, and keeps only its
@@ -297,7 +311,7 @@ in src/description.stet. They leave it to Stet's libraries to say what white spa
 
 The Stet library is also compared with two slow models. tests/model.tests tries every pair of names
 on one form. tests/any_form.tests draws random descriptions, with nested lists, groups, files,
-limits, the three options and defaults, and sends them in both encodings.
+limits, the three options, defaults and repeated boxes, and sends them in both encodings.
 
 It isn't proved that every call returns. Indexes and sums are checked at run time. If such a check
 failed, `Decode` would return an error, and the server would keep running.

@@ -148,6 +148,27 @@ pub spec fn has_blank_option(shape: Shape) -> Bool {
   }
 }
 
+// Whether a shape has a checkbox whose default checks it.
+pub fn Shape.has_checked_box(self) -> Bool {
+  claim result == has_box_that_starts_checked(self)
+
+  match self {
+    :single(kind, _, default) => values.starts_checked(kind, default)
+    :record(fields) | :optional_record(fields) => fields.any(field => field.shape.has_checked_box())
+    :list(row, _) => row.has_checked_box()
+  }
+}
+
+pub spec fn has_box_that_starts_checked(shape: Shape) -> Bool {
+  match shape {
+    :single(kind, _, default) => values.is_checked_by_default(kind, default)
+    :record(fields) | :optional_record(fields) => any field in fields {
+      has_box_that_starts_checked(field.shape)
+    }
+    :list(row, _) => has_box_that_starts_checked(row)
+  }
+}
+
 // Returns the shape of the single value that `steps` name, if they name one.
 pub fn Shape.single_at(self, steps: [Str]) -> read Shape? {
   claim result == named_single(self, steps)

@@ -73,6 +73,11 @@ pub fn decode(fields: [Field], take entries: List<Entry>) -> Form {
   form = Shape.record(fields)
   is_clashing = names.find_clashes(form, steps)
   omits_blanks = form.omits_blanks()
+  checked = if omits_blanks and form.has_checked_box() {
+    find_checked(form, entries, steps)
+  } else {
+    Set<List<u8>>()
+  }
 
   var walk = Walk { paths: List.filled(entries.size, none), errors: [], found: proof_only([]) }
   var inputs = List<Input>()
@@ -88,6 +93,8 @@ pub fn decode(fields: [Field], take entries: List<Entry>) -> Form {
     if is_clashing[at] { walk.add_error(:entry(at), :clash) }
 
     if description.has_field(fields, steps[at]) {
+      proof named_boxes_are_found(form, steps[at])
+      proof checked_keys_are_copies(form, entries, steps, steps[at])
       inputs.push(Input {
         at,
         content: entry.content,
@@ -95,9 +102,7 @@ pub fn decode(fields: [Field], take entries: List<Entry>) -> Form {
         is_clashing: is_clashing[at],
         is_blank: omits_blanks
           and not is_clashing[at]
-          and form.single_at(steps[at]) is some(:single(kind, _, default))
-          and (values.is_blank_content(kind, entry.content)
-            or values.is_default(kind, default, entry.content)),
+          and is_blank_entry(form, steps[at], entry.content, checked),
       })
     }
   }
@@ -108,6 +113,35 @@ pub fn decode(fields: [Field], take entries: List<Entry>) -> Form {
   in_order = errors.sorted_by(error => if error.input is :entry(at) { at } else { entries.size })
   proof permutation_map(in_order, as_found, error => as_finding(error))
   Form { record, entries, paths, errors: in_order }
+}
+
+// Returns the key of each single value that was sent a word that checks a checkbox.
+fn find_checked(form: Shape, entries: [Entry], steps: [List<Str>]) -> Set<List<u8>> {
+  require steps.size == entries.size
+  claim every key: List<u8> {
+    result.has(key) == is_checked_key(form, entries, steps, entries.size, key)
+  }
+
+  var checked = Set<List<u8>>()
+  for at, entry in entries {
+    invariant every key: List<u8> {
+      checked.has(key) == is_checked_key(form, entries, steps, at, key)
+    }
+
+    if values.is_checking(entry.content) and names.is_one_value(form, steps[at]) {
+      checked.put(names.name_key(form, steps[at]))
+    }
+  }
+
+  checked
+}
+
+fn is_blank_entry(form: Shape, steps: [Str], content: Content, checked: Set<List<u8>>) -> Bool {
+  some(:single(kind, _, default)) = form.single_at(steps) else return false
+  if not values.is_blank_content(kind, content) { return values.is_default(kind, default, content) }
+
+  // If a box starts checked, a person has unchecked it, unless another copy says otherwise.
+  not values.starts_checked(kind, default) or checked.has(names.name_key(form, steps))
 }
 
 spec fn has_clash(errors: [InputError], at: Int) -> Bool {

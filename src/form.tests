@@ -430,7 +430,23 @@ test "a row is skipped if it has only its defaults, whatever its repeats and lim
 
 test "a default's text isn't blank in a clash, in another field or in the wrong shape" {
   sent = each("l[3][n]=1&l[3][n][x]=1", "l[3][tags][]=1", "l[3][n][x]=1", "l[3][tags][x]=new")
-  expect submit(preset_lines(), "l[3][gift]=&{sent}").paths[0] == "l[0][gift]"
+  expect submit(preset_lines(), "l[3][gift]=on&{sent}").paths[0] == "l[0][gift]"
+}
+
+test "an opt-out is only undone by a copy of its own box" {
+  other = each("l[4][gift]=on", "l[3][n]=1", "l[3][gift]x=on", "gift=on")
+  expect submit(preset_lines(), "l[3][gift]=&{other}").paths[0] == "l[0][gift]"
+
+  boxes = Shape.optional_record(["7", "007"].map(name => field(name, optional(:checkbox, "on"))))
+  expect submit([field("p", boxes)], "p[7]=off&p[007]=on").shown() == "(p=(7=false 007=true))"
+}
+
+test "an opt-out keeps all that's around it, even from past a list's limit" {
+  days = list(optional(:checkbox, "on"), max_rows: 1)
+  fields = [field("l", skipping(:record([field("p", :optional_record([field("days", days)]))])))]
+  form = submit(fields, "l[5][p][days][0]=on&l[5][p][days][1]=off")
+  expect form.shown() == "(l=[(p=(days=[true]))])"
+  expect form.faults() == ["l[5][p][days] l[0][p][days] too_many_rows"]
 }
 
 test "a file isn't blank, even if it holds the default" {

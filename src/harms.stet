@@ -113,6 +113,9 @@ pub proof fn only_a_word_checks_a_box(kind: Kind, default: Str, part: Part) {
 pub proof fn no_opt_out_is_blank(fields: [Field], entries: List<Entry>) {
   spec sent = sent_inputs(fields, entries, entries.map(entry => names.split_steps(entry.name)))
   claim keeps_opt_outs(:record(fields), whole_form(fields, sent))
+
+  blank_boxes_are_checked(fields, entries, entries.map(entry => names.split_steps(entry.name)))
+  opt_outs_are_kept(:record(fields), whole_form(fields, sent))
 }
 
 // This looks at every box that was sent, even in a row that's skipped or past its list's limit. It

@@ -18,9 +18,18 @@ spec fn sent_inputs(fields: [Field], entries: [Entry], steps: [List<Str>]) -> [I
     is_blank: description.has_blank_option(:record(fields))
       and not names.clashes(:record(fields), steps, at)
       and description.named_single(:record(fields), steps[at]) is some(:single(kind, _, default))
-      and (values.means_nothing(kind, entries[at].content)
-        or values.means_default(kind, default, entries[at].content)),
+      and (values.means_default(kind, default, entries[at].content)
+        or values.means_nothing(kind, entries[at].content)
+          and (not values.is_checked_by_default(kind, default)
+            or has_checked_copy(:record(fields), entries, steps, steps[at]))),
   })
+}
+
+// Whether any of the entries checks the box that `name` is for.
+spec fn has_checked_copy(form: Shape, entries: [Entry], steps: [List<Str>], name: [Str]) -> Bool {
+  any at in 0..min(entries.size, steps.size) {
+    values.means_checked(entries[at].content) and names.are_copies(form, name, steps[at])
+  }
 }
 
 // An entry that isn't described is in no part, so it can't give a value or make a row.

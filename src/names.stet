@@ -69,6 +69,16 @@ pub spec fn is_inside(shape: Shape?, inner: [Str], outer: [Str]) -> Bool {
     and is_inside(shape?.inside(outer[0]), inner[1..], outer[1..])
 }
 
+// Whether two names are for the same single value. Values with no row number never are.
+pub spec fn are_copies(shape: Shape, a: [Str], b: [Str]) -> Bool {
+  decreases a.size
+
+  if a.size == 0 or b.size == 0 { return a.size == b.size and shape is :single(_, _, _) }
+  (if shape is :list(_, _) { rows.is_same_row(a[0], b[0]) } else { a[0] == b[0] })
+    and shape.inside(a[0]) is some(inner)
+    and are_copies(inner, a[1..], b[1..])
+}
+
 // Whether the name at `at` is a group that holds another of the names, or is in one.
 pub spec fn clashes(form: Shape, names: [List<Str>], at: Int) -> Bool {
   any other in 0..names.size {
@@ -82,7 +92,7 @@ pub fn find_clashes(form: Shape, names: [List<Str>]) -> List<Bool> {
   claim result.size == names.size
   claim every at in 0..names.size { result[at] == clashes(form, names, at) }
 
-  keys = names.map(steps => clash_key(form, steps))
+  keys = names.map(steps => name_key(form, steps))
   order = List.filled_by(keys.size, i => i).sorted_by(i => keys[i][..])
   sorted_keys = order.map(i => keys[i][..])
   is_nested = find_nested(sorted_keys)
@@ -103,11 +113,22 @@ pub fn find_clashes(form: Shape, names: [List<Str>]) -> List<Bool> {
   is_clashing
 }
 
+// Whether all the entries that have this name are for the same single value. Those of `tags` and
+// `tags[]` aren't, since each is a row of its own.
+pub fn is_one_value(shape: Shape, steps: [Str]) -> Bool {
+  claim result == are_copies(shape, steps, steps)
+
+  [step, ..] = steps else return shape is :single(_, _, _)
+  if shape is :list(_, _) and not rows.is_row_number(step) { return false }
+  shape.inside(step) is some(inner) and is_one_value(inner, steps[1..])
+}
+
 // No UTF-8 text has this byte. A [ wouldn't do, since a step has one if its name was left whole.
 const end_of_step: u8 = 0xff
 
-// Joins a name's steps, so that a name is inside another if its key extends that one's.
-fn clash_key(form: Shape, steps: [Str]) -> List<u8> {
+// Joins a name's steps, so that all of its spellings have one key, and a name is inside another if
+// its key extends that one's.
+pub fn name_key(form: Shape, steps: [Str]) -> List<u8> {
   claim result == key_of(form, steps)
 
   var key = List<u8>(), shape: read Shape? = form

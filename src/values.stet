@@ -162,6 +162,23 @@ pub fn is_blank_content(kind: Kind, content: Content) -> Bool {
   trimmed.is_empty() or kind is :checkbox and is_checked(trimmed.lower_ascii()) == false
 }
 
+// Whether content is a word that checks a checkbox.
+pub fn is_checking(content: Content) -> Bool {
+  claim result == means_checked(content)
+
+  :text(bytes) = content else return false
+  is_checked(unicode.trim(bytes.utf8() else return false).lower_ascii()) == true
+}
+
+// Whether a value is a checkbox, and its default checks it.
+pub fn starts_checked(kind: Kind, default: Str) -> Bool {
+  claim result == is_checked_by_default(kind, default)
+
+  kind is :checkbox
+    and not default.is_empty()
+    and is_checked(unicode.trim(default).lower_ascii()) == true
+}
+
 // Whether there's a default, and content reads as the same value.
 pub fn is_default(kind: Kind, default: DefaultText, content: Content) -> Bool {
   claim result == means_default(kind, default, content)
@@ -268,6 +285,10 @@ pub spec fn means_checked(content: Content) -> Bool {
   content is :text(bytes)
     and bytes.utf8() is some(text)
     and unicode.trim(text).lower_ascii() is "on" | "1" | "true" | "yes"
+}
+
+pub spec fn is_checked_by_default(kind: Kind, default: Str) -> Bool {
+  meant_by_text(kind, default) returns value and value is :checkbox(true)
 }
 
 pub spec fn means_default(kind: Kind, default: Str, content: Content) -> Bool {

@@ -728,7 +728,7 @@ test "the decoder agrees with the model on any form of checkboxes" (seed: Int) {
 
 test "the random boxes that start checked are unchecked, and are checked again by their copies" {
   var kept_count = 0, skipped_count = 0
-  for seed in 0..500 {
+  for seed in 0..1200 {
     submission = submission_with_boxes(seed)
     _ = expect_agreement(submission)
 

@@ -197,6 +197,17 @@ func TestLargeNumberOfDefaults(t *testing.T) {
 	}
 }
 
+// Each box is unchecked, and all but the first are checked again by a copy at the body's other end.
+func TestLargeNumberOfOptOuts(t *testing.T) {
+	unchecked, count := fill(func(i int) string { return fmt.Sprintf("a[%d][x]=&", i) })
+	var body strings.Builder
+	for i := count - 1; i > 0; i-- {
+		fmt.Fprintf(&body, "a[0%d][x]=on&", i)
+	}
+	list := List{Of: Group{"x": Checkbox{Default: "on"}}, SkipBlank: true}
+	expectEqual(t, expectLarge(t, list, unchecked+body.String(), 0), []any{Record{"x": false}})
+}
+
 func TestLargeDefaultAmongManyEntries(t *testing.T) {
 	list := List{Of: Text{Default: strings.Repeat("x", 1<<20)}, SkipBlank: true}
 	body, _ := fill(func(i int) string { return fmt.Sprintf("a[%d]=x&", i) })

@@ -54,6 +54,9 @@ type Choice struct {
 
 // Checkbox is a bool, which is true only if it was sent a word that checks it. A required one has to
 // be checked. It never takes its Default, which only says how it starts on the page.
+//
+// One that starts checked is blank just if it reads as checked. Give it a hidden input, so that it's
+// sent when a person unchecks it, and keeps its row or group.
 type Checkbox struct {
 	Required bool
 	Default  string
@@ -66,9 +69,9 @@ type File struct{ Required bool }
 // have brackets.
 type Group map[string]Shape
 
-// OptionalGroup is nil, with no errors, if none of it was sent, or only white space, unchecked
-// checkboxes and values that equal their defaults. Otherwise it's a Record, which is checked as a
-// Group is. It can't be a list's row.
+// OptionalGroup is nil, with no errors, if none of it was sent, or only white space, checkboxes
+// that are as they started and values that equal their defaults. Otherwise it's a Record, which is
+// checked as a Group is. It can't be a list's row.
 type OptionalGroup Group
 
 // List is a []any with an item for each row. A required one needs at least one row. If it's
@@ -78,8 +81,9 @@ type List struct {
 	Required bool
 	MaxRows  int // Left at 0, it means 1,000. It can't be negative.
 
-	// SkipBlank leaves out each row that has only white space, unchecked checkboxes and values that
-	// equal their defaults. Such a row has no errors, and counts for neither Required nor MaxRows.
+	// SkipBlank leaves out each row that has only white space, checkboxes that are as they started
+	// and values that equal their defaults. Such a row has no errors, and counts for neither Required
+	// nor MaxRows.
 	SkipBlank bool
 
 	// DeleteMark names a Checkbox of the row's own Group, which can't be required. A row in which it's

@@ -379,3 +379,136 @@ proof fn field_limits_are_not_reported(fields: [Field], part: Part, deleted_by: 
     limits_are_not_reported(field.shape, part.field(field.name))
   }
 }
+
+spec fn Part.rest(self, input: Input) -> [Str] { input.steps[@depth.clamp(0, input.steps.size)..] }
+
+// Whether an input that's blank, and is for a box that starts checked, checks that box or has a
+// copy in the part that does.
+spec fn is_rightly_blank(shape: Shape, part: Part, input: Input) -> Bool {
+  if input.is_blank
+      and description.named_single(shape, part.rest(input)) is some(:single(kind, _, default))
+      and values.is_checked_by_default(kind, default) {
+    values.means_checked(input.content) or any other in part.inputs {
+      values.means_checked(other.content)
+        and names.are_copies(shape, part.rest(input), part.rest(other))
+    }
+  } else {
+    true
+  }
+}
+
+spec fn are_rightly_blank(shape: Shape, part: Part) -> Bool {
+  part.depth >= 0 and every input in part.inputs { is_rightly_blank(shape, part, input) }
+}
+
+proof fn copies_are_described(shape: Shape, a: [Str], b: [Str]) {
+  claim if names.are_copies(shape, a, b) { description.is_described(shape, b) }
+  decreases a.size
+
+  if a.size > 0 and b.size > 0 and shape.inside(a[0]) is some(inner) {
+    copies_are_described(inner, a[1..], b[1..])
+  }
+}
+
+proof fn blank_boxes_are_checked(fields: [Field], entries: [Entry], steps: [List<Str>]) {
+  require steps.size == entries.size <= Size.max_items() and fields.size <= Size.max_items()
+
+  spec sent = sent_inputs(fields, entries, steps)
+  spec whole = whole_form(fields, sent)
+  claim are_rightly_blank(:record(fields), whole)
+
+  prove every at in 0..sent.size { is_rightly_blank(:record(fields), whole, sent[at]) } by {
+    prove every other in 0..sent.size {
+      if names.are_copies(:record(fields), steps[at], steps[other]) {
+        whole.inputs.has(sent[other])
+      }
+    } by {
+      copies_are_described(:record(fields), steps[at], steps[other])
+    }
+
+    prove every input in sent { whole.rest(input) == input.steps }
+    prove if has_checked_copy(:record(fields), entries, steps, steps[at]) {
+      any other in whole.inputs {
+        values.means_checked(other.content)
+          and names.are_copies(:record(fields), steps[at], other.steps)
+      }
+    }
+
+    if description.named_single(:record(fields), steps[at]) is some(:single(kind, _, default)) {
+      prove if values.is_checked_by_default(kind, default)
+          and values.means_default(kind, default, entries[at].content) {
+        values.means_checked(entries[at].content)
+      }
+    }
+  }
+}
+
+proof fn copies_share_a_field(shape: Shape, part: Part, field: Field) {
+  require shape is :record(_) | :optional_record(_), shape.inside(field.name) == field.shape
+  require are_rightly_blank(shape, part)
+  claim are_rightly_blank(field.shape, part.field(field.name))
+
+  inner = part.field(field.name)
+  prove every input in inner.inputs { is_rightly_blank(field.shape, inner, input) } by {
+    prove is_rightly_blank(shape, part, input)
+    prove part.rest(input)[1..] == inner.rest(input)
+    prove every other in part.inputs {
+      if names.are_copies(shape, part.rest(input), part.rest(other)) {
+        inner.inputs.has(other)
+          and names.are_copies(field.shape, inner.rest(input), inner.rest(other))
+      }
+    }
+  }
+}
+
+proof fn copies_share_a_row(row: Shape, rules: ListRules, part: Part, inputs: [Input]) {
+  require are_rightly_blank(:list(row, rules), part), part.row_inputs(row).has(inputs)
+
+  spec inner = Part { ..part, inputs, depth: part.depth + 1 }
+  claim are_rightly_blank(row, inner)
+
+  prove every input in inputs { is_rightly_blank(row, inner, input) } by {
+    prove is_rightly_blank(:list(row, rules), part, input)
+    prove part.is_in_row(input, row)
+    prove description.named_single(:list(row, rules), part.rest(input))
+      == description.named_single(row, inner.rest(input))
+    prove every other in part.inputs {
+      if names.are_copies(:list(row, rules), part.rest(input), part.rest(other)) {
+        inputs.has(other) and names.are_copies(row, inner.rest(input), inner.rest(other))
+      }
+    }
+  }
+}
+
+proof fn opt_outs_are_kept(shape: Shape, part: Part) {
+  require are_rightly_blank(shape, part)
+  claim keeps_opt_outs(shape, part)
+
+  match shape {
+    :single(kind, _, _) => {
+      prove if kind is :checkbox and part.sent_value(kind) is :checkbox(false) {
+        every input in part.inputs {
+          part.rest(input).size == 0 and not values.means_checked(input.content)
+        }
+      }
+    }
+    :record(fields) | :optional_record(fields) => {
+      prove every field in fields {
+        if shape.inside(field.name) == field.shape {
+          keeps_opt_outs(field.shape, part.field(field.name))
+        }
+      } by {
+        copies_share_a_field(shape, part, field)
+        opt_outs_are_kept(field.shape, part.field(field.name))
+      }
+    }
+    :list(row, rules) => {
+      prove every inputs in part.row_inputs(row) {
+        keeps_opt_outs(row, Part { ..part, inputs, depth: part.depth + 1 })
+      } by {
+        copies_share_a_row(row, rules, part, inputs)
+        opt_outs_are_kept(row, Part { ..part, inputs, depth: part.depth + 1 })
+      }
+    }
+  }
+}

@@ -62,7 +62,7 @@ proof fn run_nests_together(keys: [[u8]], start: Int, end: Int) {
   claim every at in start..end { nests(keys, at) == (keys[end - 1].size > keys[start].size) }
 }
 
-spec fn key_of(shape: Shape?, steps: [Str]) -> [u8] {
+pub spec fn key_of(shape: Shape?, steps: [Str]) -> [u8] {
   if steps.size == 0 { return [] }
   step_key(shape, steps[0]) + [end_of_step] + key_of(shape?.inside(steps[0]), steps[1..])
 }
@@ -91,6 +91,7 @@ proof fn first_steps_decide(a: [u8], a_rest: [u8], b: [u8], b_rest: [u8]) {
   require not a.has(end_of_step), not b.has(end_of_step)
   claim extends(a + [end_of_step] + a_rest, b + [end_of_step] + b_rest)
     == (a == b and extends(a_rest, b_rest))
+  claim (a + [end_of_step] + a_rest == b + [end_of_step] + b_rest) == (a == b and a_rest == b_rest)
 }
 
 proof fn extending_is_being_inside(shape: Shape?, inner: [Str], outer: [Str]) {
@@ -110,6 +111,27 @@ proof fn extending_is_being_inside(shape: Shape?, inner: [Str], outer: [Str]) {
       key_of(shape?.inside(outer[0]), outer[1..]),
     )
     extending_is_being_inside(shape?.inside(outer[0]), inner[1..], outer[1..])
+  }
+}
+
+pub proof fn copies_share_a_key(shape: Shape, a: [Str], b: [Str]) {
+  claim are_copies(shape, a, b)
+    == (are_copies(shape, b, b) and key_of(shape, a) == key_of(shape, b))
+  decreases a.size
+
+  if a.size > 0 and b.size > 0 {
+    step_keys_agree(shape, a[0], b[0])
+    prove if step_key(shape, a[0]) == step_key(shape, b[0]) {
+      identical(shape.inside(a[0]), shape.inside(b[0]))
+    }
+
+    first_steps_decide(
+      step_key(shape, a[0]),
+      key_of(shape.inside(a[0]), a[1..]),
+      step_key(shape, b[0]),
+      key_of(shape.inside(b[0]), b[1..]),
+    )
+    if shape.inside(b[0]) is some(inner) { copies_share_a_key(inner, a[1..], b[1..]) }
   }
 }
 
