@@ -1,8 +1,7 @@
 # Notes
 
 ## Open questions
-- Does an entry that reads as its default count as blank even if it's repeated? I took it that it
-  does, as white space does. So a row with only `qty=1&qty=1` is skipped, and has no `repeated`.
+None.
 
 ## Rules that must always hold
 1. A field that I didn't describe never reaches my record, and never makes a row.
@@ -26,7 +25,9 @@
 11. A row is a deletion just if its own mark reads as true.
 12. A description that skips no rows, and has no optional group or delete mark, gives the answers
     that it would if those options didn't exist, as fast.
-13. A default never replaces a value that a person typed, or hides an error in one.
+13. A default never replaces a value that a person typed, or hides an error in one, except that an
+    entry that reads as its default is blank even if it's repeated. So a row with only
+    `qty=1&qty=1` may be skipped, and then has no `repeated`.
 14. A default never makes a row, or brings an optional group into the record, except that a box
     whose default checks it does if it was sent and reads as unchecked.
 15. A description with no defaults gives the answers that it would if defaults didn't exist, as
