@@ -152,3 +152,26 @@ func TestBoxesWithNoRowNumberAreNotCopiesOfEachOther(t *testing.T) {
 	expectField(t, "g", g, "g[days][]=off&g[days][]=on", Record{"days": []any{false}})
 	expectField(t, "g", g, "g[days]=off&g[days]=on", Record{"days": []any{false}})
 }
+
+func TestADefaultOfSeveralLinesIsBlankWithAnyLineBreak(t *testing.T) {
+	notes := func(preset string) List {
+		return List{SkipBlank: true, Of: Group{"item": Text{Required: true}, "note": Text{Default: preset}}}
+	}
+	for _, preset := range []string{"a\nb", "a\r\nb"} {
+		for _, lineBreak := range []string{"%0D%0A", "%0A", "%0D"} {
+			expectField(t, "l", notes(preset), "l[0][item]=&l[0][note]=a"+lineBreak+"b", []any{})
+		}
+		expectField(t, "l", notes(preset), "l[0][item]=&l[0][note]=a%0A%0Db",
+			[]any{Record{"item": nil, "note": "a\n\rb"}}, "required l[0][item] 0")
+	}
+
+	form := expectField(t, "l", notes("a\nb"), "l[0][item]=Pen&l[0][note]=a%0D%0Ab",
+		[]any{Record{"item": "Pen", "note": "a\r\nb"}})
+	expectEqual(t, form.Entries[1].Text, "a\r\nb")
+	expectField(t, "l", notes("a\nb"), "l[0][item]=Pen", []any{Record{"item": "Pen", "note": "a\nb"}})
+}
+
+func TestAChoiceOfSeveralLinesHasToMatchExactly(t *testing.T) {
+	l := List{SkipBlank: true, Of: Choice{Options: []string{"a\nb", "a\rb"}, Default: "a\nb"}}
+	expectField(t, "l", l, "l[]=a%0Ab&l[]=a%0Db&l[]=a%0D%0Ab", []any{"a\rb", nil}, "not_a_choice l[1] 2")
+}
