@@ -80,3 +80,26 @@ test "content is its default just if both read as the same value" {
     }
   }
 }
+
+// Returns every text of up to `size` characters, each of which is a letter, a CR or an LF.
+fn short_texts(size: Int) -> List<Text> {
+  if size <= 0 { return [""] }
+  [""]
+    + short_texts(size - 1).flat_map(rest => ["a{rest}", "é{rest}", "\r{rest}", "\n{rest}"].list())
+}
+
+fn lines_of(text: Str) -> List<Text> {
+  text.split_text("\r\n")
+    .list()
+    .flat_map(piece => piece.split_in(ascii_set("\r\n")).map(line => copy line))
+}
+
+test "a text is its default just if both have the same lines, but a choice has to be exact" {
+  texts = short_texts(4)
+  for default in texts.filter(text => not text.is_blank()) {
+    for text in texts {
+      expect is_default(:text, default, :text(text.bytes)) == (lines_of(text) == lines_of(default))
+      expect is_default(:choice([text, default]), default, :text(text.bytes)) == (text == default)
+    }
+  }
+}

@@ -246,6 +246,7 @@ fn typed_text(typed: Typed, kind: Kind, at: Size) -> Text {
     (:blank, _) => " "
     (:off, _) => "off"
     (:word | :upload, _) => "word {at}"
+    (:good, :text) => "line\r\n{at}"
     (:good, :checkbox) => "on"
     (:good, :date) => "{2000 + at}-01-31"
     (:good, :choice(_)) => "{at % 2}"
@@ -257,7 +258,7 @@ const preset_number = 99
 
 // Where it can be, a default is spelled differently from the entries that have its value.
 table default_text(kind: Kind) -> Str {
-  :text                   => "99"
+  :text                   => "line\n99"
   :integer or :decimal(_) => "+099.0"
   :date                   => " 2099-01-31"
   :choice(_)              => "1"
@@ -377,6 +378,7 @@ fn Model.shown(self, filled: Int?, kind: Kind) -> Text {
 
 fn shown_default(kind: Kind) -> Text {
   match kind {
+    :text => default_text(kind)
     :decimal(_) => "{preset_number * 100} hundredths"
     else => typed_text(:good, kind, preset_number)
   }
