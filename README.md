@@ -187,6 +187,8 @@ fmt.Println(form.Record)
 - An entry that reads as the same value as its default, as `01` does for an integer's `1`, counts as
   blank for `SkipBlank` and an `OptionalGroup`. So a list of single values that skips blank rows
   drops each one that equals the default.
+- In deciding whether a `Text` equals its default, CR LF, a lone LF and a lone CR are the same line
+  break. Values and entries keep their exact characters, and a `Choice` has to match exactly.
 - A default never makes a row, or brings an optional group into the record, apart from a box that
   starts checked and is sent unchecked.
 - Entries and an input's `Text` are still what was sent, so it's up to your page to show a default.
@@ -258,8 +260,9 @@ required fields don't reach inside them.
   numeric order. Then it has one for each value that has no number. Neither a default nor an entry
   that isn't described makes a row.
 - An entry is blank just if it names a single value, isn't in a clash, and has only white space, a
-  word that unchecks its checkbox, or text that reads as its default. But for a box whose default
-  checks it, white space or an unchecking word is blank only if another copy checks that box.
+  word that unchecks its checkbox, or text that reads as its default, however a `Text`'s line breaks
+  are written. But for a box whose default checks it, white space or an unchecking word is blank
+  only if another copy checks that box.
 - A row or group is never left out as blank if a box in it, at any depth, starts checked, was sent,
   and reads as unchecked.
 - A list that skips blank rows skips just those whose described entries are all blank, before its

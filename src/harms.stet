@@ -137,7 +137,8 @@ spec fn keeps_opt_outs(shape: Shape, part: Part) -> Bool {
   }
 }
 
-// An entry that's blank for being its default could have been read, and would have had that value.
+// An entry that's blank for being its default could have been read, and would have had that value,
+// or is a text with the same lines.
 pub proof fn only_defaults_count_as_blank(
   kind: Kind,
   default: DefaultText,
@@ -146,7 +147,11 @@ pub proof fn only_defaults_count_as_blank(
 ) {
   claim if values.is_default(kind, default, content)
       and default_value(kind, default) is some(preset) {
-    values.meant_value(kind, content, at) returns value and value == preset
+    values.meant_value(kind, content, at) returns value
+      and (value == preset
+        or kind is :text
+          and content is :text(bytes)
+          and values.with_line_feeds(bytes) == values.with_line_feeds(default))
   }
 }
 
