@@ -2,6 +2,7 @@
 
 import json { Json }
 import unicode
+import ./options { Options }
 import ./rows
 import ./values
 
@@ -34,7 +35,7 @@ pub data DeleteMark { name: FieldName, key: FieldName? = none }
 pub type RowLimit = Int where it > 0, "must be a positive number of rows"
 
 // What a single value is read as.
-pub type Kind = text | integer | decimal(Places) | date | choice(List<Text>) | checkbox | file
+pub type Kind = text | integer | decimal(Places) | date | choice(Options) | checkbox | file
 
 // An Int holds 18 decimal digits.
 pub type Places = Int where 0 <= it <= 18

@@ -1,3 +1,5 @@
+import ./options { Options }
+
 fn field(name: Str, shape: Shape) -> Field { Field { name, shape } }
 fn optional(kind: Kind, default: Str = "") -> Shape { :single(kind, false, default) }
 fn required(kind: Kind, default: Str = "") -> Shape { :single(kind, true, default) }
@@ -168,7 +170,7 @@ test "a list of checkboxes closes its gaps, and a list of choices says which wer
   boxes = [field("days", list(optional(:checkbox)))]
   expect submit(boxes, "days[0]=on&days[2]=on").shown() == "(days=[true true])"
 
-  choices = [field("days", list(optional(:choice(["mon", "tue", "wed"]))))]
+  choices = [field("days", list(optional(:choice(Options(["mon", "tue", "wed"])))))]
   expect submit(choices, "days[]=mon&days[]=wed").shown() == "(days=[mon wed])"
 }
 

@@ -76,7 +76,7 @@ pub spec fn has_kind(value: Value, kind: Kind) -> Bool {
     :integer => value is :integer(_)
     :decimal(places) => value is :decimal(amount) and amount.places == places
     :date => value is :date(_)
-    :choice(options) => value is :text(text) and options.has(text)
+    :choice(options) => value is :text(text) and options.offers(text)
     :checkbox => value is :checkbox(_)
     :file => value is :file(_)
   }
@@ -254,7 +254,7 @@ pub fn read_text(kind: Kind, text: Str) -> Value fails Problem {
     :integer => :integer(read_units(trimmed, 0))
     :decimal(places) => :decimal(Amount { units: read_units(trimmed, places), places })
     :date => :date(time.Date.parse(trimmed) else fail :not_a_date)
-    :choice(options) => :text(options.first_where(option => option == text) else fail :not_a_choice)
+    :choice(options) => if options.has(text) { :text(text) } else { fail :not_a_choice }
     :checkbox => :checkbox(is_checked(trimmed.lower_ascii()) else fail :not_a_checkbox)
     :file => fail :not_a_file  // A form that isn't multipart sends only the file's name.
   }
@@ -355,7 +355,7 @@ pub spec fn meant_by_text(kind: Kind, text: Str) -> Value fails Problem {
     :integer => :integer(meant_units(trimmed, 0))
     :decimal(places) => :decimal(Amount { units: meant_units(trimmed, places), places })
     :date => :date(time.parsed_date(trimmed) else fail :not_a_date)
-    :choice(options) => if options.has(text) { :text(text) } else { fail :not_a_choice }
+    :choice(options) => if options.offers(text) { :text(text) } else { fail :not_a_choice }
     :file => fail :not_a_file
   }
 }

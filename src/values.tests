@@ -1,4 +1,5 @@
 import ./body { File }
+import ./options { Options }
 
 fn typed(kind: Kind, text: [u8]) -> Value { read_value(kind, :text(text), 0) }
 
@@ -11,7 +12,7 @@ test "text is kept exactly as it was typed" {
 
 test "an input with only spaces is blank" {
   spaces = each("", " ", "\r\n\u{a0}")
-  kind = each(Kind.text, :integer, :decimal(2), :date, :choice(["a"]), :file)
+  kind = each(Kind.text, :integer, :decimal(2), :date, :choice(Options(["a"])), :file)
   expect typed(kind, spaces) == :empty
   expect typed(:checkbox, spaces) == :checkbox(false)
 }
@@ -48,7 +49,7 @@ test "a date has to exist" {
 }
 
 test "a choice has to match exactly" {
-  sizes = Kind.choice(["small", "large"])
+  sizes = Kind.choice(Options(["small", "large"]))
   expect typed(sizes, "large") == :text("large")
   expect typed(sizes, each("Large", "large ", "huge")) fails :not_a_choice
 }
@@ -70,7 +71,7 @@ test "content is its default just if both read as the same value" {
   texts: List<Text> = [
     "", " ", "1", "01", " 1", "1.0", "1.5", "0", "ON", "2027-01-31", "2027-01-31 ",
   ]
-  kind = each(Kind.text, :integer, :decimal(2), :date, :choice(["1", "01"]), :checkbox)
+  kind = each(Kind.text, :integer, :decimal(2), :date, :choice(Options(["1", "01"])), :checkbox)
   for default in texts[2..] {
     value = typed(kind, default) catch _ { continue }
     for text in texts {
@@ -99,7 +100,8 @@ test "a text is its default just if both have the same lines, but a choice has t
   for default in texts.filter(text => not text.is_blank()) {
     for text in texts {
       expect is_default(:text, default, :text(text.bytes)) == (lines_of(text) == lines_of(default))
-      expect is_default(:choice([text, default]), default, :text(text.bytes)) == (text == default)
+      expect is_default(:choice(Options([text, default])), default, :text(text.bytes))
+        == (text == default)
     }
   }
 }

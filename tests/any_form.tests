@@ -8,6 +8,7 @@ import ../nestform
 import ../src/body { BadBody }
 import ../src/description { DeleteMark, Field, Kind, ListRules, RowLimit, Shape }
 import ../src/form { Form }
+import ../src/options { Options }
 import ../src/values { Problem, Value }
 
 // There are only a few of each, so that entries often meet. Two of the names look like one row.
@@ -485,7 +486,7 @@ fn random_record(edit rng: Rng, levels: Int) -> Shape {
 
 fn random_shape(edit rng: Rng, levels: Int) -> Shape {
   is_required = rng.below(4) == 0
-  kinds = [Kind.text, :integer, :decimal(2), :date, :choice(["0", "1"]), :checkbox, :file]
+  kinds = [Kind.text, :integer, :decimal(2), :date, :choice(Options(["0", "1"])), :checkbox, :file]
   match rng.below(if levels > 0 { 4 } else { 1 }) {
     0 => :single(pick(edit rng, kinds), is_required, "")
     1 => random_record(edit rng, levels - 1)

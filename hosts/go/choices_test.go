@@ -64,3 +64,19 @@ func TestManyOptionsInNestedListsAreAsFastAsTwo(t *testing.T) {
 		expectField(t, "l", shape(manyOptions()), "l[0]=o40000", []any{[]any{nil}}, "not_a_choice l[0][0] 0")
 	}
 }
+
+// A copy of the options for each entry would be as slow as a search, wherever it was made.
+func TestManyOptionsAreAsFastInEveryKindOfRow(t *testing.T) {
+	shape := func(options []string) Shape {
+		choice := Choice{Options: options, Default: "o39999"}
+		row := Group{"c": choice, "g": OptionalGroup{"c": choice}, "x": Checkbox{}, "y": Checkbox{Default: "on"}}
+		return List{Of: row, SkipBlank: true, DeleteMark: "x", MaxRows: math.MaxInt}
+	}
+	for _, entry := range []string{"[c]=o9999", "[c]=o40000", "[c]=o39999", "[g][c]=o20000", "[x]=on", "[y]="} {
+		var body strings.Builder
+		for row := range 50_000 {
+			fmt.Fprintf(&body, "l[%d]%s&", row, entry)
+		}
+		expectAsFast(t, shape, body.String(), "o9999", "o20000", "o39999")
+	}
+}
