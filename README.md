@@ -229,7 +229,8 @@ more, since every entry is returned, and the cost grows with the description too
 | A list of such lists, with the default limits | 1 MB, `l[0][0]&l[0][1]&…` | 0.9 s and 440 MB |
 | The same | 10 MB | 8 s and 3.8 GB |
 | A group of 2,000 fields | 10 MB, `a&a&…` | 100 s and 2.3 GB |
-| A list of choices with 40,000 options | 1 MB, `t=x&t=x&…` | 0.3 s and 130 MB |
+| A list of choices with 40,000 options | 1 MB, `t=x&t=x&…` | 0.15 s and 130 MB |
+| A list of such lists, with a default | 1 MB, `l[0]=&l[0]=&…` | 0.07 s, as with two options |
 
 Skipped rows, optional groups and deletions change that little. On eight bodies of 10 MB, some
 nested 120 deep, they took at most about a quarter more time than the same forms did without them,
@@ -309,6 +310,7 @@ in src/description.stet. They leave it to Stet's libraries to say what white spa
 - The order page, and the examples above.
 - That numbers of every size reach Go exactly, with the places that were described.
 - That memory levels off as one decoder decodes form after form. That test only runs on Linux.
+- That a large body takes about as long with 40,000 options as with a few.
 - The Go package, with concurrent callers and with hostile bodies of 10 to 20 MB. The times and
   memory above were measured by hand.
 

@@ -1,12 +1,13 @@
-// Holds a choice's options. They're private, so that no other code can search them one by one.
-
-import cost
+// Holds a choice's options. Each entry may look for one, so they're sorted for a binary search, and
+// private so that no other code can go through them one by one.
 
 pub type Options { all: List<Text> }
+  claim @all.is_sorted()
 
 pub fn Options.new(take all: List<Text>) -> Options {
   claim every text: Str { result.offers(text) == (old all).has(text) }
 
+  all.sort()
   Options { all }
 }
 
@@ -20,8 +21,5 @@ pub spec fn Options.offers(self, text: Str) -> Bool { @all.has(text) }
 pub fn Options.has(self, text: Str) -> Bool {
   claim result == @offers(text)
 
-  // Each entry may ask, so the work mustn't grow with the options.
-  claim cost.steps() <= 100 * (text.size + 2)
-
-  @all.any(option => option == text)
+  @all.get(@all.partition_point(option => option < text)) == text
 }

@@ -49,6 +49,14 @@ func expectAsFast(t *testing.T, shape func(options []string) Shape, body string,
 	return nil
 }
 
+func TestAChoiceLeavesItsCallersOptionsInOrder(t *testing.T) {
+	options := []string{"small", "large", "small", "älter", "Large"}
+	for _, option := range options {
+		expectField(t, "size", Choice{Options: options}, "size="+option, option)
+	}
+	expectEqual(t, options, []string{"small", "large", "small", "älter", "Large"})
+}
+
 func TestManyOptionsInNestedListsAreAsFastAsTwo(t *testing.T) {
 	for _, test := range []struct {
 		preset, text string

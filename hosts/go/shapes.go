@@ -121,6 +121,7 @@ func (s Choice) describe(int) (any, error) {
 		return nil, err
 	}
 	options := append([]string{}, s.Options...) // A nil slice would be written as null.
+	slices.Sort(options)                        // The library sorts them in each call, which this makes cheap.
 	return single(object{"choice": options}, s.Required, s.Default)
 }
 
