@@ -12,7 +12,10 @@ pub data Entry { name: Text, content: Content }
 pub type Content = text(List<u8>) | file(File)
 
 // The client chooses `name` and `content_type`, so neither can be trusted.
-pub data File { name: Text, content_type: Text, bytes: List<u8> }
+pub data File { name: FileName, content_type: Text, bytes: List<u8> }
+
+// A server may write a file's name to its log.
+pub type FileName = Text where not it.has_controls()
 
 // Why a body can't be read at all. A browser never sends such a body for a UTF-8 page.
 pub type BadBody = unsupported_type | malformed(Text)

@@ -166,3 +166,19 @@ test "a part is refused if parsers could disagree on what its name is" {
 test "a file's name keeps its folders, but not its control characters" {
   expect read_parts([file_part("a", "../p\u{1}.png", "")]) == [file("a", "../p\u{fffd}.png", "")]
 }
+
+test "each control character in a file's name is one U+FFFD, and nothing else changes" {
+  for code in 1..0x2100 {
+    middle = Char.of(u32(code)) else panic("these are all characters")
+    if middle is '\r' | '\n' | '"' { continue }
+    kept = if code < 0x20 or 0x7f <= code <= 0x9f { '\u{fffd}' } else { middle }
+    expect read_parts([file_part("a", "{middle}é{middle}b", "")])
+      == [file("a", "{kept}é{kept}b", "")]
+  }
+}
+
+test "a raw NUL, CR or LF in a file's name fails the body, unless it folds the header" {
+  name = "a{each("\0", "\r", "\n", "\r\n")}b"
+  expect read_parts([file_part("a", name, "")]) fails BadBody.malformed(_)
+  expect read_parts([file_part("a", "a\r\n b", "")]) == [file("a", "a b", "")]
+}
