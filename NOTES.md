@@ -1,7 +1,9 @@
 # Notes
 
 ## Open questions
-None.
+- Should a file's content type have U+FFFD for control characters, as its name does? It can hold a
+  tab, or U+0080 to U+009F, which could reach a log in the same way. The ticket only names the
+  file's name, and says that every other answer stays, so I left it as it was sent.
 
 ## Rules that must always hold
 1. A field that I didn't describe never reaches my record, and never makes a row.
@@ -89,8 +91,10 @@ None.
 - A part whose file name is empty is a text if it has any content.
 - `%22`, `%0D` and `%0A` in a part's name are unescaped, since browsers write a quote or a line
   break that way.
-- A file's name keeps any folders, such as `../`, and has U+FFFD for control characters and for
-  bytes that aren't UTF-8.
+- A file's name keeps any folders, such as `../`, and has U+FFFD for bytes that aren't UTF-8 and
+  for each control character, including a tab and U+0080 to U+009F.
+- But a raw NUL, CR or LF in a file's name fails the whole body. A CR LF before a space or a tab
+  doesn't, since it only folds the header, and is dropped.
 - A text part that says it's Latin-1 is converted to UTF-8.
 - A value that isn't UTF-8 is an error of its input. A name that isn't UTF-8, a stray `%` in a
   URL-encoded body, broken multipart syntax or a part with an empty name fails the whole body.

@@ -301,6 +301,7 @@ in src/description.stet. They leave it to Stet's libraries to say what white spa
 
 ## What's only tested
 - Splitting a body into entries, which is also compared with what Go's own writers sent.
+- Replacing the control characters in a file's name. That none is left is checked on every call.
 - Passing a description from Go to the library unchanged, and refusing a bad one, such as one whose
   mark isn't a checkbox of its row, or whose default can't be read.
 - The default limit, and that limits change nothing in a form that's within them.

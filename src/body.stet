@@ -64,7 +64,7 @@ fn read_multipart(content_type: Str, body: [u8]) -> List<Entry> {
   while reader.next_file(() => streams.next_from(body, edit at)) is some(header) {
     texts_before = reader.field_count()
     file = File {
-      name: header.client_file_name,
+      name: replace_controls(header.client_file_name),
       content_type: header.client_content_type,
       bytes: reader.whole_file(body, edit at),
     }
@@ -81,4 +81,19 @@ fn read_multipart(content_type: Str, body: [u8]) -> List<Entry> {
   var in_order = List<Entry>()
   for (_, entry) in take entries { in_order.push(entry) }
   in_order
+}
+
+// The multipart reader lets a tab and U+0080 to U+009F through. `printf.replace_control_chars`
+// wouldn't do, since it also replaces the direction marks that a name in Arabic or Hebrew may have.
+fn replace_controls(name: Str) -> FileName {
+  if not name.has_controls() { return name }
+
+  var replaced = ""
+  for char in name.chars {
+    replaced.push_char(
+      if char is '\0'..='\u{1f}' | '\u{7f}'..='\u{9f}' { '\u{fffd}' } else { char }
+    )
+  }
+
+  replaced
 }

@@ -120,6 +120,12 @@ func TestLargePartHeader(t *testing.T) {
 	expectCounts(t, multipartType, part(name, "1")+"--B--", 1, 0)
 }
 
+func TestLargeFileNameOfControlCharacters(t *testing.T) {
+	body := part(`name="lines[0][photo]"; filename="`+strings.Repeat("\t", largeBytes)+`"`, "x") + "--B--"
+	form := expectCounts(t, multipartType, body, 1, 1) // The row lacks its quantity.
+	expectEqual(t, form.Entries[0].File.Name == strings.Repeat("\ufffd", largeBytes), true)
+}
+
 func TestLargeNumberOfPartHeaders(t *testing.T) {
 	headers, _ := fill(func(i int) string { return fmt.Sprintf("\r\nX-%d: 1", i) })
 	expectCounts(t, multipartType, part(`name="lines[0][quantity]"`+headers, "1")+"--B--", 1, 0)
