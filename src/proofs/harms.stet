@@ -433,13 +433,6 @@ proof fn blank_boxes_are_checked(fields: [Field], entries: [Entry], steps: [List
           and names.are_copies(:record(fields), steps[at], other.steps)
       }
     }
-
-    if description.named_single(:record(fields), steps[at]) is some(:single(kind, _, default)) {
-      prove if values.is_checked_by_default(kind, default)
-          and values.means_default(kind, default, entries[at].content) {
-        values.means_checked(entries[at].content)
-      }
-    }
   }
 }
 
@@ -485,13 +478,7 @@ proof fn opt_outs_are_kept(shape: Shape, part: Part) {
   claim keeps_opt_outs(shape, part)
 
   match shape {
-    :single(kind, _, _) => {
-      prove if kind is :checkbox and part.sent_value(kind) is :checkbox(false) {
-        every input in part.inputs {
-          part.rest(input).size == 0 and not values.means_checked(input.content)
-        }
-      }
-    }
+    :single(kind, _, _) => {}
     :record(fields) | :optional_record(fields) => {
       prove every field in fields {
         if shape.inside(field.name) == field.shape {

@@ -121,9 +121,6 @@ pub proof fn copies_share_a_key(shape: Shape, a: [Str], b: [Str]) {
 
   if a.size > 0 and b.size > 0 {
     step_keys_agree(shape, a[0], b[0])
-    prove if step_key(shape, a[0]) == step_key(shape, b[0]) {
-      identical(shape.inside(a[0]), shape.inside(b[0]))
-    }
 
     first_steps_decide(
       step_key(shape, a[0]),
