@@ -237,6 +237,21 @@ nested 120 deep, they took at most about a quarter more time than the same forms
 and about the same memory or less. Each value that takes a default has its own copy of it, so a long
 default in a list costs its size for each row.
 
+## Known limitations
+- A list that skips blank rows drops a row that has only its defaults, even if the person wanted
+  just those. So a list of single values drops each one that equals the default.
+- A default also fills in for a name that's misspelled or has a stray bracket. If `qty` has the
+  default `1`, then `l[0][item]=Pen&l[0][qyt]=50` orders one pen, with no error.
+- A huge row number is copied into the error of each field that its row lacks. With 100 required
+  fields in a row, one entry of 10 MB took 2 GB.
+- A file's name is unescaped, so `a\\b.txt` comes back as `a\b.txt`, and `50%22.txt` as `50".txt`,
+  though `%0A` stays as it is. A name such as `12\" pizza; size=L.jpg`, in which an escaped quote is
+  followed by what looks like another parameter, fails the whole body.
+- A file's content type keeps a tab and U+0080 to U+009F, so quote it in a log.
+- The package doesn't build after `go mod vendor`.
+- When the order page is drawn again, it leaves out lines that are past the limit or have no number,
+  and the next order succeeds without them.
+
 ## What's proved
 These hold for every description that `New` accepts, and every call that returns. They start once
 the body has been split into entries, and stop before Go copies the answer. Splitting drops an empty
