@@ -175,3 +175,37 @@ func TestAChoiceOfSeveralLinesHasToMatchExactly(t *testing.T) {
 	l := List{SkipBlank: true, Of: Choice{Options: []string{"a\nb", "a\rb"}, Default: "a\nb"}}
 	expectField(t, "l", l, "l[]=a%0Ab&l[]=a%0Db&l[]=a%0D%0Ab", []any{"a\rb", nil}, "not_a_choice l[1] 2")
 }
+
+var countedItems = List{Of: Group{"item": Text{Required: true}, "qty": Integer{Required: true, Default: "1"}}}
+
+func TestADefaultFillsInForAMisspelledName(t *testing.T) {
+	for _, name := range []string{"l[0][qty", "l[0][qyt]"} {
+		form := expectField(t, "l", countedItems, "l[0][item]=Pen&"+name+"=50",
+			[]any{Record{"item": "Pen", "qty": int64(1)}})
+		expectEqual(t, form.Entries[1], Entry{Name: name, Text: "50"})
+	}
+}
+
+func TestAMissingFieldIsNamedWithItsWholeRowNumber(t *testing.T) {
+	const row = "l[000099999999999999999999]"
+	form := expectField(t, "l", countedItems, row+"[qty]=2",
+		[]any{Record{"item": nil, "qty": int64(2)}}, "required l[0][item] -1")
+	expectEqual(t, form.Errors[0].Name, row+"[item]")
+}
+
+func TestARowIsSkippedEvenIfItsDefaultsAreAWholeOrder(t *testing.T) {
+	l := List{SkipBlank: true, Of: Group{
+		"size": Choice{Options: []string{"M", "L"}, Default: "M"},
+		"qty":  Integer{Default: "1"},
+	}}
+	form := expectField(t, "l", l, "l[0][size]=M&l[0][qty]=1&l[1][size]=L&l[1][qty]=1",
+		[]any{Record{"size": "L", "qty": int64(1)}})
+	expectPaths(t, form, "l", "l", "l[0][size]", "l[0][qty]")
+}
+
+func TestARequiredBoxThatStartsCheckedIsBlankOnlyIfItReadsAsChecked(t *testing.T) {
+	p := OptionalGroup{"news": Checkbox{Required: true, Default: "on"}}
+	expectField(t, "p", p, "p[news]=", Record{"news": false}, "required p[news] 0")
+	expectField(t, "p", p, "p[news]=&p[news]=on", nil)
+	expectField(t, "p", p, "p[news]=on&p[news]=maybe", Record{"news": nil}, "not_a_checkbox p[news] 1")
+}

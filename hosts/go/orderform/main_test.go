@@ -106,7 +106,23 @@ func TestAnOrderWithTooManyLinesSaysSo(t *testing.T) {
 	for i := range 1001 {
 		body += fmt.Sprintf("&lines[%d][item]=Mug&lines[%d][quantity]=1", i, i)
 	}
-	expectAnswer(t, "POST", urlEncoded, body, 422, "<ul><li>lines has too many rows</li></ul>")
+	page := expectAnswer(t, "POST", urlEncoded, body, 422, "<ul><li>lines has too many rows</li></ul>")
+
+	// The page has only the first 1,000, so the next order succeeds without the last.
+	record := expectAnswer(t, "POST", urlEncoded, submission(page).Encode(), 200)
+	if lines := strings.Count(record, `"item":`); lines != 1000 {
+		t.Errorf("the order has %d lines", lines)
+	}
+}
+
+func TestALineWithNoNumberIsNotDrawnAgain(t *testing.T) {
+	body := customer + "&lines[0][item]=Pen&lines[0][quantity]=1&lines[new][item]=Mug"
+	page := expectAnswer(t, "POST", urlEncoded, body, 422, "lines must have a row number")
+	if strings.Contains(page, "Mug") {
+		t.Errorf("the line is in\n%s", page)
+	}
+	expectAnswer(t, "POST", urlEncoded, submission(page).Encode(), 200,
+		`"lines":[{"_destroy":false,"gift":false,"id":null,"item":"Pen","quantity":1}]`)
 }
 
 func TestBodiesThatAreRefused(t *testing.T) {
