@@ -10,10 +10,11 @@ import (
 )
 
 // A Shape describes what a field holds. Each type below says which Go type its value has in the
-// record. A single value that's blank, wasn't sent or has an error is nil.
+// record. A single value that has an error is nil. One that wasn't sent or has only white space is
+// false if it's a Checkbox. Any other takes its Default, or is nil if it has none.
 //
-// Any single value but a File may have a Default, which it takes instead if it wasn't sent or has
-// only white space. It's written as the text that a page would send, and "" means none.
+// Any single value but a File may have a Default. It's written as the text that a page would send,
+// and "" means none. A Checkbox never takes its Default, which only says how it starts on the page.
 type Shape interface {
 	// describe returns the shape in the JSON form that src/description.stet reads. depth counts
 	// the groups and lists that it's in.
@@ -53,10 +54,10 @@ type Choice struct {
 }
 
 // Checkbox is a bool, which is true only if it was sent a word that checks it. A required one has to
-// be checked. It never takes its Default, which only says how it starts on the page.
+// be checked.
 //
-// One that starts checked is blank just if it reads as checked. Give it a hidden input, so that it's
-// sent when a person unchecks it, and keeps its row or group.
+// One whose Default checks it is blank just if it reads as checked. Give it a hidden input, so that
+// it's sent when a person unchecks it, and keeps its row or group.
 type Checkbox struct {
 	Required bool
 	Default  string
