@@ -36,6 +36,22 @@ func TestAFilesContentTypeKeepsSomeControlCharacters(t *testing.T) {
 	expectMalformedUpload(t, headers+"text/a\x1bb")
 }
 
+func TestAFilesNameHasNoControlCharacters(t *testing.T) {
+	decoder := mustNew(t, Group{"f": File{}})
+	for middle, want := range map[rune]rune{
+		'\t': '\ufffd', 0x1b: '\ufffd', 0x7f: '\ufffd', 0x80: '\ufffd', 0x85: '\ufffd', 0x9b: '\ufffd', 0x9f: '\ufffd',
+		0xa0: 0xa0, 'å': 'å',
+	} {
+		body := part(`name="f"; filename="a`+string(middle)+`b"`, "x") + "--B--"
+		form, err := decoder.Decode(multipartType, []byte(body))
+		if err != nil {
+			t.Fatal(err)
+		}
+		expectEqual(t, form.Record["f"].(*Upload).Name, "a"+string(want)+"b")
+		expectEqual(t, form.Entries[0].File.Name, "a"+string(want)+"b")
+	}
+}
+
 func TestAFilesNameIsUnescapedOrFailsTheBody(t *testing.T) {
 	for sent, want := range map[string]string{
 		`a\\b.txt`:          `a\b.txt`,

@@ -40,17 +40,21 @@ func randomShape(random *rand.Rand, levels int) Shape {
 	return List{Of: randomShape(random, levels-1), MaxRows: random.IntN(3)}
 }
 
-// withOptions turns each option on in about half of the places that allow it.
-func withOptions(random *rand.Rand, shape Shape, isRow bool) Shape {
+// withBlanksAndMarks makes about half of the groups optional, has about half of the lists skip blank
+// rows, and gives a delete mark to each list whose rows have a checkbox for one.
+func withBlanksAndMarks(random *rand.Rand, shape Shape, isRow bool) Shape {
 	switch shape := shape.(type) {
 	case Group:
-		group := Group{"a": withOptions(random, shape["a"], false), "0": withOptions(random, shape["0"], false)}
+		group := Group{
+			"a": withBlanksAndMarks(random, shape["a"], false),
+			"0": withBlanksAndMarks(random, shape["0"], false),
+		}
 		if !isRow && random.IntN(2) == 0 {
 			return OptionalGroup(group)
 		}
 		return group
 	case List:
-		shape.Of, shape.SkipBlank = withOptions(random, shape.Of, true), random.IntN(2) == 0
+		shape.Of, shape.SkipBlank = withBlanksAndMarks(random, shape.Of, true), random.IntN(2) == 0
 		if row, isGroup := shape.Of.(Group); isGroup && row["a"] == (Checkbox{}) {
 			shape.DeleteMark = "a"
 		}
@@ -100,7 +104,7 @@ func TestAnInputIsCheckedJustIfTheRecordHasTrue(t *testing.T) {
 			body += "f" + randomSteps(random, shape) + "=" + words[random.IntN(len(words))] + "&"
 		}
 		if round >= 5000 {
-			shape = withOptions(random, shape, false)
+			shape = withBlanksAndMarks(random, shape, false)
 		}
 		form, _ := mustNew(t, Group{"f": shape}).Decode(urlEncoded, []byte(body))
 		deletions += strings.Count(fmt.Sprintf("%#v", form.Record), "Deletion")

@@ -11,8 +11,6 @@ import (
 // The most that Go's own ParseForm reads. Work that grows with the square of this takes hours.
 const largeBytes = 10 << 20
 
-const multipartType = "multipart/form-data; boundary=B"
-
 var unlimitedLines = List{Of: order["lines"].(List).Of, MaxRows: math.MaxInt}
 
 // fill joins pieces until they come to largeBytes, and returns how many that took.
@@ -25,17 +23,22 @@ func fill(piece func(i int) string) (string, int) {
 	return body.String(), count
 }
 
-func part(parameters, content string) string {
-	return "--B\r\nContent-Disposition: form-data; " + parameters + "\r\n\r\n" + content + "\r\n"
-}
-
-func expectCounts(t *testing.T, contentType, body string, rows, faults int) *Form {
+// expectLarge decodes a body, and counts its errors without printing them.
+func expectLarge(t *testing.T, fields Group, contentType, body string, faults int) *Form {
 	t.Helper()
-	form, err := mustNew(t, Group{"lines": unlimitedLines}).Decode(contentType, []byte(body))
+	form, err := mustNew(t, fields).Decode(contentType, []byte(body))
 	if err != nil && !errors.Is(err, ErrInvalid) {
 		t.Fatal(err)
 	}
-	expectEqual(t, []int{len(form.Record["lines"].([]any)), len(form.Errors)}, []int{rows, faults})
+	expectEqual(t, len(form.Errors), faults)
+	return form
+}
+
+// expectLines is expectLarge for unlimitedLines, and also counts the rows.
+func expectLines(t *testing.T, contentType, body string, rows, faults int) *Form {
+	t.Helper()
+	form := expectLarge(t, Group{"lines": unlimitedLines}, contentType, body, faults)
+	expectEqual(t, len(form.Record["lines"].([]any)), rows)
 	return form
 }
 
@@ -43,7 +46,7 @@ func TestLargeNumberOfRowsInReverse(t *testing.T) {
 	body, count := fill(func(i int) string {
 		return fmt.Sprintf("lines[%d][quantity]=%d&", (1_000_000-i)*7, i)
 	})
-	for i, row := range expectCounts(t, urlEncoded, body, count, 0).Record["lines"].([]any) {
+	for i, row := range expectLines(t, urlEncoded, body, count, 0).Record["lines"].([]any) {
 		if row.(Record)["quantity"] != int64(count-1-i) {
 			t.Fatalf("row %d is %v", i, row)
 		}
@@ -62,13 +65,13 @@ func TestLargeNumberOfRowsPastTheLimit(t *testing.T) {
 }
 
 func TestLargeRowNumber(t *testing.T) {
-	expectCounts(t, urlEncoded, "lines["+strings.Repeat("9", largeBytes)+"][quantity]=1", 1, 0)
+	expectLines(t, urlEncoded, "lines["+strings.Repeat("9", largeBytes)+"][quantity]=1", 1, 0)
 }
 
 func TestLargePaddingAmongManyRows(t *testing.T) {
 	body, count := fill(func(i int) string { return fmt.Sprintf("lines[%d][quantity]=1&", i) })
 	padded := "lines[" + strings.Repeat("0", largeBytes) + "5][gift]=on&"
-	expectCounts(t, urlEncoded, padded+body, count, 0)
+	expectLines(t, urlEncoded, padded+body, count, 0)
 }
 
 func TestLargePaddingAboveManyRows(t *testing.T) {
@@ -80,30 +83,30 @@ func TestLargePaddingAboveManyRows(t *testing.T) {
 }
 
 func TestLargeDepth(t *testing.T) {
-	expectCounts(t, urlEncoded, "lines[0][quantity]"+strings.Repeat("[]", largeBytes/2)+"=1", 1, 1)
+	expectLines(t, urlEncoded, "lines[0][quantity]"+strings.Repeat("[]", largeBytes/2)+"=1", 1, 1)
 }
 
 func TestLargeChainOfClashes(t *testing.T) {
 	body, count := fill(func(i int) string { return "x" + strings.Repeat("[a]", i) + "=1&" })
-	expectCounts(t, urlEncoded, body, 0, count)
+	expectLines(t, urlEncoded, body, 0, count)
 }
 
 func TestLargeNumberOfSpellingsInAClash(t *testing.T) {
 	body, count := fill(func(i int) string {
 		return "lines[" + strings.Repeat("0", i) + "7][quantity]=1&"
 	})
-	for _, fault := range expectCounts(t, urlEncoded, body+"lines[7]=1", 1, count+1).Errors {
+	for _, fault := range expectLines(t, urlEncoded, body+"lines[7]=1", 1, count+1).Errors {
 		expectEqual(t, fault.Code, "clash")
 	}
 }
 
 func TestLargeNumberOfRepeats(t *testing.T) {
 	body, count := fill(func(int) string { return "lines[0][quantity]&" })
-	expectCounts(t, urlEncoded, body, 1, count)
+	expectLines(t, urlEncoded, body, 1, count)
 }
 
 func TestLargeNumberOfTinyEntries(t *testing.T) {
-	form := expectCounts(t, urlEncoded, strings.Repeat("a&", largeBytes/2), 0, 0)
+	form := expectLines(t, urlEncoded, strings.Repeat("a&", largeBytes/2), 0, 0)
 	expectEqual(t, len(form.Entries), largeBytes/2)
 }
 
@@ -112,23 +115,23 @@ func TestLargeNumberOfParts(t *testing.T) {
 		return part(fmt.Sprintf(`name="lines[%d][quantity]"`, i), "1") +
 			part(fmt.Sprintf(`name="lines[%d][photo]"; filename="a"`, i), "x")
 	})
-	expectCounts(t, multipartType, body+"--B--", count, 0)
+	expectLines(t, multipartType, body+"--B--", count, 0)
 }
 
 func TestLargePartHeader(t *testing.T) {
 	name := `name="lines[` + strings.Repeat("9", largeBytes) + `][quantity]"`
-	expectCounts(t, multipartType, part(name, "1")+"--B--", 1, 0)
+	expectLines(t, multipartType, part(name, "1")+"--B--", 1, 0)
 }
 
 func TestLargeFileNameOfControlCharacters(t *testing.T) {
 	body := part(`name="lines[0][photo]"; filename="`+strings.Repeat("\t", largeBytes)+`"`, "x") + "--B--"
-	form := expectCounts(t, multipartType, body, 1, 1) // The row lacks its quantity.
+	form := expectLines(t, multipartType, body, 1, 1) // The row lacks its quantity.
 	expectEqual(t, form.Entries[0].File.Name == strings.Repeat("\ufffd", largeBytes), true)
 }
 
 func TestLargeNumberOfPartHeaders(t *testing.T) {
 	headers, _ := fill(func(i int) string { return fmt.Sprintf("\r\nX-%d: 1", i) })
-	expectCounts(t, multipartType, part(`name="lines[0][quantity]"`+headers, "1")+"--B--", 1, 0)
+	expectLines(t, multipartType, part(`name="lines[0][quantity]"`+headers, "1")+"--B--", 1, 0)
 }
 
 // The multipart reader takes 16 parameters in a header, and a browser sends two at most.
@@ -139,23 +142,14 @@ func TestLargeNumberOfPartParameters(t *testing.T) {
 	expectEqual(t, errors.Is(err, ErrMalformed), true)
 }
 
-func expectLarge(t *testing.T, shape Shape, body string, faults int) any {
-	t.Helper()
-	form, err := mustNew(t, Group{"a": shape}).Decode(urlEncoded, []byte(body))
-	if form == nil {
-		t.Fatal(err)
-	}
-	expectEqual(t, len(form.Errors), faults)
-	return form.Record["a"]
-}
-
 func TestLargeNumberOfSkippedAndDeletedRows(t *testing.T) {
 	body, count := fill(func(i int) string {
 		return fmt.Sprintf("a[%d0][item]=&a[%d1][_destroy]=1&a[%d1][qty]=x&a[%d2][qty]=1&", i, i, i, i)
 	})
 	lines := editedLines
 	lines.MaxRows = math.MaxInt
-	rows := expectLarge(t, lines, body, count).([]any) // Each ordinary row lacks its item.
+	form := expectLarge(t, Group{"a": lines}, urlEncoded, body, count) // Each ordinary row lacks its item.
+	rows := form.Record["a"].([]any)
 	expectEqual(t, len(rows), 2*count)
 	expectEqual(t, rows[2*count-2], Deletion{line(nil, nil, nil, true)})
 }
@@ -169,7 +163,8 @@ func TestLargeBlankInsideManyOptionalGroups(t *testing.T) {
 	}
 	name := "a" + strings.Repeat("[a]", levels) + "[]="
 	body, _ := fill(func(int) string { return name + "&" })
-	value := expectLarge(t, shape, name+strings.Repeat("+", largeBytes)+"&"+body+name+"x", 0)
+	body = name + strings.Repeat("+", largeBytes) + "&" + body + name + "x"
+	value := expectLarge(t, Group{"a": shape}, urlEncoded, body, 0).Record["a"]
 	for range levels {
 		value = value.(Record)["a"]
 	}
@@ -184,7 +179,7 @@ func TestLargeNumberOfErrorsInsideManyDeletions(t *testing.T) {
 		name, marks = name+"[0][a]", marks+name+"[0][x]=1&"
 	}
 	body, _ := fill(func(int) string { return name + "[]=no&" })
-	expectLarge(t, shape, marks+body, 0)
+	expectLarge(t, Group{"a": shape}, urlEncoded, marks+body, 0)
 }
 
 // Each entry is compared with its default, and only the last one differs.
@@ -198,8 +193,8 @@ func TestLargeNumberOfDefaults(t *testing.T) {
 		"01039999": Integer{Default: "1039999"},
 	} {
 		body, _ := fill(func(int) string { return "a[]=" + text + "&" })
-		rows := expectLarge(t, List{Of: row, SkipBlank: true}, body+"a[]=1000001", 0)
-		expectEqual(t, fmt.Sprint(rows), "[1000001]")
+		form := expectLarge(t, Group{"a": List{Of: row, SkipBlank: true}}, urlEncoded, body+"a[]=1000001", 0)
+		expectEqual(t, fmt.Sprint(form.Record["a"]), "[1000001]")
 	}
 }
 
@@ -211,11 +206,13 @@ func TestLargeNumberOfOptOuts(t *testing.T) {
 		fmt.Fprintf(&body, "a[0%d][x]=on&", i)
 	}
 	list := List{Of: Group{"x": Checkbox{Default: "on"}}, SkipBlank: true}
-	expectEqual(t, expectLarge(t, list, unchecked+body.String(), 0), []any{Record{"x": false}})
+	form := expectLarge(t, Group{"a": list}, urlEncoded, unchecked+body.String(), 0)
+	expectEqual(t, form.Record["a"], []any{Record{"x": false}})
 }
 
 func TestLargeDefaultAmongManyEntries(t *testing.T) {
 	list := List{Of: Text{Default: strings.Repeat("x", 1<<20)}, SkipBlank: true}
 	body, _ := fill(func(i int) string { return fmt.Sprintf("a[%d]=x&", i) })
-	expectEqual(t, len(expectLarge(t, list, body, 1).([]any)), 1000)
+	form := expectLarge(t, Group{"a": list}, urlEncoded, body, 1)
+	expectEqual(t, len(form.Record["a"].([]any)), 1000)
 }

@@ -7,42 +7,11 @@ import (
 	"math/rand/v2"
 	"mime/multipart"
 	"net/url"
-	"reflect"
 	"strings"
 	"sync"
 	"testing"
 	"time"
 )
-
-const urlEncoded = "application/x-www-form-urlencoded"
-
-var order = Group{
-	"customer": Text{Required: true},
-	"due":      Date{},
-	"shipping": Choice{Options: []string{"post", "courier"}},
-	"lines": List{Of: Group{
-		"quantity": Integer{Required: true},
-		"price":    Decimal{Places: 2},
-		"gift":     Checkbox{},
-		"photo":    File{},
-	}},
-}
-
-func mustNew(t testing.TB, fields Group) *Decoder {
-	t.Helper()
-	decoder, err := New(fields)
-	if err != nil {
-		t.Fatal(err)
-	}
-	return decoder
-}
-
-func expectEqual(t *testing.T, got, want any) {
-	t.Helper()
-	if !reflect.DeepEqual(got, want) {
-		t.Errorf("got  %#v\nwant %#v", got, want)
-	}
-}
 
 func TestEachShapeHasItsGoType(t *testing.T) {
 	body := "customer=Zo%C3%AB&due=2027-02-01&shipping=post&is_paid=1&lines[10][quantity]=-3" +
@@ -249,21 +218,5 @@ func TestEntriesComeBackAsGoWroteThem(t *testing.T) {
 			}
 			expectEqual(t, form.Entries, want)
 		}
-	}
-}
-
-func TestAFilesNameHasNoControlCharacters(t *testing.T) {
-	decoder := mustNew(t, Group{"f": File{}})
-	for middle, want := range map[rune]rune{
-		'\t': '\ufffd', 0x1b: '\ufffd', 0x7f: '\ufffd', 0x80: '\ufffd', 0x85: '\ufffd', 0x9b: '\ufffd', 0x9f: '\ufffd',
-		0xa0: 0xa0, 'å': 'å',
-	} {
-		body := part(`name="f"; filename="a`+string(middle)+`b"`, "x") + "--B--"
-		form, err := decoder.Decode(multipartType, []byte(body))
-		if err != nil {
-			t.Fatal(err)
-		}
-		expectEqual(t, form.Record["f"].(*Upload).Name, "a"+string(want)+"b")
-		expectEqual(t, form.Entries[0].File.Name, "a"+string(want)+"b")
 	}
 }

@@ -12,10 +12,6 @@ var (
 	oneAndTwo = Record{"lines": []any{Record{"n": int64(1)}, Record{"n": int64(2)}}}
 )
 
-func tooManyRows(name, path string) Error {
-	return Error{name, path, -1, "too_many_rows", "has too many rows"}
-}
-
 func TestASmallBodyWithManyRowsGivesOneError(t *testing.T) {
 	row := Group{}
 	for _, name := range "abcdefghij" {

@@ -1,7 +1,6 @@
 package nestform
 
 import (
-	"errors"
 	"fmt"
 	"math/rand/v2"
 	"net/url"
@@ -10,13 +9,6 @@ import (
 	"testing"
 	"unicode/utf8"
 )
-
-func expectRefused(t *testing.T, fields Group) {
-	t.Helper()
-	if _, err := New(fields); !errors.Is(err, ErrDescription) {
-		t.Errorf("New gave %v, and not ErrDescription", err)
-	}
-}
 
 func TestAGroupThatHoldsItselfIsRefused(t *testing.T) {
 	comment := Group{"text": Text{}}
