@@ -68,7 +68,7 @@ with rows counted from 0 as they are in the record. To draw the form again, loop
 rows, and look each path up in `form.Inputs()`. Draw a checkbox from its input's `Checked`, which is
 true just if the record has `true` there, since its `Text` may be that of a hidden input beside it.
 An error has an English `Message`, and a `Code` for your own wording. The codes are the `Problem`
-table in src/values.stet. NOTES.md has the finer rules.
+table in src/problems.stet. NOTES.md has the finer rules.
 
 **Give a row a hidden, described input if it has only checkboxes or files.** Otherwise a row that's
 left empty was never sent, and is dropped with no error, even if its fields are required.

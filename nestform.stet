@@ -4,7 +4,7 @@
 import ./src/body { BadBody }
 import ./src/description { BadDescription }
 import ./src/form { Form }
-import ./src/values { Problem }
+import ./src/problems { Problem }
 
 // Lets a server find a mistake in its description when it starts.
 export fn check(description_json: Str) fails BadDescription {

@@ -8,8 +8,10 @@ part meaning, harms, proofs/form, proofs/harms
 import ./body { Content, Entry }
 import ./description { DefaultText, DeleteMark, Field, Kind, ListRules, Shape }
 import ./names
+import ./problems { Problem }
+import ./records { Member, Value, fits, is_complete, members_complete, members_fit }
 import ./rows
-import ./values { Member, Problem, Value, fits, is_complete, members_complete, members_fit }
+import ./values
 
 pub data Form {
   record: List<Member>,
@@ -263,10 +265,10 @@ fn Walk.items(
   // However large its row numbers are, a list has no more rows than it has inputs.
   claim result.size <= inputs.size and result.size <= rules.max_rows
   claim (old @errors).is_prefix_of(@errors)
-    and every item in result { values.row_fits(item, row, rules.mark) }
+    and every item in result { records.row_fits(item, row, rules.mark) }
   claim if is_clean(old self, self, inputs) {
     (not rules.is_required or any item in result { item is not :deletion(_) })
-      and every item in result { values.is_complete_row(item, row, rules.mark) }
+      and every item in result { records.is_complete_row(item, row, rules.mark) }
   }
 
   spec part = part_at(inputs, depth, place)
@@ -298,9 +300,9 @@ fn Walk.items(
   var items = List<Value>()
   for position, inside in sent_rows[..min(sent_rows.size, rules.max_rows)] {
     invariant (old @errors).is_prefix_of(@errors)
-      and every item in items { values.row_fits(item, row, rules.mark) }
+      and every item in items { records.row_fits(item, row, rules.mark) }
     invariant if is_clean(old self, self, inputs) {
-      every item in items { values.is_complete_row(item, row, rules.mark) }
+      every item in items { records.is_complete_row(item, row, rules.mark) }
     }
 
     invariant items.size == position
@@ -326,8 +328,8 @@ fn Walk.item(
   depth: Size,
   place: Place,
 ) -> Value {
-  claim (old @errors).is_prefix_of(@errors) and values.row_fits(result, row, rules.mark)
-  claim if is_clean(old self, self, inputs) { values.is_complete_row(result, row, rules.mark) }
+  claim (old @errors).is_prefix_of(@errors) and records.row_fits(result, row, rules.mark)
+  claim if is_clean(old self, self, inputs) { records.is_complete_row(result, row, rules.mark) }
   spec part = part_at(inputs, depth, place)
   claim is_item_of(result, row, rules, part)
   claim @found == old @found + row_findings(row, rules, part)

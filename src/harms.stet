@@ -79,7 +79,7 @@ spec fn is_kept_in(
   members.size == fields.size and any i in 0..fields.size {
     name = fields[i].name.bytes
     inner = if here.size == 0 { name } else { bracketed(here, name) }
-    if values.is_excused(fields[i], deleted_by) {
+    if records.is_excused(fields[i], deleted_by) {
       inner.is_prefix_of(path)
     } else {
       is_kept(input, path, members[i].value, fields[i].shape, inner)
@@ -207,7 +207,7 @@ spec fn is_good_row(row: Shape, rules: ListRules, part: Part) -> Bool {
 // A deletion only needs a good key, and to be within its limits.
 spec fn is_good_record(fields: [Field], part: Part, deleted_by: DeleteMark?) -> Bool {
   (every input in part.inputs { part.step(input) is not none }) and every field in fields {
-    if values.is_excused(field, deleted_by) {
+    if records.is_excused(field, deleted_by) {
       is_within_limits(field.shape, part.field(field.name))
     } else {
       is_good(field.shape, part.field(field.name))

@@ -237,7 +237,7 @@ spec fn record_findings(fields: [Field], part: Part, deleted_by: DeleteMark?) ->
 
 spec fn field_findings(field: Field, part: Part, deleted_by: DeleteMark?) -> [Finding] {
   found = findings(field.shape, part.field(field.name))
-  if values.is_excused(field, deleted_by) { excused(found) } else { found }
+  if records.is_excused(field, deleted_by) { excused(found) } else { found }
 }
 
 // What remains in a deletion, at any depth, beside its clashes and the errors of its key.

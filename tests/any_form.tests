@@ -9,7 +9,8 @@ import ../src/body { BadBody }
 import ../src/description { DeleteMark, Field, Kind, ListRules, RowLimit, Shape }
 import ../src/form { Form }
 import ../src/options { Options }
-import ../src/values { Problem, Value }
+import ../src/problems { Problem }
+import ../src/records { Value }
 
 // There are only a few of each, so that entries often meet. Two of the names look like one row.
 const field_names: List<Text> = ["a", "ab", "7", "007"]

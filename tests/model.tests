@@ -3,7 +3,7 @@
 
 import ../nestform
 import ../src/form { Form }
-import ../src/values { Value }
+import ../src/records { Value }
 
 const fields = `[{"name": "age", "shape": {"single": ["integer", false, ""]}},`
   + `{"name": "ids", "shape": {"list": [{"single": ["integer", false, ""]},`

@@ -113,7 +113,7 @@ proof fn excusing_keeps_limits(
 proof fn row_has_its_mark(item: Value, row: Shape, rules: ListRules, part: Part) {
   require is_item_of(item, row, rules, part)
   claim if row is :record(fields) and item is :record(members) | :deletion(members) {
-    values.is_marked_as(item is :deletion(_), members, fields, rules.mark)
+    records.is_marked_as(item is :deletion(_), members, fields, rules.mark)
   }
 
   if rules.mark is some(mark) {

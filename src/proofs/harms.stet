@@ -253,14 +253,14 @@ proof fn members_are_kept(
   prove every i in 0..fields.size {
     if field_findings(fields[i], part, deleted_by).has(:path(input.at, path)) {
       inner = part.field(fields[i].name).path
-      if values.is_excused(fields[i], deleted_by) {
+      if records.is_excused(fields[i], deleted_by) {
         inner.is_prefix_of(path)
       } else {
         is_kept(input, path, members[i].value, fields[i].shape, inner)
       }
     }
   } by {
-    if values.is_excused(fields[i], deleted_by) {
+    if records.is_excused(fields[i], deleted_by) {
       only_inputs_are_placed(fields[i].shape, part.field(fields[i].name), input.at, path)
     } else {
       values_are_kept(input, path, members[i].value, fields[i].shape, part.field(fields[i].name))
@@ -326,7 +326,7 @@ proof fn good_records_have_no_errors(fields: [Field], part: Part, deleted_by: De
   claim has_no_errors(record_findings(fields, part, deleted_by))
 
   prove every field in fields { has_no_errors(field_findings(field, part, deleted_by)) } by {
-    if values.is_excused(field, deleted_by) {
+    if records.is_excused(field, deleted_by) {
       limits_are_not_reported(field.shape, part.field(field.name))
     } else {
       good_parts_have_no_errors(field.shape, part.field(field.name))
