@@ -130,7 +130,7 @@ fn find_checked(form: Shape, entries: [Entry], steps: [List<Str>]) -> Set<List<u
       checked.has(key) == is_checked_key(form, entries, steps, at, key)
     }
 
-    if values.is_checking(entry.content) and names.is_one_value(form, steps[at]) {
+    if values.checkbox_state(entry.content) == true and names.is_one_value(form, steps[at]) {
       checked.put(names.name_key(form, steps[at]))
     }
   }
@@ -140,7 +140,7 @@ fn find_checked(form: Shape, entries: [Entry], steps: [List<Str>]) -> Set<List<u
 
 fn is_blank_entry(form: Shape, steps: [Str], content: Content, checked: Set<List<u8>>) -> Bool {
   some(:single(kind, _, default)) = form.single_at(steps) else return false
-  if not values.is_blank_content(kind, content) { return values.is_default(kind, default, content) }
+  if not values.is_unfilled(kind, content) { return values.is_default(kind, default, content) }
 
   // If a box starts checked, a person has unchecked it, unless another copy says otherwise.
   not values.starts_checked(kind, default) or checked.has(names.name_key(form, steps))
@@ -357,7 +357,7 @@ fn is_deletion(row: Shape, rules: ListRules, inputs: [Input], depth: Size) -> Bo
     invariant last_filled(sent[..done], :checkbox) == :checkbox(is_checked)
 
     read = read_input(:checkbox, input, depth + 1, sent.size) catch _ { return false }
-    if not read.is_blank() { is_checked = true }
+    if read.is_filled() { is_checked = true }
   }
 
   is_checked and row is :record(_)
@@ -457,7 +457,7 @@ fn Walk.single(
   claim result == part.single_value(kind, default)
   claim @found == old @found + single_findings(kind, is_required, default, part)
 
-  var value = values.blank(kind), is_rejected = false
+  var value = values.unfilled(kind), is_rejected = false
   for done, input in inputs {
     invariant @found
       == old @found
@@ -474,7 +474,7 @@ fn Walk.single(
     @set_path(input, place)
 
     // A page may pair a checkbox with a hidden "off", before or after it.
-    if not read.is_blank() { value = read }
+    if read.is_filled() { value = read }
   }
 
   if is_rejected { return :empty }
@@ -482,7 +482,7 @@ fn Walk.single(
     value = values.read_text(kind, default) catch _ { panic("the default was checked by parse") }
   }
 
-  if is_required and value.is_blank() {
+  if is_required and not value.is_filled() {
     input: Source = if inputs.last() is some(last) { :entry(last.at) } else { :absent(place) }
     @add_error(input, :required)
   }

@@ -297,7 +297,7 @@ spec fn row_findings(row: Shape, rules: ListRules, part: Part) -> [Finding] {
   }
 }
 
-// A required value that's blank is the fault of its last input, or else it's absent.
+// A required value that's unfilled is the fault of its last input, or else it's absent.
 spec fn single_findings(kind: Kind, is_required: Bool, default: Str, part: Part) -> [Finding] {
   each_input = part.inputs.flat_map(input => part.placed(input, part.refusal(input, kind)))
   if not is_required or part.is_refused(kind) or is_filled(part.single_value(kind, default)) {

@@ -4,7 +4,7 @@ import time
 import ./description { DeleteMark, Field, Kind, Places, Shape }
 
 pub type Value =
-  | empty  // It was left blank or wasn't sent, or it's a single value with an error.
+  | empty  // A single value that's unfilled or has an error, or a blank optional record.
   | text(Text)
   | integer(Int)
   | decimal(Amount)
@@ -20,7 +20,8 @@ pub data Amount { units: Int, places: Places }
 
 pub data Member { name: Text, value: Value }
 
-pub fn Value.is_blank(self) -> Bool { self is :empty | :checkbox(false) }
+// Whether a single value would meet `required`.
+pub fn Value.is_filled(self) -> Bool { self is not (:empty | :checkbox(false)) }
 
 // Whether a value has the described shape all the way down, with no list over its limit. A single
 // value or an optional record may be empty.

@@ -2,11 +2,13 @@
 
 part proofs/rows
 
+import ./values
+
 // A number is never converted or used as an index, so it can have any number of digits.
 pub fn is_row_number(step: Str) -> Bool {
   claim result == (number_in(step) is not none)
 
-  not step.is_empty() and step.bytes.all(b => b.is_digit())
+  values.is_digits(step)
 }
 
 // Returns a row for each different number, smallest first. A row lists the positions in `numbers`

@@ -9,9 +9,9 @@ import ./description { DefaultText, Kind, Places }
 import ./problems { Problem }
 import ./records { Amount, Value, has_kind }
 
-// Returns the value of an input that's blank or wasn't sent. A browser sends nothing for a checkbox
-// that's unchecked.
-pub fn blank(kind: Kind) -> Value {
+// Returns the value of an input that has only white space or wasn't sent. A browser sends nothing
+// for a checkbox that's unchecked.
+pub fn unfilled(kind: Kind) -> Value {
   if kind is :checkbox { :checkbox(false) } else { :empty }
 }
 
@@ -23,29 +23,29 @@ pub fn is_white_space(content: Content) -> Bool {
 }
 
 // Whether content has only white space, or a word that unchecks its checkbox.
-pub fn is_blank_content(kind: Kind, content: Content) -> Bool {
+pub fn is_unfilled(kind: Kind, content: Content) -> Bool {
   claim result == means_nothing(kind, content)
 
-  :text(bytes) = content else return false
-  trimmed = unicode.trim(bytes.utf8() else return false)
-  trimmed.is_empty() or kind is :checkbox and is_checked(trimmed.lower_ascii()) == false
+  if kind is :checkbox { checkbox_state(content) == false } else { is_white_space(content) }
 }
 
-// Whether content is a word that checks a checkbox.
-pub fn is_checking(content: Content) -> Bool {
-  claim result == means_checked(content)
+// Returns whether content checks a checkbox or leaves it unchecked, or none if a box would refuse
+// it.
+pub fn checkbox_state(content: Content) -> Bool? {
+  claim (result == true) == means_checked(content)
+  claim (result == false) == means_nothing(:checkbox, content)
 
-  :text(bytes) = content else return false
-  is_checked(unicode.trim(bytes.utf8() else return false).lower_ascii()) == true
+  :text(bytes) = content else return none
+  value = read_text(:checkbox, try bytes.utf8()) catch _ { return none }
+  value is :checkbox(true)
 }
 
 // Whether a value is a checkbox, and its default checks it.
 pub fn starts_checked(kind: Kind, default: Str) -> Bool {
   claim result == is_checked_by_default(kind, default)
 
-  kind is :checkbox
-    and not default.is_empty()
-    and is_checked(unicode.trim(default).lower_ascii()) == true
+  if kind is not :checkbox or default.is_empty() { return false }
+  (read_text(kind, default) is :checkbox(true)) catch _ { false }
 }
 
 // Whether there's a default, and content reads as the same value, apart from how a text's line
@@ -116,7 +116,7 @@ pub fn read_text(kind: Kind, text: Str) -> Value fails Problem {
   claim if fails problem { meant_by_text(kind, text) fails problem }
 
   trimmed = unicode.trim(text)
-  if trimmed.is_empty() { return blank(kind) }
+  if trimmed.is_empty() { return unfilled(kind) }
 
   match kind {
     :text => :text(text)
@@ -124,12 +124,12 @@ pub fn read_text(kind: Kind, text: Str) -> Value fails Problem {
     :decimal(places) => :decimal(Amount { units: read_units(trimmed, places), places })
     :date => :date(time.Date.parse(trimmed) else fail :not_a_date)
     :choice(options) => if options.has(text) { :text(text) } else { fail :not_a_choice }
-    :checkbox => :checkbox(is_checked(trimmed.lower_ascii()) else fail :not_a_checkbox)
+    :checkbox => :checkbox(checkbox_word(trimmed.lower_ascii()) else fail :not_a_checkbox)
     :file => fail :not_a_file  // A form that isn't multipart sends only the file's name.
   }
 }
 
-table is_checked(word: Str) -> Bool? {
+table checkbox_word(word: Str) -> Bool? {
   "on" or "1" or "true" or "yes"  => true
   "off" or "0" or "false" or "no" => false
   else                            => none

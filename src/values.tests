@@ -10,7 +10,7 @@ test "text is kept exactly as it was typed" {
   expect typed(:text, [0xe9]) fails :not_utf8
 }
 
-test "an input with only spaces is blank" {
+test "an input with only spaces is unfilled" {
   spaces = each("", " ", "\r\n\u{a0}")
   kind = each(Kind.text, :integer, :decimal(2), :date, :choice(Options(["a"])), :file)
   expect typed(kind, spaces) == :empty
