@@ -2,6 +2,7 @@
 
 import json { Json }
 import unicode
+import ./defaults
 import ./options { Options }
 import ./rows
 import ./values
@@ -154,7 +155,7 @@ pub fn Shape.has_checked_box(self) -> Bool {
   claim result == has_box_that_starts_checked(self)
 
   match self {
-    :single(kind, _, default) => values.starts_checked(kind, default)
+    :single(kind, _, default) => defaults.starts_checked(kind, default)
     :record(fields) | :optional_record(fields) => fields.any(field => field.shape.has_checked_box())
     :list(row, _) => row.has_checked_box()
   }
@@ -162,7 +163,7 @@ pub fn Shape.has_checked_box(self) -> Bool {
 
 pub spec fn has_box_that_starts_checked(shape: Shape) -> Bool {
   match shape {
-    :single(kind, _, default) => values.is_checked_by_default(kind, default)
+    :single(kind, _, default) => defaults.is_checked_by_default(kind, default)
     :record(fields) | :optional_record(fields) => any field in fields {
       has_box_that_starts_checked(field.shape)
     }

@@ -6,6 +6,7 @@
 part meaning, harms, proofs/form, proofs/harms
 
 import ./body { Content, Entry }
+import ./defaults
 import ./description { DefaultText, DeleteMark, Field, Kind, ListRules, Shape }
 import ./names
 import ./problems { Problem }
@@ -140,10 +141,10 @@ fn find_checked(form: Shape, entries: [Entry], steps: [List<Str>]) -> Set<List<u
 
 fn is_blank_entry(form: Shape, steps: [Str], content: Content, checked: Set<List<u8>>) -> Bool {
   some(:single(kind, _, default)) = form.single_at(steps) else return false
-  if not values.is_unfilled(kind, content) { return values.is_default(kind, default, content) }
+  if not values.is_unfilled(kind, content) { return defaults.is_default(kind, default, content) }
 
   // If a box starts checked, a person has unchecked it, unless another copy says otherwise.
-  not values.starts_checked(kind, default) or checked.has(names.name_key(form, steps))
+  not defaults.starts_checked(kind, default) or checked.has(names.name_key(form, steps))
 }
 
 spec fn has_clash(errors: [InputError], at: Int) -> Bool {
@@ -478,7 +479,7 @@ fn Walk.single(
   }
 
   if is_rejected { return :empty }
-  if not default.is_empty() and takes_default(kind, inputs) {
+  if takes_default(kind, default, inputs) {
     value = values.read_text(kind, default) catch _ { panic("the default was checked by parse") }
   }
 
@@ -492,8 +493,10 @@ fn Walk.single(
 
 // For a checkbox that a person unchecks, a browser sends nothing, or only the hidden input beside
 // it. So a default mustn't check it.
-fn takes_default(kind: Kind, inputs: [Input]) -> Bool {
-  kind is not :checkbox and inputs.all(input => values.is_white_space(input.content))
+fn takes_default(kind: Kind, default: DefaultText, inputs: [Input]) -> Bool {
+  not default.is_empty()
+    and kind is not :checkbox
+    and inputs.all(input => values.is_white_space(input.content))
 }
 
 // Reads one of the `count` inputs that were sent for a single value.

@@ -145,13 +145,13 @@ pub proof fn only_defaults_count_as_blank(
   content: Content,
   at: Size,
 ) {
-  claim if values.is_default(kind, default, content)
+  claim if defaults.is_default(kind, default, content)
       and default_value(kind, default) is some(preset) {
     values.meant_value(kind, content, at) returns value
       and (value == preset
         or kind is :text
           and content is :text(bytes)
-          and values.with_line_feeds(bytes) == values.with_line_feeds(default))
+          and defaults.with_line_feeds(bytes) == defaults.with_line_feeds(default))
   }
 }
 

@@ -18,9 +18,9 @@ spec fn sent_inputs(fields: [Field], entries: [Entry], steps: [List<Str>]) -> [I
     is_blank: description.has_blank_option(:record(fields))
       and not names.clashes(:record(fields), steps, at)
       and description.named_single(:record(fields), steps[at]) is some(:single(kind, _, default))
-      and (values.means_default(kind, default, entries[at].content)
+      and (defaults.means_default(kind, default, entries[at].content)
         or values.means_nothing(kind, entries[at].content)
-          and (not values.is_checked_by_default(kind, default)
+          and (not defaults.is_checked_by_default(kind, default)
             or has_checked_copy(:record(fields), entries, steps, steps[at]))),
   })
 }

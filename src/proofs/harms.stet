@@ -387,7 +387,7 @@ spec fn Part.rest(self, input: Input) -> [Str] { input.steps[@depth.clamp(0, inp
 spec fn is_rightly_blank(shape: Shape, part: Part, input: Input) -> Bool {
   if input.is_blank
       and description.named_single(shape, part.rest(input)) is some(:single(kind, _, default))
-      and values.is_checked_by_default(kind, default) {
+      and defaults.is_checked_by_default(kind, default) {
     values.means_checked(input.content) or any other in part.inputs {
       values.means_checked(other.content)
         and names.are_copies(shape, part.rest(input), part.rest(other))
