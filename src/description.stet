@@ -4,7 +4,6 @@ import json { Json }
 import unicode
 import ./defaults
 import ./options { Options }
-import ./rows
 import ./values
 
 pub data Field is Json { name: FieldName, shape: Shape }
@@ -168,34 +167,6 @@ pub spec fn has_box_that_starts_checked(shape: Shape) -> Bool {
       has_box_that_starts_checked(field.shape)
     }
     :list(row, _) => has_box_that_starts_checked(row)
-  }
-}
-
-// Returns the shape of the single value that `steps` name, if they name one.
-pub fn Shape.single_at(self, steps: [Str]) -> read Shape? {
-  claim result == named_single(self, steps)
-
-  if self is :single(_, _, _) and steps.is_empty() { return self }
-  if self is :list(row, _) and row is :single(_, _, _) and steps is [] | [""] { return row }
-  [step, ..] = steps else return none
-  if self is :list(_, _) and not rows.is_row_number(step) { return none }
-  (try @inside(step)).single_at(steps[1..])
-}
-
-pub spec fn named_single(shape: Shape, steps: [Str]) -> Shape? {
-  decreases steps.size
-
-  match shape {
-    :single(_, _, _) => if steps.size == 0 { shape } else { none }
-    :record(_) | :optional_record(_) =>
-      named_single(try shape.inside(try steps.first()), steps[1..])
-    :list(row, _) => if steps.size > 0 and rows.number_in(steps[0]) is not none {
-      named_single(row, steps[1..])
-    } else if row is :single(_, _, _) and (steps.size == 0 or steps.size == 1 and steps[0] == "") {
-      row
-    } else {
-      none
-    }
   }
 }
 

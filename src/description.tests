@@ -49,14 +49,6 @@ test "a name is described if every record on its way has the field" {
   expect not form.describes(["price"]) and not form.describes(["lines", "7", "customer"])
 }
 
-test "a name has a kind if it leads just to a single value" {
-  form = Shape.record(parse(order))
-  expect form.single_at(["customer"]) == :single(:text, true, "")
-  expect form.single_at(["lines", "7", "price"]) == :single(:decimal(2), false, "")
-  expect form.single_at(["customer", "first"]) is none and form.single_at(["lines", "7"]) is none
-  expect form.single_at(["lines", each("", "new"), "price"]) is none
-}
-
 test "a default has to be readable, so a file can't have one" {
   priced = order.replace(`false, ""`, `false, " 9.5"`)
   expect parse(priced) succeeds

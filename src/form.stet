@@ -131,7 +131,8 @@ fn find_checked(form: Shape, entries: [Entry], steps: [List<Str>]) -> Set<List<u
       checked.has(key) == is_checked_key(form, entries, steps, at, key)
     }
 
-    if values.checkbox_state(entry.content) == true and names.is_one_value(form, steps[at]) {
+    if values.checkbox_state(entry.content) == true
+        and names.single_at(form, steps[at])?.is_unnumbered == false {
       checked.put(names.name_key(form, steps[at]))
     }
   }
@@ -140,7 +141,7 @@ fn find_checked(form: Shape, entries: [Entry], steps: [List<Str>]) -> Set<List<u
 }
 
 fn is_blank_entry(form: Shape, steps: [Str], content: Content, checked: Set<List<u8>>) -> Bool {
-  some(:single(kind, _, default)) = form.single_at(steps) else return false
+  some(:single(kind, _, default)) = names.single_at(form, steps)?.shape else return false
   if not values.is_unfilled(kind, content) { return defaults.is_default(kind, default, content) }
 
   // If a box starts checked, a person has unchecked it, unless another copy says otherwise.

@@ -17,7 +17,7 @@ spec fn sent_inputs(fields: [Field], entries: [Entry], steps: [List<Str>]) -> [I
     is_clashing: names.clashes(:record(fields), steps, at),
     is_blank: description.has_blank_option(:record(fields))
       and not names.clashes(:record(fields), steps, at)
-      and description.named_single(:record(fields), steps[at]) is some(:single(kind, _, default))
+      and names.named_single(:record(fields), steps[at]) is some(:single(kind, _, default))
       and (defaults.means_default(kind, default, entries[at].content)
         or values.means_nothing(kind, entries[at].content)
           and (not defaults.is_checked_by_default(kind, default)

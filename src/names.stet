@@ -1,4 +1,4 @@
-// Reads bracketed names, such as lines[2][quantity].
+// Reads bracketed names, such as lines[2][quantity], and works out what they refer to.
 
 part proofs/names
 
@@ -113,14 +113,43 @@ pub fn find_clashes(form: Shape, names: [List<Str>]) -> List<Bool> {
   is_clashing
 }
 
-// Whether all the entries that have this name are for the same single value. Those of `tags` and
-// `tags[]` aren't, since each is a row of its own.
-pub fn is_one_value(shape: Shape, steps: [Str]) -> Bool {
-  claim result == are_copies(shape, steps, steps)
+// The single value that a name is for. Entries with the same name are copies of it, unless it's
+// unnumbered, as `tags` and `tags[]` are. Then each is a row of its own.
+pub data Single { shape: read Shape, is_unnumbered: Bool }
 
-  [step, ..] = steps else return shape is :single(_, _, _)
-  if shape is :list(_, _) and not rows.is_row_number(step) { return false }
-  shape.inside(step) is some(inner) and is_one_value(inner, steps[1..])
+// Follows a name through the description, and returns none if it doesn't end at a single value.
+pub fn single_at(shape: Shape, steps: [Str]) -> Single? {
+  claim result?.shape == named_single(shape, steps)
+  claim (result?.is_unnumbered == false) == are_copies(shape, steps, steps)
+
+  if shape is :single(_, _, _) and steps.is_empty() {
+    return Single { shape, is_unnumbered: false }
+  }
+
+  if shape is :list(row, _) and row is :single(_, _, _) and steps is [] | [""] {
+    return Single { shape: row, is_unnumbered: true }
+  }
+
+  [step, ..] = steps else return none
+  if shape is :list(_, _) and not rows.is_row_number(step) { return none }
+  single_at(try shape.inside(step), steps[1..])
+}
+
+pub spec fn named_single(shape: Shape, steps: [Str]) -> Shape? {
+  decreases steps.size
+
+  match shape {
+    :single(_, _, _) => if steps.size == 0 { shape } else { none }
+    :record(_) | :optional_record(_) =>
+      named_single(try shape.inside(try steps.first()), steps[1..])
+    :list(row, _) => if steps.size > 0 and rows.number_in(steps[0]) is not none {
+      named_single(row, steps[1..])
+    } else if row is :single(_, _, _) and (steps.size == 0 or steps.size == 1 and steps[0] == "") {
+      row
+    } else {
+      none
+    }
+  }
 }
 
 // No UTF-8 text has this byte. A [ wouldn't do, since a step has one if its name was left whole.

@@ -58,3 +58,27 @@ test "zeros count in a step that isn't a row's number" {
 
   expect clashing([value, group]) == [false, false]
 }
+
+fn order() -> Shape {
+  rules = description.ListRules { is_required: true, max_rows: 50 }
+  line = Shape.record([Field { name: "price", shape: :single(:decimal(2), false, "") }])
+  :record([
+    Field { name: "customer", shape: :single(:text, true, "") },
+    Field { name: "lines", shape: :list(line, rules) },
+    Field { name: "tags", shape: :list(:single(:text, false, ""), rules) },
+  ])
+}
+
+test "a name has a kind if it leads just to a single value" {
+  form = order()
+  expect single_at(form, ["customer"])?.shape == :single(:text, true, "")
+  expect single_at(form, ["lines", "7", "price"])?.shape == :single(:decimal(2), false, "")
+  expect single_at(form, ["customer", "first"]) is none and single_at(form, ["lines", "7"]) is none
+  expect single_at(form, ["lines", each("", "new"), "price"]) is none
+}
+
+test "only a list's value can be unnumbered" {
+  form = order()
+  expect single_at(form, split_steps(each("tags", "tags[]")))?.is_unnumbered == true
+  expect single_at(form, split_steps(each("tags[7]", "customer")))?.is_unnumbered == false
+}

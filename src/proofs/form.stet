@@ -152,7 +152,7 @@ proof fn checked_keys_are_copies(form: Shape, entries: [Entry], steps: [List<Str
 }
 
 proof fn named_boxes_are_found(shape: Shape, steps: [Str]) {
-  claim if description.named_single(shape, steps) is some(:single(kind, _, default))
+  claim if names.named_single(shape, steps) is some(:single(kind, _, default))
       and defaults.is_checked_by_default(kind, default) {
     description.has_box_that_starts_checked(shape)
   }

@@ -386,7 +386,7 @@ spec fn Part.rest(self, input: Input) -> [Str] { input.steps[@depth.clamp(0, inp
 // copy in the part that does.
 spec fn is_rightly_blank(shape: Shape, part: Part, input: Input) -> Bool {
   if input.is_blank
-      and description.named_single(shape, part.rest(input)) is some(:single(kind, _, default))
+      and names.named_single(shape, part.rest(input)) is some(:single(kind, _, default))
       and defaults.is_checked_by_default(kind, default) {
     values.means_checked(input.content) or any other in part.inputs {
       values.means_checked(other.content)
@@ -463,8 +463,8 @@ proof fn copies_share_a_row(row: Shape, rules: ListRules, part: Part, inputs: [I
   prove every input in inputs { is_rightly_blank(row, inner, input) } by {
     prove is_rightly_blank(:list(row, rules), part, input)
     prove part.is_in_row(input, row)
-    prove description.named_single(:list(row, rules), part.rest(input))
-      == description.named_single(row, inner.rest(input))
+    prove names.named_single(:list(row, rules), part.rest(input))
+      == names.named_single(row, inner.rest(input))
     prove every other in part.inputs {
       if names.are_copies(:list(row, rules), part.rest(input), part.rest(other)) {
         inputs.has(other) and names.are_copies(row, inner.rest(input), inner.rest(other))
