@@ -2,7 +2,6 @@
 
 import json { Json }
 import unicode
-import ./defaults
 import ./options { Options }
 import ./values
 
@@ -125,48 +124,6 @@ pub spec fn is_described(shape: Shape, steps: [Str]) -> Bool {
     :single(_, _, _) => true
     :record(fields) | :optional_record(fields) => is_field(fields, steps)
     :list(row, _) => steps.size == 0 or is_described(row, steps[1..])
-  }
-}
-
-// Whether anything in a shape is left out if it's blank.
-pub fn Shape.omits_blanks(self) -> Bool {
-  claim result == has_blank_option(self)
-
-  match self {
-    :single(_, _, _) => false
-    :record(fields) => fields.any(field => field.shape.omits_blanks())
-    :optional_record(_) => true
-    :list(row, rules) => rules.skips_blank or row.omits_blanks()
-  }
-}
-
-pub spec fn has_blank_option(shape: Shape) -> Bool {
-  match shape {
-    :single(_, _, _) => false
-    :record(fields) => any field in fields { has_blank_option(field.shape) }
-    :optional_record(_) => true
-    :list(row, rules) => rules.skips_blank or has_blank_option(row)
-  }
-}
-
-// Whether a shape has a checkbox whose default checks it.
-pub fn Shape.has_checked_box(self) -> Bool {
-  claim result == has_box_that_starts_checked(self)
-
-  match self {
-    :single(kind, _, default) => defaults.starts_checked(kind, default)
-    :record(fields) | :optional_record(fields) => fields.any(field => field.shape.has_checked_box())
-    :list(row, _) => row.has_checked_box()
-  }
-}
-
-pub spec fn has_box_that_starts_checked(shape: Shape) -> Bool {
-  match shape {
-    :single(kind, _, default) => defaults.is_checked_by_default(kind, default)
-    :record(fields) | :optional_record(fields) => any field in fields {
-      has_box_that_starts_checked(field.shape)
-    }
-    :list(row, _) => has_box_that_starts_checked(row)
   }
 }
 

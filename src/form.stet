@@ -5,6 +5,7 @@
 
 part meaning, harms, proofs/form, proofs/harms
 
+import ./blanks { BlankFinder, Blankness }
 import ./body { Content, Entry }
 import ./defaults
 import ./description { DefaultText, DeleteMark, Field, Kind, ListRules, Shape }
@@ -35,9 +36,14 @@ pub type Source = entry(Size) | absent(Place)
 pub data Place { name: Text, path: Text }
 
 // A described entry. The walk passes a `depth` beside it, which is how many steps have been taken.
-// `is_blank` is worked out once, since each row and group around it may ask. It's left false if the
-// description has no option that would.
-data Input { at: Size, content: read Content, steps: [Str], is_clashing: Bool, is_blank: Bool }
+// `blankness` is worked out once, since each row and group around it may ask.
+data Input {
+  at: Size,
+  content: read Content,
+  steps: [Str],
+  is_clashing: Bool,
+  blankness: Blankness,
+}
 
 // What the walk notes about the entries, beside the value that it returns. `found` lists the same
 // notes in the order that they were made, so that a claim can say what each call adds.
@@ -75,12 +81,7 @@ pub fn decode(fields: [Field], take entries: List<Entry>) -> Form {
   steps = entries.map(entry => names.split_steps(entry.name))
   form = Shape.record(fields)
   is_clashing = names.find_clashes(form, steps)
-  omits_blanks = form.omits_blanks()
-  checked = if omits_blanks and form.has_checked_box() {
-    find_checked(form, entries, steps)
-  } else {
-    Set<List<u8>>()
-  }
+  finder = BlankFinder(form, entries, steps)
 
   var walk = Walk { paths: List.filled(entries.size, none), errors: [], found: proof_only([]) }
   var inputs = List<Input>()
@@ -96,16 +97,12 @@ pub fn decode(fields: [Field], take entries: List<Entry>) -> Form {
     if is_clashing[at] { walk.add_error(:entry(at), :clash) }
 
     if description.has_field(fields, steps[at]) {
-      proof named_boxes_are_found(form, steps[at])
-      proof checked_keys_are_copies(form, entries, steps, steps[at])
       inputs.push(Input {
         at,
         content: entry.content,
         steps: steps[at],
         is_clashing: is_clashing[at],
-        is_blank: omits_blanks
-          and not is_clashing[at]
-          and is_blank_entry(form, steps[at], entry.content, checked),
+        blankness: finder.blankness(at, is_clashing[at]),
       })
     }
   }
@@ -116,36 +113,6 @@ pub fn decode(fields: [Field], take entries: List<Entry>) -> Form {
   in_order = errors.sorted_by(error => if error.input is :entry(at) { at } else { entries.size })
   proof permutation_map(in_order, as_found, error => as_finding(error))
   Form { record, entries, paths, errors: in_order }
-}
-
-// Returns the key of each single value that was sent a word that checks a checkbox.
-fn find_checked(form: Shape, entries: [Entry], steps: [List<Str>]) -> Set<List<u8>> {
-  require steps.size == entries.size
-  claim every key: List<u8> {
-    result.has(key) == is_checked_key(form, entries, steps, entries.size, key)
-  }
-
-  var checked = Set<List<u8>>()
-  for at, entry in entries {
-    invariant every key: List<u8> {
-      checked.has(key) == is_checked_key(form, entries, steps, at, key)
-    }
-
-    if values.checkbox_state(entry.content) == true
-        and names.single_at(form, steps[at])?.is_unnumbered == false {
-      checked.put(names.name_key(form, steps[at]))
-    }
-  }
-
-  checked
-}
-
-fn is_blank_entry(form: Shape, steps: [Str], content: Content, checked: Set<List<u8>>) -> Bool {
-  some(:single(kind, _, default)) = names.single_at(form, steps)?.shape else return false
-  if not values.is_unfilled(kind, content) { return defaults.is_default(kind, default, content) }
-
-  // If a box starts checked, a person has unchecked it, unless another copy says otherwise.
-  not defaults.starts_checked(kind, default) or checked.has(names.name_key(form, steps))
 }
 
 spec fn has_clash(errors: [InputError], at: Int) -> Bool {
@@ -384,7 +351,7 @@ fn Walk.skip_blank(
 }
 
 // Whether a row or a group is blank.
-fn is_blank(inputs: [Input]) -> Bool { inputs.all(input => input.is_blank) }
+fn is_blank(inputs: [Input]) -> Bool { inputs.all(input => input.blankness is :blank) }
 
 // The rows that are past a list's limit aren't read, so they cost no more than their inputs do.
 fn Walk.leave_out(edit self, extra_rows: [List<Input>], list: Place, part: ProofOnly<Part>) {

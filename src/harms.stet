@@ -43,12 +43,13 @@ spec fn is_kept(input: Input, path: [u8], value: Value, shape: Shape, here: [u8]
         or values.has_only_white_space(input.content) and default_value(kind, default) == value)
     :record(fields) =>
       value is :record(members) and is_kept_in(input, path, members, fields, here, none)
-    :optional_record(fields) => input.is_blank and here == path
+    :optional_record(fields) => input.blankness is :blank and here == path
       or value is :record(members) and is_kept_in(input, path, members, fields, here, none)
     :list(row, rules) => value is :list(items)
-      and (rules.skips_blank and input.is_blank and here == path or any i in 0..items.size {
-        is_kept_in_row(input, path, items[i], row, rules, bracketed(here, signed_decimal(i)))
-      })
+      and (rules.skips_blank and input.blankness is :blank and here == path
+        or any i in 0..items.size {
+          is_kept_in_row(input, path, items[i], row, rules, bracketed(here, signed_decimal(i)))
+        })
   }
 }
 
@@ -124,7 +125,7 @@ spec fn keeps_opt_outs(shape: Shape, part: Part) -> Bool {
   match shape {
     :single(kind, _, default) => if default_value(kind, default) is some(:checkbox(true))
         and part.sent_value(kind) is :checkbox(false) {
-      every input in part.inputs { not input.is_blank }
+      every input in part.inputs { input.blankness is not :blank }
     } else {
       true
     }

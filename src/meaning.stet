@@ -15,21 +15,14 @@ spec fn sent_inputs(fields: [Field], entries: [Entry], steps: [List<Str>]) -> [I
     content: entries[at].content,
     steps: steps[at],
     is_clashing: names.clashes(:record(fields), steps, at),
-    is_blank: description.has_blank_option(:record(fields))
-      and not names.clashes(:record(fields), steps, at)
-      and names.named_single(:record(fields), steps[at]) is some(:single(kind, _, default))
-      and (defaults.means_default(kind, default, entries[at].content)
-        or values.means_nothing(kind, entries[at].content)
-          and (not defaults.is_checked_by_default(kind, default)
-            or has_checked_copy(:record(fields), entries, steps, steps[at]))),
+    blankness: blanks.meant_blankness(
+      :record(fields),
+      entries,
+      steps,
+      at,
+      names.clashes(:record(fields), steps, at),
+    ),
   })
-}
-
-// Whether any of the entries checks the box that `name` is for.
-spec fn has_checked_copy(form: Shape, entries: [Entry], steps: [List<Str>], name: [Str]) -> Bool {
-  any at in 0..min(entries.size, steps.size) {
-    values.means_checked(entries[at].content) and names.are_copies(form, name, steps[at])
-  }
 }
 
 // An entry that isn't described is in no part, so it can't give a value or make a row.
@@ -90,7 +83,7 @@ spec fn Part.row_inputs(self, row: Shape) -> [[Input]] {
 }
 
 spec fn all_blank(inputs: [Input]) -> Bool {
-  every input in inputs { input.is_blank }
+  every input in inputs { input.blankness is :blank }
 }
 
 // Returns the rows that aren't skipped. Only these have a position, and count toward the limit.

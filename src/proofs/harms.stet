@@ -160,7 +160,7 @@ proof fn only_blanks_are_skipped(part: Part, sent_rows: [[Input]], at: Int, path
   }
 
   claim if part.skipped(sent_rows).has(:path(at, path)) {
-    path == part.path and any input in part.inputs { input.at == at and input.is_blank }
+    path == part.path and any input in part.inputs { input.at == at and input.blankness is :blank }
   }
 }
 
@@ -385,7 +385,7 @@ spec fn Part.rest(self, input: Input) -> [Str] { input.steps[@depth.clamp(0, inp
 // Whether an input that's blank, and is for a box that starts checked, checks that box or has a
 // copy in the part that does.
 spec fn is_rightly_blank(shape: Shape, part: Part, input: Input) -> Bool {
-  if input.is_blank
+  if input.blankness is :blank
       and names.named_single(shape, part.rest(input)) is some(:single(kind, _, default))
       and defaults.is_checked_by_default(kind, default) {
     values.means_checked(input.content) or any other in part.inputs {
@@ -427,7 +427,7 @@ proof fn blank_boxes_are_checked(fields: [Field], entries: [Entry], steps: [List
     }
 
     prove every input in sent { whole.rest(input) == input.steps }
-    prove if has_checked_copy(:record(fields), entries, steps, steps[at]) {
+    prove if blanks.has_checked_copy(:record(fields), entries, steps, steps[at]) {
       any other in whole.inputs {
         values.means_checked(other.content)
           and names.are_copies(:record(fields), steps[at], other.steps)
