@@ -79,40 +79,72 @@ pub fn decode(fields: [Field], take entries: List<Entry>) -> Form {
   claim result.entries == old entries
 
   steps = entries.map(entry => names.split_steps(entry.name))
+  (inputs, clashes) = classify(fields, entries, steps)
+  var walk = Walk.new(entries.size, clashes)
+  record = walk.members(fields, inputs, 0, Place { name: "", path: "" })
+  Walk { paths, errors, .. } = take walk
+  in_order = in_entry_order(errors, entries.size)
+  proof permutation_map(in_order, errors, error => as_finding(error))
+  Form { record, entries, paths, errors: in_order }
+}
+
+// Returns an input for each described entry, and an error for each entry that's in a clash. The
+// walk couldn't add those errors, since it doesn't read every entry.
+fn classify(
+  fields: [Field],
+  entries: [Entry],
+  steps: [List<Str>],
+) -> (List<Input>, List<InputError>) {
+  require steps.size == entries.size
+
+  spec sent = sent_inputs(fields, entries, steps)
+  claim result.0 == whole_form(fields, sent).inputs
+  claim result.1.map(error => as_finding(error)) == clash_findings(sent)
+  claim every at in 0..sent.size {
+    if sent[at].is_clashing { has_clash(result.1, at) }
+  }
+
   form = Shape.record(fields)
   is_clashing = names.find_clashes(form, steps)
   finder = BlankFinder(form, entries, steps)
-
-  var walk = Walk { paths: List.filled(entries.size, none), errors: [], found: proof_only([]) }
-  var inputs = List<Input>()
+  var inputs = List<Input>(), clashes = List<InputError>()
   for at, entry in entries {
-    invariant every done in 0..at {
-      if is_clashing[done] { has_clash(walk.errors, done) }
-    }
-
-    invariant walk.found == clash_findings(sent[..at]) and walk.paths.size == entries.size
     invariant inputs == whole_form(fields, sent[..at]).inputs
-    invariant walk.errors.size > 0 or no_clashes(inputs)
-
-    if is_clashing[at] { walk.add_error(:entry(at), :clash) }
-
-    if description.has_field(fields, steps[at]) {
-      inputs.push(Input {
-        at,
-        content: entry.content,
-        steps: steps[at],
-        is_clashing: is_clashing[at],
-        blankness: finder.blankness(at, is_clashing[at]),
-      })
+    invariant clashes.map(error => as_finding(error)) == clash_findings(sent[..at])
+    invariant every done in 0..at {
+      if is_clashing[done] { has_clash(clashes, done) }
     }
+
+    if is_clashing[at] {
+      clashes.push(InputError { input: :entry(at), problem: :clash })
+    }
+
+    if not description.has_field(fields, steps[at]) { continue }
+    inputs.push(Input {
+      at,
+      content: entry.content,
+      steps: steps[at],
+      is_clashing: is_clashing[at],
+      blankness: finder.blankness(at, is_clashing[at]),
+    })
   }
 
-  record = walk.members(fields, inputs, 0, Place { name: "", path: "" })
-  Walk { paths, errors, .. } = take walk
-  spec as_found = errors
-  in_order = errors.sorted_by(error => if error.input is :entry(at) { at } else { entries.size })
-  proof permutation_map(in_order, as_found, error => as_finding(error))
-  Form { record, entries, paths, errors: in_order }
+  (inputs, clashes)
+}
+
+// The sort is stable, so the errors that have no entry stay in the order that they were found.
+fn in_entry_order(errors: [InputError], entry_count: Size) -> List<InputError> {
+  claim is_permutation(result, errors)
+
+  errors.sorted_by(error => if error.input is :entry(at) { at } else { entry_count })
+}
+
+fn Walk.new(entry_count: Size, take clashes: List<InputError>) -> Walk {
+  claim result.paths.size == entry_count and result.errors == old clashes
+  claim result.found == (old clashes).map(error => as_finding(error))
+
+  spec found = clashes.map(error => as_finding(error))
+  Walk { paths: List.filled(entry_count, none), errors: clashes, found: proof_only(found) }
 }
 
 spec fn has_clash(errors: [InputError], at: Int) -> Bool {
