@@ -351,17 +351,13 @@ fn is_deletion(row: Shape, rules: ListRules, inputs: [Input], depth: Size) -> Bo
 
   mark = rules.mark else return false
   sent = inputs.filter(input => input.steps.get(depth) == mark.name[..])
-  var is_checked = false
-  spec part = Part { inputs, depth, name: [], path: [] }.field(mark.name)
-  for done, input in sent {
-    invariant every other in sent[..done] { part.refusal(other, :checkbox) is none }
-    invariant last_filled(sent[..done], :checkbox) == :checkbox(is_checked)
-
-    read = read_input(:checkbox, input, depth + 1, sent.size) catch _ { return false }
-    if read.is_filled() { is_checked = true }
+  value = read_single(:checkbox, sent, depth + 1, (_, problem) => {
+    if problem is some(why) { fail why }
+  }) catch _ {
+    return false
   }
 
-  is_checked and row is :record(_)
+  value is some(:checkbox(true)) and row is :record(_)
 }
 
 fn Walk.skip_blank(
@@ -458,27 +454,15 @@ fn Walk.single(
   claim result == part.single_value(kind, default)
   claim @found == old @found + single_findings(kind, is_required, default, part)
 
-  var value = values.unfilled(kind), is_rejected = false
-  for done, input in inputs {
+  var value = read_single(kind, inputs, depth, (done, problem) => {
     invariant @found
       == old @found
         + inputs[..done].flat_map(other => part.placed(other, part.refusal(other, kind)))
-    invariant is_rejected == any other in inputs[..done] { part.refusal(other, kind) is not none }
-    invariant is_rejected or value == last_filled(inputs[..done], kind)
 
-    read = read_input(kind, input, depth, inputs.size) catch problem {
-      @reject(input, place, problem)
-      is_rejected = true
-      continue
-    }
+    input = inputs[done]
+    if problem is some(why) { @reject(input, place, why) } else { @set_path(input, place) }
+  }) else return :empty
 
-    @set_path(input, place)
-
-    // A page may pair a checkbox with a hidden "off", before or after it.
-    if read.is_filled() { value = read }
-  }
-
-  if is_rejected { return :empty }
   if takes_default(kind, default, inputs) {
     value = values.read_text(kind, default) catch _ { panic("the default was checked by parse") }
   }
@@ -497,6 +481,35 @@ fn takes_default(kind: Kind, default: DefaultText, inputs: [Input]) -> Bool {
   not default.is_empty()
     and kind is not :checkbox
     and inputs.all(input => values.is_white_space(input.content))
+}
+
+// Reads a single value from all that was sent for it, and returns none if any of that is refused.
+// `report` is given each input's index, with its problem if it has one, and may fail to stop early.
+fn read_single<E>(
+  kind: Kind,
+  inputs: [Input],
+  depth: Size,
+  report: fn(Int, Problem?) fails E,
+) -> Value? fails E {
+  spec part = Part { inputs, depth, name: [], path: [] }
+  var value = values.unfilled(kind), is_refused = false
+  for done, input in inputs {
+    invariant is_refused == any other in inputs[..done] { part.refusal(other, kind) is not none }
+    invariant is_refused or value == last_filled(inputs[..done], kind)
+
+    read = read_input(kind, input, depth, inputs.size) catch problem {
+      report(done, problem)
+      is_refused = true
+      continue
+    }
+
+    report(done, none)
+
+    // A page may pair a checkbox with a hidden "off", before or after it.
+    if read.is_filled() { value = read }
+  }
+
+  if is_refused { none } else { value }
 }
 
 // Reads one of the `count` inputs that were sent for a single value.
