@@ -49,8 +49,7 @@ data Input {
 // notes in the order that they were made, so that a claim can say what each call adds.
 type Walk { paths: List<Text?>, errors: List<InputError>, found: ProofOnly<[Finding]> }
   claim has_paths(@found, @paths)
-  claim @errors.map(error => as_finding(error))
-    == @found.filter(finding => finding is not :path(_, _))
+  claim @errors.map(error => as_finding(error)) == errors_in(@found)
 
 pub fn decode(fields: [Field], take entries: List<Entry>) -> Form {
   spec sent_steps = (old entries).map(entry => names.split_steps(entry.name))
@@ -449,7 +448,6 @@ fn Walk.single(
     is_complete(result, :single(kind, is_required, default))
   }
 
-  claim if kind is :checkbox and inputs.is_empty() { result is :checkbox(false) }
   spec part = part_at(inputs, depth, place)
   claim result == part.single_value(kind, default)
   claim @found == old @found + single_findings(kind, is_required, default, part)

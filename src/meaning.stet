@@ -324,10 +324,12 @@ spec fn Part.absent(self) -> Finding { :absent(@name, @path, :required) }
 
 // Whether `paths` and `errors` have what was found and nothing else, in any order.
 spec fn is_reported(found: [Finding], paths: [Text?], errors: [InputError]) -> Bool {
-  is_permutation(
-    errors.map(error => as_finding(error)),
-    found.filter(finding => finding is not :path(_, _)),
-  ) and has_paths(found, paths)
+  is_permutation(errors.map(error => as_finding(error)), errors_in(found))
+    and has_paths(found, paths)
+}
+
+spec fn errors_in(found: [Finding]) -> [Finding] {
+  found.filter(finding => finding is not :path(_, _))
 }
 
 spec fn has_paths(found: [Finding], paths: [Text?]) -> Bool {
@@ -344,6 +346,10 @@ spec fn path_of(found: [Finding], at: Int) -> [u8]? {
   } else {
     path_of(found[..found.size - 1], at)
   }
+}
+
+spec fn has_path(found: [Finding], at: Int) -> Bool {
+  any finding in found { finding is :path(entry, _) and entry == at }
 }
 
 spec fn as_finding(error: InputError) -> Finding {

@@ -75,10 +75,6 @@ proof fn excusing_keeps_paths(before: [Finding], found: [Finding], at: Int) {
   }
 }
 
-spec fn errors_in(found: [Finding]) -> [Finding] {
-  found.filter(finding => finding is not :path(_, _))
-}
-
 proof fn filters_swap(found: [Finding]) {
   claim errors_in(excused(found)) == excused(errors_in(found))
   decreases found.size

@@ -2,10 +2,6 @@
 
 part of form
 
-spec fn has_path(found: [Finding], at: Int) -> Bool {
-  any finding in found { finding is :path(entry, _) and entry == at }
-}
-
 proof fn described_inputs_are_placed(shape: Shape, part: Part, input: Input) {
   require part.depth >= 0 and part.inputs.has(input)
   require description.is_described(shape, input.steps[min(part.depth, input.steps.size)..])
