@@ -175,7 +175,7 @@ fn Walk.value(edit self, shape: Shape, inputs: [Input], depth: Size, place: Plac
   match shape {
     :single(kind, is_required, default) => @single(kind, is_required, default, inputs, depth, place)
     :optional_record(_) if is_blank(inputs) => {
-      @set_paths(inputs, place, proof_only(part))
+      @set_paths(inputs, place)
       :empty
     }
     :record(fields) | :optional_record(fields) => :record(@members(fields, inputs, depth, place))
@@ -232,7 +232,7 @@ fn Walk.members(
 }
 
 // Drops the errors from `first_error` on, apart from those for too many rows. Clashes stay too,
-// since they were all added before the walk began.
+// since they were all added before the walk began. `before` is what had been found by that error.
 fn Walk.excuse(edit self, first_error: Size, before: ProofOnly<[Finding]>) {
   proved require before.is_prefix_of(@found) and first_error <= @errors.size
   proved require first_error == errors_in(before).size
@@ -288,9 +288,9 @@ fn Walk.items(
   }
 
   var sent_rows = split_rows(inputs, depth, row, proof_only(part))
-  if rules.skips_blank { @skip_blank(edit sent_rows, place, proof_only(part)) }
+  if rules.skips_blank { @skip_blank(edit sent_rows, place) }
   if sent_rows.size > rules.max_rows {
-    @leave_out(sent_rows[rules.max_rows..], place, proof_only(part))
+    @leave_out(sent_rows[rules.max_rows..], place)
   } else if rules.is_required and not has_misfit {
     has_row = sent_rows.any(inside => not is_deletion(row, rules, inside, depth + 1))
     if not has_row { @add_error(:absent(place), :required) }
@@ -359,19 +359,13 @@ fn is_deletion(row: Shape, rules: ListRules, inputs: [Input], depth: Size) -> Bo
   value is some(:checkbox(true)) and row is :record(_)
 }
 
-fn Walk.skip_blank(
-  edit self,
-  edit sent_rows: List<List<Input>>,
-  list: Place,
-  part: ProofOnly<Part>,
-) {
-  proved require part.path == list.path.bytes
+fn Walk.skip_blank(edit self, edit sent_rows: List<List<Input>>, list: Place) {
   claim @errors == old @errors
   claim sent_rows == (old sent_rows).filter(inputs => not all_blank(inputs))
-  claim @found == old @found + part.skipped(old sent_rows)
+  claim @found == old @found + skipped(old sent_rows, list.path)
 
   for inputs in sent_rows {
-    if is_blank(inputs) { @set_paths(inputs, list, part) }
+    if is_blank(inputs) { @set_paths(inputs, list) }
   }
 
   sent_rows.retain(inputs => not is_blank(inputs))
@@ -381,22 +375,22 @@ fn Walk.skip_blank(
 fn is_blank(inputs: [Input]) -> Bool { inputs.all(input => input.blankness is :blank) }
 
 // The rows that are past a list's limit aren't read, so they cost no more than their inputs do.
-fn Walk.leave_out(edit self, extra_rows: [List<Input>], list: Place, part: ProofOnly<Part>) {
-  proved require part.name == list.name.bytes and part.path == list.path.bytes
+fn Walk.leave_out(edit self, extra_rows: [List<Input>], list: Place) {
   claim (old @errors).is_prefix_of(@errors) and @errors.size == (old @errors).size + 1
-  claim @found == old @found + part.left_out(extra_rows)
+  claim @found == old @found + left_out(extra_rows, list.name, list.path)
 
   @add_error(:absent(list), :too_many_rows)
 
   spec before = @found
   for done, inputs in extra_rows {
-    invariant @found == before + extra_rows[..done].flat_map(others => part.unread(others))
+    invariant @found == before + extra_rows[..done].flat_map(others => unread(others, list.path))
 
-    @set_paths(inputs, list, part)
+    @set_paths(inputs, list)
   }
 }
 
-// Returns the inputs of each of a list's rows.
+// Returns the inputs of each of a list's rows. `part` is the list as meaning.stet has it, so that
+// the claim can say which rows those are.
 fn split_rows(
   inputs: [Input],
   depth: Size,
@@ -528,9 +522,8 @@ fn Walk.reject(edit self, input: Input, place: Place, problem: Problem) {
 }
 
 // Gives inputs that aren't read the path of the list or record that they were sent for.
-fn Walk.set_paths(edit self, inputs: [Input], place: Place, part: ProofOnly<Part>) {
-  proved require part.path == place.path.bytes
-  claim @errors == old @errors and @found == old @found + part.unread(inputs)
+fn Walk.set_paths(edit self, inputs: [Input], place: Place) {
+  claim @errors == old @errors and @found == old @found + unread(inputs, place.path)
 
   for input in inputs { @set_path(input, place) }
 }

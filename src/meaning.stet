@@ -215,7 +215,7 @@ spec fn findings(shape: Shape, part: Part) -> [Finding] {
     :single(kind, is_required, default) => single_findings(kind, is_required, default, part)
     :record(fields) => record_findings(fields, part, none)
     :optional_record(fields) => if all_blank(part.inputs) {
-      part.unread(part.inputs)
+      unread(part.inputs, part.path)
     } else {
       record_findings(fields, part, none)
     }
@@ -243,10 +243,10 @@ spec fn excused(found: [Finding]) -> [Finding] {
 spec fn list_findings(row: Shape, rules: ListRules, part: Part) -> [Finding] {
   sent_rows = part.counted_rows(row, rules)
   part.inputs.flat_map(input => part.list_misfit(input, row))
-    + (if rules.skips_blank { part.skipped(part.row_inputs(row)) } else { [] })
+    + (if rules.skips_blank { skipped(part.row_inputs(row), part.path) } else { [] })
     + (if rules.is_required and part.is_unfilled(row, rules) { [part.absent()] } else { [] })
     + (if sent_rows.size > rules.max_rows {
-      part.left_out(sent_rows[rules.max_rows..])
+      left_out(sent_rows[rules.max_rows..], part.name, part.path)
     } else {
       []
     })
@@ -262,17 +262,17 @@ spec fn Part.is_unfilled(self, row: Shape, rules: ListRules) -> Bool {
 }
 
 // A skipped row has no errors, and its inputs have the list's path.
-spec fn Part.skipped(self, sent_rows: [[Input]]) -> [Finding] {
-  sent_rows.flat_map(inputs => if all_blank(inputs) { @unread(inputs) } else { [] })
+spec fn skipped(sent_rows: [[Input]], path: [u8]) -> [Finding] {
+  sent_rows.flat_map(inputs => if all_blank(inputs) { unread(inputs, path) } else { [] })
 }
 
 // The rows that are past a list's limit give it one error, and their inputs only have its path.
-spec fn Part.left_out(self, extra_rows: [[Input]]) -> [Finding] {
-  [Finding.absent(@name, @path, :too_many_rows)] + extra_rows.flat_map(inputs => @unread(inputs))
+spec fn left_out(extra_rows: [[Input]], name: [u8], path: [u8]) -> [Finding] {
+  [Finding.absent(name, path, :too_many_rows)] + extra_rows.flat_map(inputs => unread(inputs, path))
 }
 
-spec fn Part.unread(self, inputs: [Input]) -> [Finding] {
-  inputs.map(input => Finding.path(input.at, @path))
+spec fn unread(inputs: [Input], path: [u8]) -> [Finding] {
+  inputs.map(input => Finding.path(input.at, path))
 }
 
 // Returns the findings of a list's first `count` rows.

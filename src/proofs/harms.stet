@@ -26,12 +26,12 @@ proof fn described_inputs_are_placed(shape: Shape, part: Part, input: Input) {
           prove has_path(row_findings(row, rules, inner), input.at)
           rows_have_their_findings(row, rules, part, part.kept_count(row, rules), i)
         } else {
-          prove has_path(part.left_out(split[rules.max_rows..]), input.at)
+          prove has_path(left_out(split[rules.max_rows..], part.name, part.path), input.at)
         }
       } else if part.row_inputs(row).first_where(inside => inside.has(input)) is some(inside) {
         prove rules.skips_blank and all_blank(inside)
-        prove has_path(part.unread(inside), input.at)
-        prove has_path(part.skipped(part.row_inputs(row)), input.at)
+        prove has_path(unread(inside, part.path), input.at)
+        prove has_path(skipped(part.row_inputs(row), part.path), input.at)
       } else {
         prove part.row_number(input) is none and not part.is_next_value(input, row) by {
           no_row_is_lost(part, row, input)
@@ -155,7 +155,7 @@ proof fn only_blanks_are_skipped(part: Part, sent_rows: [[Input]], at: Int, path
     every input in inputs { part.inputs.has(input) }
   }
 
-  claim if part.skipped(sent_rows).has(:path(at, path)) {
+  claim if skipped(sent_rows, part.path).has(:path(at, path)) {
     path == part.path and any input in part.inputs { input.at == at and input.blankness is :blank }
   }
 }
@@ -165,7 +165,9 @@ proof fn only_inputs_are_left_out(part: Part, extra_rows: [[Input]], at: Int, pa
     every input in inputs { part.inputs.has(input) }
   }
 
-  claim if part.left_out(extra_rows).has(:path(at, path)) { is_placed_in(part, at, path) }
+  claim if left_out(extra_rows, part.name, part.path).has(:path(at, path)) {
+    is_placed_in(part, at, path)
+  }
 }
 
 proof fn only_fields_are_placed(
