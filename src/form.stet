@@ -82,8 +82,9 @@ pub fn decode(fields: [Field], take entries: List<Entry>) -> Form {
   var walk = Walk.new(entries.size, clashes)
   record = walk.members(fields, inputs, 0, Place { name: "", path: "" })
   Walk { paths, errors, .. } = take walk
+  spec as_found = errors
   in_order = in_entry_order(errors, entries.size)
-  proof permutation_map(in_order, errors, error => as_finding(error))
+  proof permutation_map(in_order, as_found, error => as_finding(error))
   Form { record, entries, paths, errors: in_order }
 }
 
@@ -132,10 +133,11 @@ fn classify(
 }
 
 // The sort is stable, so the errors that have no entry stay in the order that they were found.
-fn in_entry_order(errors: [InputError], entry_count: Size) -> List<InputError> {
-  claim is_permutation(result, errors)
+fn in_entry_order(take errors: List<InputError>, entry_count: Size) -> List<InputError> {
+  claim is_permutation(result, old errors)
 
-  errors.sorted_by(error => if error.input is :entry(at) { at } else { entry_count })
+  errors.sort_by_int(error => if error.input is :entry(at) { at } else { entry_count })
+  errors
 }
 
 fn Walk.new(entry_count: Size, take clashes: List<InputError>) -> Walk {
