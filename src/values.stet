@@ -54,8 +54,8 @@ pub fn read_value(kind: Kind, content: Content, at: Size) -> Value fails Problem
   read_text(kind, bytes.utf8() else fail :not_utf8)
 }
 
-// Reads what was typed, or a default.
-pub fn read_text(kind: Kind, text: Str) -> Value fails Problem {
+// Reads what was typed, or a default. It's inline so that `checkbox_state` only pays for one kind.
+pub inline fn read_text(kind: Kind, text: Str) -> Value fails Problem {
   claim if succeeds { result is :empty or has_kind(result, kind) }
   claim if succeeds { result == meant_by_text(kind, text) }
   claim if fails problem { meant_by_text(kind, text) fails problem }
