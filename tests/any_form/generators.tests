@@ -4,7 +4,7 @@
 import random { Rng }
 import /src/description { DeleteMark, Field, Kind, ListRules, Shape }
 import /src/options { Options }
-import ./model { Sent, Submission, Typed, default_text, rank, row_ranks }
+import ./model { Sent, Submission, Typed, checked_default, default_text, rank, row_ranks }
 
 // There are only a few, so that entries often meet. Two of them look like one row.
 const field_names: List<Text> = ["a", "ab", "7", "007"]
@@ -31,21 +31,6 @@ fn random_shape(edit rng: Rng, levels: Int) -> Shape {
       max_rows: Int.max_value(),
     })
   }
-}
-
-// Gives each list a limit that's small enough for a few entries to pass it.
-fn with_limits(edit rng: Rng, shape: Shape) -> Shape {
-  match shape {
-    :single(_, _, _) => shape
-    :record(fields) => :record(fields_with_limits(edit rng, fields))
-    :optional_record(fields) => :optional_record(fields_with_limits(edit rng, fields))
-    :list(row, rules) =>
-      :list(with_limits(edit rng, row), ListRules { ..rules, max_rows: rng.below(3) + 1 })
-  }
-}
-
-fn fields_with_limits(edit rng: Rng, fields: [Field]) -> List<Field> {
-  fields.map(field => Field { ..field, shape: with_limits(edit rng, field.shape) })
 }
 
 // Follows the description to a single value, and makes a mistake once in every `odds` chances.
@@ -82,29 +67,66 @@ pub fn random_submission(seed: Int) -> Submission {
   Submission { form, all: List.filled_by(rng.below(13), _ => random_entry(edit rng, form, odds)) }
 }
 
-pub fn limited_submission(seed: Int) -> Submission {
-  var rng = random.new(~seed)
-  unlimited = random_submission(seed)
-  Submission { ..unlimited, form: with_limits(edit rng, unlimited.form) }
+// What a shape is to the one around it.
+type Role = top | field | row | mark_or_key
+
+// Returns a shape with `change` applied to each shape in it, innermost first.
+fn change_each(
+  edit rng: Rng,
+  shape: Shape,
+  change: fn(edit Rng, Shape, Role) -> Shape,
+  role: Role = :top,
+  mark: DeleteMark? = none,
+) -> Shape {
+  rebuilt: Shape = match shape {
+    :single(_, _, _) => shape
+    :list(row, rules) => :list(change_each(edit rng, row, change, :row, rules.mark), rules)
+    :record(fields) | :optional_record(fields) => {
+      changed = fields.map(field => {
+        is_special = mark?.name == field.name or mark?.key == field.name
+        inner: Role = if is_special { :mark_or_key } else { :field }
+        Field { ..field, shape: change_each(edit rng, field.shape, change, inner) }
+      })
+
+      if shape is :record(_) { :record(changed) } else { :optional_record(changed) }
+    }
+  }
+
+  change(edit rng, rebuilt, role)
 }
 
-// Turns each option on in about half of the places that allow it.
-fn with_options(edit rng: Rng, shape: Shape) -> Shape {
+// A generator that builds on another passes its seed on, so that a test can compare the same form
+// with and without what it adds. It takes its own choices from another stream, or they'd repeat
+// those that made the form. The boxes build on two generators, so they need a third stream.
+fn second_stream(seed: Int) -> Rng { random.new(~seed) }
+fn third_stream(seed: Int) -> Rng { random.new(seed +% 1) }
+
+// Gives a list a limit that's small enough for a few entries to pass it.
+fn add_limit(edit rng: Rng, shape: Shape, _role: Role) -> Shape {
+  :list(row, rules) = shape else return shape
+  :list(row, ListRules { ..rules, max_rows: rng.below(3) + 1 })
+}
+
+pub fn limited_submission(seed: Int) -> Submission {
+  var rng = second_stream(seed)
+  unlimited = random_submission(seed)
+  Submission { ..unlimited, form: change_each(edit rng, unlimited.form, add_limit) }
+}
+
+// The options of a description are optional groups, skipping blank rows and delete marks. This
+// turns each on in half or more of the places that allow it.
+fn add_options(edit rng: Rng, shape: Shape, role: Role) -> Shape {
   match shape {
-    :single(_, _, _) | :optional_record(_) => shape
-    :record(fields) => :record(fields.map(field => match with_options(edit rng, field.shape) {
-      :record(inner) if rng.below(2) == 0 => Field { ..field, shape: :optional_record(inner) }
-      other => Field { ..field, shape: other }
-    }))
+    :record(fields) if role is :field and rng.below(2) == 0 => :optional_record(fields)
     :list(row, rules) => {
-      inner = with_options(edit rng, row)
       skipping = ListRules { ..rules, skips_blank: rng.below(2) == 0 }
-      if inner is :record(fields) and rng.below(3) > 0 {
+      if row is :record(fields) and rng.below(3) > 0 {
         with_mark(edit rng, fields, skipping)
       } else {
-        :list(inner, skipping)
+        :list(row, skipping)
       }
     }
+    else => shape
   }
 }
 
@@ -126,12 +148,13 @@ fn with_mark(edit rng: Rng, fields: [Field], rules: ListRules) -> Shape {
 pub fn submission_with_options(seed: Int) -> Submission {
   var rng = random.new(seed)
   rules = ListRules { is_required: rng.below(2) == 0, max_rows: Int.max_value() }
-  var form = with_options(edit rng, :record([
+  plain = Shape.record([
     Field { name: "a", shape: :list(random_record(edit rng, 2), rules) },
     Field { name: "7", shape: random_shape(edit rng, 3) },
-  ]))
+  ])
 
-  if rng.below(2) == 0 { form = with_limits(edit rng, form) }
+  var form = change_each(edit rng, plain, add_options)
+  if rng.below(2) == 0 { form = change_each(edit rng, form, add_limit) }
 
   odds = pick(edit rng, [6, 20, 1000])
   all = List.filled_by(rng.below(16), _ => {
@@ -150,53 +173,32 @@ pub fn submission_with_options(seed: Int) -> Submission {
   Submission { form, all: all + ticks.join([]).filter(_ => rng.below(4) == 0) }
 }
 
-// Gives a default to most of the single values that may have one.
-fn with_defaults(edit rng: Rng, shape: Shape, mark: DeleteMark? = none) -> Shape {
-  match shape {
-    :single(kind, is_required, _) =>
-      :single(kind, is_required, if rng.below(4) > 0 { default_text(kind) } else { "" })
-    :record(fields) => :record(fields_with_defaults(edit rng, fields, mark))
-    :optional_record(fields) => :optional_record(fields_with_defaults(edit rng, fields, none))
-    :list(row, rules) => :list(with_defaults(edit rng, row, rules.mark), rules)
-  }
-}
-
-fn fields_with_defaults(edit rng: Rng, fields: [Field], mark: DeleteMark?) -> List<Field> {
-  fields.map(field => if mark?.name == field.name or mark?.key == field.name {
-    field
-  } else {
-    Field { ..field, shape: with_defaults(edit rng, field.shape) }
-  })
+// Mostly gives a single value a default, if it may have one.
+fn add_default(edit rng: Rng, shape: Shape, role: Role) -> Shape {
+  :single(kind, is_required, _) = shape else return shape
+  if role is :mark_or_key { return shape }
+  :single(kind, is_required, if rng.below(4) > 0 { default_text(kind) } else { "" })
 }
 
 pub fn submission_with_defaults(seed: Int) -> Submission {
-  var rng = random.new(~seed)
+  var rng = second_stream(seed)
   plain = submission_with_options(seed)
   Submission {
-    form: with_defaults(edit rng, plain.form),
+    form: change_each(edit rng, plain.form, add_default),
     all: plain.all.map(sent => Sent { ..sent, is_preset: rng.below(2) == 0 }),
   }
 }
 
-// Makes each single value a checkbox, and most of those that have a default start checked.
-fn with_boxes(edit rng: Rng, shape: Shape) -> Shape {
-  match shape {
-    :single(_, is_required, "") => :single(:checkbox, is_required, "")
-    :single(_, is_required, _) =>
-      :single(:checkbox, is_required, pick(edit rng, ["Yes", "Yes", "0"]))
-    :record(fields) => :record(fields_with_boxes(edit rng, fields))
-    :optional_record(fields) => :optional_record(fields_with_boxes(edit rng, fields))
-    :list(row, rules) => :list(with_boxes(edit rng, row), rules)
-  }
-}
-
-fn fields_with_boxes(edit rng: Rng, fields: [Field]) -> List<Field> {
-  fields.map(field => Field { ..field, shape: with_boxes(edit rng, field.shape) })
+// Makes a single value a checkbox, which mostly starts checked if the value had a default.
+fn make_box(edit rng: Rng, shape: Shape, _role: Role) -> Shape {
+  :single(_, is_required, default) = shape else return shape
+  if default.is_empty() { return :single(:checkbox, is_required, "") }
+  :single(:checkbox, is_required, pick(edit rng, [checked_default, checked_default, "0"]))
 }
 
 // Half of its entries are sent again, checked, and often with other spellings of their numbers.
 pub fn submission_with_boxes(seed: Int) -> Submission {
-  var rng = random.new(seed +% 1)
+  var rng = third_stream(seed)
   preset = submission_with_defaults(seed)
   ticks = preset.all.filter(_ => rng.below(2) == 0).map(sent => Sent {
     ..sent,
@@ -209,5 +211,5 @@ pub fn submission_with_boxes(seed: Int) -> Submission {
 
   var all = preset.all + ticks
   rng.shuffle(edit all)
-  Submission { form: with_boxes(edit rng, preset.form), all }
+  Submission { form: change_each(edit rng, preset.form, make_box), all }
 }

@@ -169,7 +169,12 @@ pub fn Model.is_blank(self, at: Size) -> Bool {
   @all[at].typed is :blank or is_unchecked or is_default
 }
 
-pub fn starts_checked(target: Target) -> Bool { target.shape is :single(:checkbox, _, "Yes") }
+// The model doesn't read defaults, so this is the only one that a generator may check a box with.
+pub const checked_default = "Yes"
+
+pub fn starts_checked(target: Target) -> Bool {
+  target.shape is :single(:checkbox, _, default) and default == checked_default
+}
 
 fn Model.is_skipped(self, address: [Step]) -> Bool {
   @blanks.any(blank => address.starts_with(blank))
@@ -257,7 +262,7 @@ pub table default_text(kind: Kind) -> Str {
   :integer or :decimal(_) => "+099.0"
   :date                   => " 2099-01-31"
   :choice(_)              => "1"
-  :checkbox               => "Yes"
+  :checkbox               => checked_default
   :file                   => ""
 }
 
