@@ -12,6 +12,13 @@ fn submit(fields: [Field], text: Str) -> Form {
   decode(fields, body.read_entries("application/x-www-form-urlencoded", text))
 }
 
+// Sends a multipart body that has one file part.
+fn submit_file(fields: [Field], name: Str, file_name: Str, content: Str) -> Form {
+  header = "Content-Disposition: form-data; name=\"{name}\"; filename=\"{file_name}\""
+  parts = "--B\r\n{header}\r\n\r\n{content}\r\n--B--\r\n"
+  decode(fields, body.read_entries("multipart/form-data; boundary=B", parts))
+}
+
 // Writes a value in short, as in (name=Ann tags=[a b] age=_).
 fn show(value: Value) -> Text {
   match value {
@@ -175,10 +182,8 @@ test "a list of checkboxes closes its gaps, and a list of choices says which wer
 }
 
 test "an empty multipart file input makes no row" {
-  header = `Content-Disposition: form-data; name="photos[0]"; filename=""`
-  parts = "--B\r\n{header}\r\n\r\n\r\n--B--\r\n"
-  entries = body.read_entries("multipart/form-data; boundary=B", parts)
-  form = decode([field("photos", list(required(:file)))], entries)
+  form =
+    submit_file([field("photos", list(required(:file)))], "photos[0]", file_name: "", content: "")
   expect form.shown() == "(photos=[])" and form.errors.is_empty()
 }
 
@@ -280,9 +285,7 @@ test "a row is kept if any of it isn't blank" {
 }
 
 test "a file isn't blank, even if it's empty" {
-  header = `Content-Disposition: form-data; name="l[3][photo]"; filename="a"`
-  parts = "--B\r\n{header}\r\n\r\n\r\n--B--\r\n"
-  form = decode(spare_lines(), body.read_entries("multipart/form-data; boundary=B", parts))
+  form = submit_file(spare_lines(), "l[3][photo]", file_name: "a", content: "")
   expect form.faults() == ["l[3][n] l[0][n] required"]
 }
 
@@ -452,8 +455,6 @@ test "an opt-out keeps all that's around it, even from past a list's limit" {
 }
 
 test "a file isn't blank, even if it holds the default" {
-  header = `Content-Disposition: form-data; name="l[3][n]"; filename="1"`
-  parts = "--B\r\n{header}\r\n\r\n1\r\n--B--\r\n"
-  form = decode(preset_lines(), body.read_entries("multipart/form-data; boundary=B", parts))
+  form = submit_file(preset_lines(), "l[3][n]", file_name: "1", content: "1")
   expect form.faults() == ["l[3][n] l[0][n] unexpected_file"]
 }
