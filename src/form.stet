@@ -140,6 +140,7 @@ fn in_entry_order(take errors: List<InputError>, entry_count: Size) -> List<Inpu
   errors
 }
 
+// Starts a walk that has only the errors for clashes, and no paths yet.
 fn Walk.new(entry_count: Size, take clashes: List<InputError>) -> Walk {
   claim result.paths.size == entry_count and result.errors == old clashes
   claim result.found == (old clashes).map(error => as_finding(error))
@@ -234,7 +235,7 @@ fn Walk.members(
 }
 
 // Drops the errors from `first_error` on, apart from those for too many rows. Clashes stay too,
-// since they were all added before the walk began. `before` is what had been found by that error.
+// since they were all added before the walk began. `before` is `found` as it was at that point.
 fn Walk.excuse(edit self, first_error: Size, before: ProofOnly<[Finding]>) {
   proved require before.is_prefix_of(@found) and first_error <= @errors.size
   proved require first_error == errors_in(before).size
