@@ -1,50 +1,82 @@
 # nestform
-Turns a flat form submission with bracketed names, such as `lines[2][quantity]`, into a nested
-record, and attaches each error to the input that caused it. It's written in Stet, and a Go server
-calls it with a URL-encoded or multipart body and a description of the fields that it expects.
+nestform is a library for Go servers whose web forms have rows and groups, such as an order with
+several lines. A browser sends such a form as flat pairs with bracketed names, like
+`lines[2][quantity]=1`. You describe the fields that you expect, and nestform turns a URL-encoded or
+multipart body into a nested record of typed values. It attaches each error to the input that caused
+it, and returns all that was typed, so that you can show the form again.
 
-```go
-decoder, err := nestform.New(nestform.Group{
-	"customer": nestform.Text{Required: true},
-	"lines": nestform.List{Of: nestform.Group{
-		"quantity": nestform.Integer{Required: true},
-		"gift":     nestform.Checkbox{},
-	}},
-})
-if err != nil {
-	log.Fatal(err)
-}
+The decoder is written in Stet, a language whose compiler proves claims about code, and Go calls it
+through cgo. The last two sections say [what's proved](#whats-proved) and
+[what's only tested](#whats-only-tested).
 
-body := "customer=Ann&is_admin=1&lines[2][quantity]=1&lines[2][gift]=on&lines[70][quantity]=two"
-form, err := decoder.Decode("application/x-www-form-urlencoded", []byte(body))
-if errors.Is(err, nestform.ErrInvalid) {
-	fault := form.Errors[0]
-	fmt.Println(fault.Name, fault.Message)
-	fmt.Println(fault.Path, "was", form.Inputs()[fault.Path].Text)
-} else if err != nil {
-	log.Fatal(err)
-}
-fmt.Println(form.Record)
+## A first program
+You need Stet, Go 1.24 or later, and a C compiler. Run these commands at the top of this repository.
+They build the library, and make a Go module beside the repository that uses it.
 
-// Output:
-// lines[70][quantity] must be a number
-// lines[1][quantity] was two
-// map[customer:Ann lines:[map[gift:true quantity:1] map[gift:false quantity:<nil>]]]
+```sh
+stet release nestform.stet --lib c -o hosts/go/lib
+package="$PWD/hosts/go"
+mkdir ../firstform
+cd ../firstform
+go mod init firstform
+go mod edit -require=nestform@v0.0.0 -replace=nestform="$package"
 ```
 
-## Building it
-You need Stet, Go 1.24 or later, and a C compiler for cgo. This builds the library, and serves an
-order page at http://127.0.0.1:8080 that shows a bad order again with its errors:
+Save this program there as main.go. It decodes an order whose second line has a mistake.
 
-    stet release nestform.stet --lib c -o hosts/go/lib
-    cd hosts/go
-    go run ./orderform
+```go
+package main
 
-To use it in your own module, add `require nestform v0.0.0` and
-`replace nestform => PATH/hosts/go` to your go.mod. hosts/go/orderform/main.go has a whole handler
-to start from, and `go test ./...` in hosts/go runs the Go tests.
+import (
+	"errors"
+	"fmt"
+	"log"
+
+	"nestform"
+)
+
+func main() {
+	decoder, err := nestform.New(nestform.Group{
+		"customer": nestform.Text{Required: true},
+		"lines": nestform.List{Of: nestform.Group{
+			"quantity": nestform.Integer{Required: true},
+			"gift":     nestform.Checkbox{},
+		}},
+	})
+	if err != nil {
+		log.Fatal(err)
+	}
+
+	body := "customer=Ann&is_admin=1&lines[2][quantity]=1&lines[2][gift]=on&lines[70][quantity]=two"
+	form, err := decoder.Decode("application/x-www-form-urlencoded", []byte(body))
+	if errors.Is(err, nestform.ErrInvalid) {
+		fault := form.Errors[0]
+		fmt.Println(fault.Name, fault.Message)
+		fmt.Println(fault.Path, "was", form.Inputs()[fault.Path].Text)
+	} else if err != nil {
+		log.Fatal(err)
+	}
+	fmt.Println(form.Record)
+}
+```
+
+Then `go run .` prints this:
+
+```text
+lines[70][quantity] must be a number
+lines[1][quantity] was two
+map[customer:Ann lines:[map[gift:true quantity:1] map[gift:false quantity:<nil>]]]
+```
+
+Rows 2 and 70 became rows 0 and 1. `is_admin` wasn't described, so it isn't in the record.
+
+In a server, call `New` once, and pass each request's `Content-Type` and body to `Decode`.
+hosts/go/orderform/main.go has a whole handler to start from. In hosts/go, `go run ./orderform`
+serves its order page at http://127.0.0.1:8080, and `go test ./...` runs the Go tests.
 
 ## Describing a form
+A description is a `Group`, which gives each field one of these shapes.
+
 | Shape | It's sent as | In the record |
 |-|-|-|
 | `Text` | `note=Hi` | `string`, as it was typed |
@@ -58,17 +90,10 @@ to start from, and `go test ./...` in hosts/go runs the Go tests.
 | `OptionalGroup{…}` | the same | `Record`, or `nil` if it's blank |
 | `List{Of: …}` | `lines[7][item]=…`, and for single values also `tags[]=…` or `tags=…` | `[]any` |
 
-Any shape but a group can be `Required`. A single value that's blank, wasn't sent or has an error is
-`nil`, except that a checkbox that's blank or wasn't sent is `false`. Any other that's blank or
-wasn't sent can have a [default](#defaults) instead.
-
-`Decode` returns the record, every entry as it was sent, and the errors. If there are any errors, it
-also returns `ErrInvalid`. Each entry and error has a `Name`, as the page sent it, and a `Path`,
-with rows counted from 0 as they are in the record. To draw the form again, loop over the record's
-rows, and look each path up in `form.Inputs()`. Draw a checkbox from its input's `Checked`, which is
-true just if the record has `true` there, since its `Text` may be that of a hidden input beside it.
-An error has an English `Message`, and a `Code` for your own wording. The codes are the `Problem`
-table in src/problems.stet. NOTES.md has the finer rules.
+The first seven are *single values*, and any shape but a group can be `Required`. A single value
+that has an error is `nil`. One that wasn't sent, or has only white space, is `false` if it's a
+checkbox. Any other takes its [default](#defaults), or is `nil` if it has none. NOTES.md has the
+finer rules, such as how a number may be written.
 
 **Give a row a hidden, described input if it has only checkboxes or files.** Otherwise a row that's
 left empty was never sent, and is dropped with no error, even if its fields are required.
@@ -77,25 +102,88 @@ left empty was never sent, and is dropped with no error, even if its fields are 
 each box the name `days[]` and its day as its value. A list of checkboxes closes its gaps like any
 list, so `days[0]=on&days[2]=on` gives two checked rows, and doesn't say which they were.
 
-## Blank rows, optional groups and deletions
-Each of these is off unless you ask for it, and they combine and nest. A row or a group is *blank*
-if its described inputs, at any depth, have only white space, unchecked checkboxes and their
-[defaults](#defaults). A file keeps it from being blank. So does a `0` in a number, or a hidden
-input or a menu that always sends a value, unless that value is its default. So does a box that
-starts checked, if it's sent unchecked.
+## Showing a form again
+`Decode` returns the record, every entry as it was sent, and the errors. If there are any errors, it
+also returns `ErrInvalid`. Each entry and error has a `Name`, as the page sent it, and a `Path`,
+with rows counted from 0 as they are in the record. An error has an English `Message`, and a `Code`
+for your own wording. src/problems.stet lists the codes.
 
-- **`SkipBlank`** leaves a list's blank rows out. They leave no gap, have no errors and don't count
-  toward `MaxRows`. Their entries come back with the list's path.
-- **An `OptionalGroup`** is `nil`, with no errors, if it's blank or wasn't sent. Its entries then
+To draw the form again, loop over the record's rows, and look each path up in `form.Inputs()`. Draw
+a checkbox from its input's `Checked`, which is true just if the record has `true` there, since its
+`Text` may be that of a hidden input beside it.
+
+## Defaults
+Any single value but a `File` can have a `Default`. Write it as the text that a page would send, and
+it's read by the field's usual rules. An empty one means that there's none. `New` refuses one that's
+only white space, can't be read, or belongs to a `DeleteMark` or a `Key`.
+
+A value that wasn't sent, or has only white space, takes its default, which meets `Required` as a
+typed value would. A value with any other error is still `nil`. Entries and an input's `Text` are
+always what was sent, so it's up to your page to show a default.
+
+**A checkbox never takes its default.** It's `false` if it wasn't sent or has only white space,
+since that's what a page sends for a box that a person unchecks. `Default: "on"` only says that the
+box starts checked.
+
+## Blank rows and optional groups
+A page often has a spare row, or a section that needn't be filled in. You can have these left out
+when they're blank, at any depth.
+
+- A list with **`SkipBlank`** leaves its blank rows out. They leave no gap, have no errors and don't
+  count toward `MaxRows`. Their entries come back with the list's path.
+- An **`OptionalGroup`** is `nil`, with no errors, if it's blank or wasn't sent. Its entries then
   have the group's path. Otherwise it's checked like any group. A list's row can't be one.
-- **`DeleteMark`** names a checkbox of a list's rows, which can't be required. A row in which it's
-  checked is a `Deletion`, and not a `Record`. It keeps its place and its paths, so it's drawn again
-  like any row, and it counts toward `MaxRows`. Its `Row` has `nil` for each value that couldn't be
-  read. Its only errors are clashes, `too_many_rows` and those of its `Key`, if you name one.
+
+A row or a group is *blank* if all of its described entries are, at any depth. An entry is blank if
+it names a single value, isn't in a clash, and meets either test below. A *clash* is a name that's
+used as both a single value and a group, as in `a=1&a[b]=2`.
+- It has only white space, or a word that unchecks its checkbox. But if that box starts checked, the
+  person has changed it, so the entry is blank only if another copy checks the same box.
+- It reads as the same value as its default, as `01` does for an integer's `1`. For a `Text`, CR LF,
+  a lone LF and a lone CR count as the same line break here, though values and entries keep their
+  exact characters. A `Choice` has to match exactly.
+
+So a file keeps its row or group. So does a `0` in a number, or a hidden input or a menu that always
+sends a value, unless that value is its default. This example has a spare row with a menu:
+
+```go
+decoder, err := nestform.New(nestform.Group{
+	"lines": nestform.List{SkipBlank: true, Of: nestform.Group{
+		"item": nestform.Text{Required: true},
+		"qty":  nestform.Integer{Required: true, Default: "1"},
+		"unit": nestform.Choice{Options: []string{"each", "box"}, Default: "each"},
+	}},
+})
+if err != nil {
+	log.Fatal(err)
+}
+
+// The first line has no quantity. The second is a spare one, with its unit preselected.
+body := "lines[0][item]=Pen&lines[0][qty]=&lines[0][unit]=box" +
+	"&lines[1][item]=&lines[1][qty]=&lines[1][unit]=each"
+form, err := decoder.Decode("application/x-www-form-urlencoded", []byte(body))
+if err != nil {
+	log.Fatal(err)
+}
+fmt.Println(form.Record)
+
+// Output:
+// map[lines:[map[item:Pen qty:1 unit:box]]]
+```
+
+**A box that starts checked needs a hidden input,** with the same name and an empty value or `off`.
+Without one, a browser sends nothing when it's unchecked, and a box that wasn't sent keeps no row or
+group. In a list of boxes, give the pair a row number, since each `days[]` is a box of its own.
 
 **Draw a skipped row or a `nil` group afresh, with its defaults.** `form.Inputs()` has nothing under
 its fields' paths, so a page that drew it from there would uncheck a box that starts checked, and
 send that back as the person's choice.
+
+## Deleting rows
+A list's **`DeleteMark`** names a checkbox of its rows, which can't be required. A row in which it's
+checked is a `Deletion`, and not a `Record`. It keeps its place and its paths, so it's drawn again
+like any row, and it counts toward `MaxRows`. Its `Row` has `nil` for each value that couldn't be
+read. Its only errors are clashes, `too_many_rows` and those of its `Key`, if you name one.
 
 A required list needs a row that's neither skipped nor deleted. This handler saves an order's lines,
 and deletes by key:
@@ -152,59 +240,6 @@ func editOrder(decoder *nestform.Decoder, order *Order, w http.ResponseWriter, r
 **A key is whatever the client sent,** so look it up only among the rows that this person may
 change, as a method of their own order would. Don't act on anything else in a `Deletion`. It isn't
 checked, and that includes the keys of any deletions inside it.
-
-## Defaults
-Any single value but a `File` can have a `Default`. Write it as the text that a page would send, and
-it's read by the field's usual rules.
-
-```go
-decoder, err := nestform.New(nestform.Group{
-	"lines": nestform.List{SkipBlank: true, Of: nestform.Group{
-		"item": nestform.Text{Required: true},
-		"qty":  nestform.Integer{Required: true, Default: "1"},
-		"unit": nestform.Choice{Options: []string{"each", "box"}, Default: "each"},
-	}},
-})
-if err != nil {
-	log.Fatal(err)
-}
-
-// The first line has no quantity. The second is a spare one, with its unit preselected.
-body := "lines[0][item]=Pen&lines[0][qty]=&lines[0][unit]=box" +
-	"&lines[1][item]=&lines[1][qty]=&lines[1][unit]=each"
-form, err := decoder.Decode("application/x-www-form-urlencoded", []byte(body))
-if err != nil {
-	log.Fatal(err)
-}
-fmt.Println(form.Record)
-
-// Output:
-// map[lines:[map[item:Pen qty:1 unit:box]]]
-```
-
-- A value that wasn't sent, or has only white space, takes its default. That meets `Required` as a
-  typed value would. A value with any other error is still `nil`.
-- An entry that reads as the same value as its default, as `01` does for an integer's `1`, counts as
-  blank for `SkipBlank` and an `OptionalGroup`. So a list of single values that skips blank rows
-  drops each one that equals the default.
-- In deciding whether a `Text` equals its default, CR LF, a lone LF and a lone CR are the same line
-  break. Values and entries keep their exact characters, and a `Choice` has to match exactly.
-- A default never makes a row, or brings an optional group into the record, apart from a box that
-  starts checked and is sent unchecked.
-- Entries and an input's `Text` are still what was sent, so it's up to your page to show a default.
-
-An empty default means none. `New` refuses one that's only white space, can't be read, or belongs to
-a `DeleteMark` or a `Key`.
-
-**A checkbox never takes its default.** It's `false` if it wasn't sent or has only white space,
-since that's what a page sends for a box that a person unchecks. `Default: "on"` only says that the
-box starts checked. Such a box is blank just if it reads as checked, taking all of its copies
-together. If it was sent and reads as unchecked, the person changed it, so it keeps its row or
-group, at any depth.
-
-**A box that starts checked needs a hidden input,** with the same name and an empty value or `off`.
-Without one, a browser sends nothing when it's unchecked, and a box that wasn't sent keeps no row or
-group. In a list of boxes, give the pair a row number, since each `days[]` is a box of its own.
 
 ## Limits
 **A list keeps at most 1,000 rows.** To change that, set `MaxRows` to any positive number, as in
@@ -266,23 +301,18 @@ required fields don't reach inside them.
   described type. A deletion has its row's fields.
 - Each value is read from the entry that names it. Text is unchanged unless it's only white space,
   and a number is exact. An entry that isn't described gives no value.
-- A value takes its default if it wasn't sent, or has only white space and no error. But a checkbox
-  never does. It's true only if it was sent a word that checks it.
-- A value that was typed, or has an error, is read as if it had no default. But one that equals its
-  default counts as blank, so its row or group may be left out, even if it was sent twice.
+- A value that wasn't sent, or has only white space and no error, takes its default. Any other is
+  read as if it had none, though one that equals its default may be left out as blank.
+- A checkbox never takes its default, and is true only if it was sent a word that checks it.
 
 **Rows and groups**
 - Apart from what's left out, a list has one row for each different row number, however long, in
   numeric order. Then it has one for each value that has no number. Neither a default nor an entry
   that isn't described makes a row.
-- An entry is blank just if it names a single value, isn't in a clash, and has only white space, a
-  word that unchecks its checkbox, or text that reads as its default, however a `Text`'s line breaks
-  are written. But for a box whose default checks it, white space or an unchecking word is blank
-  only if another copy checks that box.
+- A list with `SkipBlank` skips just the rows that are [blank](#blank-rows-and-optional-groups),
+  before its rows are counted. An optional group is `nil` just if it's blank or wasn't sent.
 - A row or group is never left out as blank if a box in it, at any depth, starts checked, was sent,
   and reads as unchecked.
-- A list that skips blank rows skips just those whose described entries are all blank, before its
-  rows are counted. An optional group is `nil` just if all of its described entries are blank.
 - A row is a deletion just if its own mark reads as true. It's read like any row, and keeps only its
   clashes, `too_many_rows` and the errors of its own key. One that's inside another deletion loses
   its key's errors too.
@@ -311,28 +341,29 @@ required fields don't reach inside them.
   was left out. In a deletion, it covers only the key of the outermost one.
 
 The claims are on `decode` in src/form.stet, and in src/harms.stet. The rules that they refer to are
-in src/meaning.stet, for single values at the end of src/values.stet, and for what a name leads to
-in src/description.stet. They leave it to Stet's libraries to say what white space and a date are.
+in src/meaning.stet, and in the `spec` functions of the other modules in src/. They leave it to
+Stet's libraries to say what white space and a date are.
 
 ## What's only tested
-- Splitting a body into entries, which is also compared with what Go's own writers sent.
-- Replacing the control characters in a file's name. That none is left is checked on every call.
-- Passing a description from Go to the library unchanged, and refusing a bad one, such as one whose
+Tests cover the following, and no proof does.
+- A body is split into the right entries, which are also compared with what Go's own writers sent.
+- The control characters in a file's name are replaced. That none is left is checked on every call.
+- A description passes from Go to the library unchanged. A bad one is refused, such as one whose
   mark isn't a checkbox of its row, or whose default can't be read.
-- The default limit, and that limits change nothing in a form that's within them.
-- The order of the errors.
-- The exports in nestform.stet, which pass the description and the entries to `decode`.
-- That `Checked` agrees with the record, on random nested forms, also inside deletions.
-- The order page, and the examples above.
-- That numbers of every size reach Go exactly, with the places that were described.
-- That memory levels off as one decoder decodes form after form. That test only runs on Linux.
-- That a large body takes about as long with 40,000 options as with a few.
-- The Go package, with concurrent callers and with hostile bodies of 10 to 20 MB. The times and
-  memory above were measured by hand.
+- The default limit is 1,000 rows, and limits change nothing in a form that's within them.
+- The errors come in the order of their entries, and then those that have no entry.
+- The exports in nestform.stet pass the description and the entries to `decode`.
+- `Checked` agrees with the record on random nested forms, also inside deletions.
+- The order page and the examples above work as they're described.
+- Numbers of every size reach Go exactly, with the places that were described.
+- Memory levels off as one decoder decodes form after form. That test only runs on Linux.
+- A large body takes about as long with 40,000 options as with a few.
+- The Go package copes with concurrent callers, and with hostile bodies of 10 to 20 MB. The times
+  and memory above were measured by hand.
 
 The Stet library is also compared with two slow models. tests/model.tests tries every pair of names
-on one form. tests/any_form.tests draws random descriptions, with nested lists, groups, files,
-limits, the three options, defaults and repeated boxes, and sends them in both encodings.
+on one form. tests/any_form.tests draws random descriptions, with nested lists, optional groups,
+files, limits, blank rows, deletions, defaults and repeated boxes, and sends them in both encodings.
 
 It isn't proved that every call returns. Indexes and sums are checked at run time. If such a check
 failed, `Decode` would return an error, and the server would keep running.

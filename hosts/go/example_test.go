@@ -8,7 +8,7 @@ import (
 	"nestform"
 )
 
-// This is the example in README.md.
+// This is README.md's first program, for go doc.
 func Example() {
 	decoder, err := nestform.New(nestform.Group{
 		"customer": nestform.Text{Required: true},
@@ -38,7 +38,7 @@ func Example() {
 	// map[customer:Ann lines:[map[gift:true quantity:1] map[gift:false quantity:<nil>]]]
 }
 
-// This is the example of defaults in README.md.
+// This is the example of a spare row in README.md.
 func Example_defaults() {
 	decoder, err := nestform.New(nestform.Group{
 		"lines": nestform.List{SkipBlank: true, Of: nestform.Group{
